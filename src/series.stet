@@ -1,0 +1,106 @@
+// One probe's results for one service, and what they say about any given second.
+import ./span { Length, Second }
+
+pub type Outcome = failed | passed
+
+pub data Result { at: Second, outcome: Outcome }
+
+// A result is fresh for `fresh_for` seconds, counting its own.
+pub type Series { pub readonly fresh_for: Int, pub readonly results: List<Result> }
+  where 1 <= fresh_for <= 1 << 42
+  claim every i in 0..@results.size {
+    every j in 0..i { @results[j].at < @results[i].at }
+  }
+
+// Takes results in any order. Of several in one second, it keeps a failure if there is one.
+pub fn Series.new(interval: Length, grace: Length, take results: List<Result>) -> Series {
+  require interval >= 1
+  claim result.fresh_for == interval + grace
+
+  results.sort_by_int(each => each.at * 2 + if each.outcome is :failed { 0 } else { 1 })
+  var kept = List<Result>()
+  for each in results {
+    invariant every i in 0..kept.size {
+      every j in 0..i { kept[j].at < kept[i].at }
+    }
+
+    if kept.last() is some(last) and last.at >= each.at { continue }
+    kept.push(each)
+  }
+
+  Series { fresh_for: interval + grace, results: kept }
+}
+
+// Returns how many results came in this second or before it.
+pub fn Series.count_through(self, second: Int) -> Size {
+  claim result <= @results.size
+  claim every i in 0..@results.size { (@results[i].at <= second) == (i < result) }
+
+  @results.partition_point(each => each.at <= second)
+}
+
+// What a probe says about one second, from either side of it.
+pub data Reading {
+  latest: Outcome?,  // its latest result, if that's still fresh
+  next: Outcome?,    // its result in this second, or else its next one if that's near and on time
+  is_new: Bool,      // whether it has a result in this very second
+}
+
+// Whether the probe's latest result at this second is fresh, and has this outcome.
+pub spec fn says(series: Series, second: Int, outcome: Outcome) -> Bool {
+  any i in 0..series.results.size {
+    series.results[i].outcome == outcome
+      and 0 <= second - series.results[i].at < series.fresh_for
+      and (i + 1 == series.results.size or series.results[i + 1].at > second)
+  }
+}
+
+pub fn Series.reading(self, second: Second) -> Reading {
+  claim (result.latest == :passed) == says(self, second, :passed)
+  claim (result.latest == :failed) == says(self, second, :failed)
+
+  count = @count_through(second)
+  following = @results.get(count)
+  if @results.get(count - 1) is some(latest) and second - latest.at < @fresh_for {
+    if latest.at == second {
+      return Reading { latest: latest.outcome, next: latest.outcome, is_new: true }
+    }
+
+    // A late result can't confirm the one before it, since a check was missed between them.
+    if following is some(next) and next.at - latest.at <= @fresh_for {
+      return Reading { latest: latest.outcome, next: next.outcome, is_new: false }
+    }
+
+    return Reading { latest: latest.outcome, next: none, is_new: false }
+  }
+
+  if following is some(next) and next.at - second < @fresh_for {
+    return Reading { latest: none, next: next.outcome, is_new: false }
+  }
+
+  Reading { latest: none, next: none, is_new: false }
+}
+
+// Returns the next second at which the reading may differ, or `limit` if that comes first.
+pub fn Series.steady_until(self, second: Second, limit: Second) -> Second {
+  require second < limit
+  claim second < result <= limit
+  claim every later: Second {
+    if second <= later < result { @reading(later) == @reading(second) }
+  }
+
+  count = @count_through(second)
+  var until: Int = limit
+  if @results.get(count - 1) is some(latest) {
+    if latest.at == second { return second + 1 }
+    stale_at = latest.at + @fresh_for
+    if second < stale_at { until = min(until, stale_at) }
+  }
+
+  if @results.get(count) is some(next) {
+    near_at = next.at - @fresh_for + 1
+    until = min(until, if second < near_at { near_at } else { next.at })
+  }
+
+  until
+}
