@@ -1,0 +1,42 @@
+// The vote among a service's trusted probes, for one second.
+//
+// A change happens somewhere between two checks, so there are two votes: one among the probes'
+// latest results and one among their next. A second is unknown unless they agree.
+import ./series { Outcome, Reading }
+
+pub type State = up | down | unknown
+
+// Returns the outcome that more than half of the voters give. A tie has none.
+fn majority(readings: [Reading], ballot: fn(Reading) -> Outcome?) -> Outcome? {
+  passes = readings.count(each => ballot(each) == :passed)
+  failures = readings.count(each => ballot(each) == :failed)
+  if passes > failures { :passed } else if failures > passes { :failed } else { none }
+}
+
+// Whether a probe fails in this very second, and another's latest result backs it up. Probes take
+// turns, so in a short outage there may be no second at which both votes fail.
+fn is_failure_seconded(readings: [Reading]) -> Bool {
+  readings.any(each => each.is_new and each.latest == :failed)
+    and readings.count(each => each.latest == :failed) >= 2
+}
+
+pub fn decide(readings: [Reading]) -> State {
+  spec passes = readings.count(each => each.latest == :passed)
+  spec failures = readings.count(each => each.latest == :failed)
+  spec next_passes = readings.count(each => each.next == :passed)
+  spec next_failures = readings.count(each => each.next == :failed)
+  claim (result == :up) == (passes > failures and next_passes > next_failures)
+  claim if result == :down { failures > passes }
+  claim if failures > passes and next_failures > next_passes { result == :down }
+
+  // One probe can't declare an outage against the others' next results either, as it otherwise
+  // could by being the first to report.
+  claim if failures <= 1 and next_passes >= next_failures { result != :down }
+
+  match (majority(readings, each => each.latest), majority(readings, each => each.next)) {
+    (some(:passed), some(:passed)) => :up
+    (some(:failed), some(:failed)) => :down
+    (some(:failed), _) if is_failure_seconded(readings) => :down
+    else => :unknown
+  }
+}
