@@ -1,0 +1,100 @@
+// A service's state at every second of the reporting period.
+import ./series { Series, says }
+import ./span { Length, Second, Span }
+import ./vote { State }
+
+pub data Stretch { span: Span, state: State }
+
+pub fn state_at(probes: [Series], second: Second) -> State {
+  // A second with no fresh pass is never up.
+  claim if result == :up {
+    any probe in probes { says(probe, second, :passed) }
+  }
+
+  // A second is only down if most of the probes with a fresh result are failing.
+  claim if result == :down {
+    probes.count(probe => says(probe, second, :failed))
+      > probes.count(probe => says(probe, second, :passed))
+  }
+
+  vote.decide(probes.map(probe => probe.reading(second)))
+}
+
+// Returns the next second at which the state may differ, or `limit` if that comes first.
+fn steady_until(probes: [Series], second: Second, limit: Second) -> Second {
+  require second < limit
+  claim second < result <= limit
+  claim every later: Second {
+    if second <= later < result { state_at(probes, later) == state_at(probes, second) }
+  }
+
+  var until = limit
+  for probe in probes { until = probe.steady_until(second, until) }
+  until
+}
+
+// Whether the stretches run from `start` to `end` with no gap and no overlap.
+pub spec fn tiles(stretches: [Stretch], start: Int, end: Int) -> Bool {
+  if stretches.is_empty() { return start == end }
+  stretches[0].span.start == start
+    and stretches[stretches.size - 1].span.end == end
+    and every i in 1..stretches.size { stretches[i - 1].span.end == stretches[i].span.start }
+}
+
+pub spec fn total(stretches: [Stretch], state: State) -> Int {
+  stretches.sum(each => if each.state == state { each.span.end - each.span.start } else { 0 })
+}
+
+pub type Timeline { pub readonly period: Span, pub readonly stretches: List<Stretch> }
+  claim tiles(@stretches, @period.start, @period.end)
+
+// Steps from one change in a reading to the next, so the work doesn't depend on the period's
+// length.
+pub fn Timeline.new(probes: [Series], period: Span) -> Timeline {
+  claim result.period == period
+  claim every stretch in result.stretches {
+    every second: Second {
+      if stretch.span.start <= second < stretch.span.end {
+        stretch.state == state_at(probes, second)
+      }
+    }
+  }
+
+  var stretches = List<Stretch>(), start = period.start
+  while start < period.end {
+    invariant start <= period.end and tiles(stretches, period.start, start)
+
+    end = steady_until(probes, start, period.end)
+    state = state_at(probes, start)
+    if edit stretches.last() is some(last) and last.state == state {
+      last.span.end = end
+    } else {
+      stretches.push(Stretch { span: Span { start, end }, state })
+    }
+
+    start = end
+  }
+
+  Timeline { period, stretches }
+}
+
+pub data Totals { up: Length, down: Length, unknown: Length }
+
+pub fn Timeline.totals(self) -> Totals {
+  claim result.up + result.down + result.unknown == @period.end - @period.start
+  claim result.up == total(@stretches, :up) and result.down == total(@stretches, :down)
+
+  var totals = Totals { up: 0, down: 0, unknown: 0 }
+  for at, stretch in @stretches {
+    invariant totals.up + totals.down + totals.unknown
+      == (if at == 0 { 0 } else { @stretches[at - 1].span.end - @period.start })
+
+    match stretch.state {
+      :up => totals.up += stretch.span.length()
+      :down => totals.down += stretch.span.length()
+      :unknown => totals.unknown += stretch.span.length()
+    }
+  }
+
+  totals
+}
