@@ -10,3 +10,5 @@ pub type Length = Int where 0 <= it <= 1 << 41
 pub data Span { start: Second, end: Second } where start < end
 
 pub fn Span.length(self) -> Length { @end - @start }
+
+pub fn Span.covers(self, other: Span) -> Bool { @start <= other.start and other.end <= @end }

@@ -1,0 +1,70 @@
+import ./sketch { sketch }
+
+// With a probe that checks every second, `+` is an up second, `x` a down one and `?` unknown.
+fn outages_in(drawing: Str, flap_window: Length) -> List<Outage> {
+  find(Timeline.new([sketch(1, drawing)], Span { start: 0, end: drawing.size }), flap_window)
+}
+
+fn outage(shortest: (Int, Int), longest: (Int, Int), down: Length) -> Outage {
+  Outage {
+    shortest: Span { start: shortest.0, end: shortest.1 },
+    longest: Span { start: longest.0, end: longest.1 },
+    down,
+  }
+}
+
+test "the unknown seconds around an outage are its bounds" {
+  expect outages_in("++??xxx?++", 0) == [outage((4, 7), (2, 8), 3)]
+}
+
+test "unknown seconds alone aren't an outage" { expect outages_in("+???+", 5).is_empty() }
+
+test "a recovery is joined up to the flap window, and no further" {
+  expect outages_in("+x++x+", 2) == [outage((1, 5), (1, 5), 2)]
+  expect outages_in("+x++x+", 1) == [outage((1, 2), (1, 2), 1), outage((4, 5), (4, 5), 1)]
+}
+
+test "outages on both sides of a long silence may be one" {
+  expect outages_in("+x????x+", 2) == [outage((1, 2), (1, 7), 1), outage((6, 7), (1, 7), 1)]
+}
+
+test "a nearby unknown second may have been a flap" {
+  expect outages_in("?+++?+x+", 2) == [outage((6, 7), (4, 7), 1)]
+}
+
+// Walks out from a down second, for as long as there's another within the flap window.
+fn episode_around(was_down: [Bool], second: Int, flap_window: Int) -> Span {
+  var first = second, last = second
+  for at in reverse 0..second {
+    if was_down[at] and first - at - 1 <= flap_window { first = at }
+  }
+
+  for at in second..was_down.size {
+    if was_down[at] and at - last - 1 <= flap_window { last = at }
+  }
+
+  Span { start: first, end: last + 1 }
+}
+
+table Truth   | mark: Str | was_down: Bool {
+  up          | "+"       | false
+  down        | "x"       | true
+  unseen_up   | "?"       | false
+  unseen_down | "?"       | true
+}
+
+type SmallWindow = Int where 0 <= it <= 3
+
+test "the bounds hold whatever happened in the unknown seconds, and are tight" (
+  seconds: List<Truth>,
+  flap_window: SmallWindow,
+) {
+  if seconds.is_empty() { return }
+  for found in outages_in(seconds.map(each => each.mark).join(""), flap_window) {
+    inside = found.shortest.start
+    actual = episode_around(seconds.map(each => each.was_down), inside, flap_window)
+    expect found.longest.covers(actual) and actual.covers(found.shortest)
+    expect found.shortest == episode_around(seconds.map(each => each == :down), inside, flap_window)
+    expect found.longest == episode_around(seconds.map(each => each != :up), inside, flap_window)
+  }
+}
