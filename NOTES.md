@@ -13,4 +13,4 @@
 3. A stretch with no fresh results is never counted as up.
 4. Every down second is in exactly one outage, and rapid flapping is one outage.
 5. Whatever happened in the unknown seconds, each outage's start, end and length, and the availability, lie within the printed bounds.
-6. An outage that takes everything down for every probe is never blamed on the probes.
+6. A probe is only discounted while it fails everything and another probe passes, so an outage of every service is still an outage.

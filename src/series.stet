@@ -1,5 +1,5 @@
 // One probe's results for one service, and what they say about any given second.
-import ./span { Length, Second }
+import ./span { Length, Second, Span }
 
 pub type Outcome = failed | passed
 
@@ -37,6 +37,12 @@ pub fn Series.count_through(self, second: Int) -> Size {
   claim every i in 0..@results.size { (@results[i].at <= second) == (i < result) }
 
   @results.partition_point(each => each.at <= second)
+}
+
+pub fn Series.during(self, window: Span) -> [Result] {
+  claim every each in result { window.has(each.at) and @results.has(each) }
+
+  @results[@count_through(window.start - 1)..@count_through(window.end - 1)]
 }
 
 // What a probe says about one second, from either side of it.
@@ -103,4 +109,18 @@ pub fn Series.steady_until(self, second: Second, limit: Second) -> Second {
   }
 
   until
+}
+
+// Leaves out the failures in `spans`, which have to be in order.
+pub fn Series.without_failures(self, spans: [Span]) -> Series {
+  claim result.fresh_for == @fresh_for
+  claim every each in result.results { @results.has(each) }
+  claim every each in @results {
+    if each.outcome == :passed or not spans.any(one => one.has(each.at)) {
+      result.results.has(each)
+    }
+  }
+
+  results = @results.filter(each => each.outcome is :passed or not span.is_in_any(spans, each.at))
+  Series { fresh_for: @fresh_for, results }
 }

@@ -1,7 +1,7 @@
 // Time is counted in whole seconds, so that every total is exact.
 
-// A second, counted from 1970 in UTC. The range is that of a timestamp: the years 0 to 9999.
-pub type Second = Int where -62_167_219_200 <= it <= 253_402_300_799
+// A second, counted from 1970 in UTC, from the start of the year 0 to the end of 9999.
+pub type Second = Int where -62_167_219_200 <= it <= 253_402_300_800
 
 // A number of seconds. The range has room for any Duration that isn't negative.
 pub type Length = Int where 0 <= it <= 1 << 41
@@ -12,3 +12,10 @@ pub data Span { start: Second, end: Second } where start < end
 pub fn Span.length(self) -> Length { @end - @start }
 
 pub fn Span.covers(self, other: Span) -> Bool { @start <= other.start and other.end <= @end }
+
+pub fn Span.has(self, second: Second) -> Bool { @start <= second < @end }
+
+// The spans have to be in order.
+pub fn is_in_any(spans: [Span], second: Second) -> Bool {
+  spans.get(spans.partition_point(each => each.end <= second)) is some(found) and found.has(second)
+}

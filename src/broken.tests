@@ -1,0 +1,64 @@
+import ./services { Check }
+import ./sketch { sketch }
+
+// The probes are named a, b and c, and each has an interval and a drawing.
+fn service(name: Str, probes: [(Int, Str)]) -> Service {
+  var checks = List<Check>()
+  for at, (interval, drawing) in probes {
+    checks.push(Check { probe: ["a", "b", "c"][at], series: sketch(interval, drawing) })
+  }
+
+  Service { name, checks }
+}
+
+fn broken_in(services: [Service]) -> Text {
+  var found = List<Text>()
+  for probe, spans in find(services) {
+    for each in spans { found.push("{probe} {each.start}..{each.end}") }
+  }
+
+  found.join(", ")
+}
+
+test "a probe that fails everything while another passes loses just those failures" {
+  api = service("api", [(2, "x.+.x.x.x.+"), (2, "+.+.+.+.+.+")])
+  web = service("web", [(2, ".+.+.x.x.+."), (2, ".+.+.+.+.+.")])
+  expect broken_in([api, web]) == "a 4..9"
+  expect trusted(api, find([api, web]))[0].results == sketch(2, "x.+.......+").results
+}
+
+test "two probes can be broken at once" {
+  both = service("", [(1, "+xxx+"), (1, "++xxx"), (1, "+++++")])
+  expect broken_in([both, both]) == "a 1..4, b 2..5"
+}
+
+test "a probe that passes something isn't broken, even by a slow check" {
+  api = service("api", [(1, "xxxxxx"), (1, "++++++")])
+  expect broken_in([api, api, service("web", [(5, "+....+")])]) == ""
+}
+
+test "a check that has stopped doesn't excuse a probe" {
+  api = service("api", [(1, "+xxxxx"), (1, "++++++")])
+  expect broken_in([api, api, service("retired", [(2, "+")])]) == "a 1..6"
+}
+
+test "a probe with one service is never broken" {
+  expect broken_in([service("api", [(1, "xxxx"), (1, "++++")])]) == ""
+}
+
+test "an outage of everything isn't blamed on the probes that see it" {
+  missed_by_slow = service("", [(1, "+xxxx+"), (1, "+xxxx+"), (5, "+....+")])
+  expect broken_in([missed_by_slow, missed_by_slow]) == ""
+
+  brief_recovery = service("", [(1, "+xxxxx+"), (1, "+xxxxx+"), (1, "+xx+xx+")])
+  expect broken_in([brief_recovery, brief_recovery]) == ""
+
+  first = service("", [(1, "+xxxxx+"), (1, "+xxxxx+")])
+  then = service("", [(1, "++++xx+"), (1, "++++xx+")])
+  expect broken_in([first, then]) == ""
+}
+
+test "a probe that's silent between two outages isn't broken" {
+  both = service("", [(1, "xx.....xx"), (1, "xx+++++xx")])
+  expect broken_in([both, both]) == ""
+}
