@@ -19,3 +19,8 @@ pub fn Span.has(self, second: Second) -> Bool { @start <= second < @end }
 pub fn is_in_any(spans: [Span], second: Second) -> Bool {
   spans.get(spans.partition_point(each => each.end <= second)) is some(found) and found.has(second)
 }
+
+// Returns none if the duration is negative or has a fraction of a second.
+pub fn whole_seconds(duration: Duration) -> Length? {
+  if duration.micros() % 1_000_000 == 0 { Length.of(duration.seconds()) } else { none }
+}

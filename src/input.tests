@@ -1,0 +1,68 @@
+import ./sheet { Mistake }
+
+fn each_row(text: Str, columns: List<Text>, handle: fn(Sheet) fails Mistake) {
+  var rows = Sheet.new(columns)
+  for line in text.lines() {
+    if rows.add_line(line) { handle(rows) }
+  }
+
+  rows.finish()
+}
+
+fn load(checks: Str, results: Str) -> List<Service> {
+  var input = Input.new()
+  each_row(checks, check_columns, row => input.add_check(row))
+  each_row(results, result_columns, row => input.add_result(row))
+  input.into_services(5)
+}
+
+// Returns the mistake that these rows have, below good headers.
+fn mistake_in(checks: Str, results: Str = "") -> Text {
+  _ = load("probe,service,interval\n{checks}", "time,probe,service,result\n{results}") catch e {
+    return "{e.line}: {e.message}"
+  }
+
+  "none"
+}
+
+test "columns are found by name, and times are taken to the second in UTC" {
+  results = """
+    result,latency,service,probe,time
+    FAIL,,api, paris ,1970-01-01T01:01:00.9+01:00
+
+    pass,12,"api",paris,1970-01-01T00:00:00Z
+    """
+  [service] = load("service,interval,probe\napi,1m,paris", results) else panic("one service")
+  expect service.checks[0].series.fresh_for == 65
+  expect service.checks[0].series.results
+    == [Result { at: 0, outcome: :passed }, Result { at: 60, outcome: :failed }]
+}
+
+test "a header has to have every column" {
+  message: Text = "expected a header with the columns probe,service,interval"
+  expect load(each("", "probe,service", "a,api,1m"), "") fails Mistake { line: 1, message }
+}
+
+test "an interval is whole seconds, with a unit" {
+  expect mistake_in("a,api,{each("0s", "-1m", "1.5s", "60", "", "99999999y")}")
+    == "2: the interval has to be one or more whole seconds, such as 30s or 5m"
+}
+
+test "mistakes in the checks" {
+  expect mistake_in("a,api,1m\na,api,2m") == "3: the check of api by a is listed twice"
+  expect mistake_in(",api,1m") == "2: the probe needs a name, with no control characters"
+  expect mistake_in("a,\"x\ny\",1m") == "2: the service needs a name, with no control characters"
+  expect mistake_in("a,\"api,1m") == "2: a quote isn't closed"
+}
+
+test "mistakes in the results" {
+  checks = "a,api,1m"
+  expect mistake_in(checks, "2026-12-01T00:00:00,a,api,pass")
+    == "2: the time has to be like 2026-12-01T08:30:00Z, with Z or an offset"
+  expect mistake_in(checks, "2026-12-01T00:00:00Z,a,api,pa")
+    == "2: the result has to be pass or fail"
+  expect mistake_in(checks, "2026-12-01T00:00:00Z,a,web,pass") == `2: no check is listed for "web"`
+  expect mistake_in(checks, "2026-12-01T00:00:00Z,b,api,pass")
+    == `2: "b" isn't listed as checking api`
+  expect mistake_in(checks, "2026-12-01T00:00:00Z,a,api").starts_with("2: ")
+}
