@@ -18,6 +18,7 @@ data Options {
   from: Moment?,           // or the start of another period
   to: Moment?,             // and its end
   grace: Duration = 5s,    // how late a result may be
+  flap: Duration = 5m,     // the longest recovery that doesn't end an outage
 }
 
 Options is cli.Cli {
@@ -72,6 +73,7 @@ fn each_row(path: Path?, name: Str, columns: List<Text>, handle: fn(Sheet) fails
 fn run(options: Options) -> Text {
   period = reporting_period(options)
   grace = length_option("--grace", options.grace)
+  flap_window = length_option("--flap", options.flap)
 
   var gathered = Input.new()
   checks_name = options.checks.text()
@@ -81,7 +83,7 @@ fn run(options: Options) -> Text {
     each_row(file.path(), file.text(), input.result_columns, row => gathered.add_result(row))
   }
 
-  report.write(gathered.into_services(grace), period)
+  report.write(gathered.into_services(grace), period, flap_window)
 }
 
 fn complain(exit_code: u8, message: Str) -> u8 {

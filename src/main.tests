@@ -30,6 +30,13 @@ test "a report, in which a service with no results is unknown" with scenarios {
     api      40.33333%   80.66667%     121        58          121
     web       0.00000%  100.00000%       0         0          300
 
+    Broken probes: none
+
+    Outages of api:
+      #1 lasted 58s to 2m59s
+        began 2026-12-01 00:01:01 to 2026-12-01 00:02:03
+        ended 2026-12-01 00:03:01 to 2026-12-01 00:04:00
+
     """
   with_tool(() => {
     expect run_command("checks results {five_minutes}") == CommandResult { stdout: expected }
@@ -43,6 +50,15 @@ test "without grace, a result that's three seconds late confirms nothing" with s
     late = "{header}2026-12-01T00:00:00Z,paris,api,pass\n2026-12-01T00:01:03Z,paris,api,pass\n"
     expect run_command("checks - {five_minutes}", input: late).stdout.contains(" 64 ")
     expect run_command("checks - {five_minutes} --grace 0s", input: late).stdout.contains(" 2 ")
+  })
+}
+
+test "--flap says how long a recovery may be" with scenarios {
+  with_tool(() => {
+    again = "{header}2026-12-01T00:04:30Z,paris,api,fail\n"
+    command = "checks results - {five_minutes}"
+    expect run_command("{command} --flap 89s", input: again).stdout.contains("#1 lasted 2m28s")
+    expect run_command("{command} --flap 88s", input: again).stdout.contains("#2 lasted 1s")
   })
 }
 

@@ -1,28 +1,74 @@
 // Puts the steps together, and words what they find.
+import time
 import unicode
 import ./availability { Availability }
-import ./broken
+import ./broken { Breakdowns }
+import ./outages { Outage }
 import ./services { Service }
-import ./span { Second, Span }
+import ./span { Length, Second, Span }
 import ./timeline { Timeline, Totals }
 
-pub fn write(services: [Service], period: Span) -> Text {
+pub fn write(services: [Service], period: Span, flap_window: Length) -> Text {
   breakdowns = broken.find(services)
   var rows: List<List<Text>> = [["Service", "Worst", "Best", "Up (s)", "Down (s)", "Unknown (s)"]]
+  var outage_lists = List<Text>()
   for service in services {
     timeline = Timeline.new(broken.trusted(service, breakdowns), period)
     rows.push(summary_row(service.name, timeline.totals()))
+    found = outages.find(timeline, flap_window)
+    if not found.is_empty() { outage_lists.push(outage_list(service.name, found, period)) }
   }
 
-  heading = "Period: {time_range(period.start, period.end)} UTC ({period.length()} s)\n"
-  summary = unicode.format_table(rows, [:left, :right, :right, :right, :right, :right])
-  [heading, summary].join("\n")
+  var sections: List<Text> = [
+    "Period: {time_range(period.start, period.end)} UTC ({period.length()} s)\n",
+    unicode.format_table(rows, [:left, :right, :right, :right, :right, :right]),
+    breakdown_list(breakdowns, period),
+  ]
+  if outage_lists.is_empty() { sections.push("Outages: none\n") }
+  (sections + outage_lists).join("\n")
 }
 
 fn summary_row(name: Str, totals: Totals) -> List<Text> {
   Availability { worst, best } = Availability(totals)
   [name, "{worst}%", "{best}%", "{totals.up}", "{totals.down}", "{totals.unknown}"]
 }
+
+fn breakdown_list(breakdowns: Breakdowns, period: Span) -> Text {
+  var lines = ""
+  for probe, spans in breakdowns {
+    for each in spans.filter(one => one.overlaps(period)) {
+      lines.add("  {probe} failed everything from {time_range(each.start, each.end - 1)}\n")
+    }
+  }
+
+  if lines.is_empty() { "Broken probes: none\n" } else { "Broken probes:\n{lines}" }
+}
+
+fn outage_list(name: Str, found: [Outage], period: Span) -> Text {
+  var text = "Outages of {name}:\n"
+  for at, outage in found {
+    Outage { shortest, longest, down } = outage
+    text.add(
+      "  #{at + 1} lasted {length_text(shortest.length())} to {length_text(longest.length())}\n"
+    )
+    text.add("    began {time_range(longest.start, shortest.start)}\n")
+    text.add("    ended {time_range(shortest.end, longest.end)}\n")
+    if down < shortest.length() {
+      text.add("    joins flapping or gaps, and is known to be down for {length_text(down)}\n")
+    }
+
+    if at > 0 and found[at - 1].longest == longest {
+      text.add("    may be the same outage as #{at}\n")
+    }
+
+    if longest.start == period.start { text.add("    may have begun before the period\n") }
+    if longest.end == period.end { text.add("    may have gone on after the period\n") }
+  }
+
+  text
+}
+
+fn length_text(seconds: Length) -> Text { time.format_duration(Duration.from_seconds(seconds)) }
 
 fn time_range(first: Second, last: Second) -> Text { "{time_text(first)} to {time_text(last)}" }
 

@@ -13,6 +13,8 @@ pub fn Span.length(self) -> Length { @end - @start }
 
 pub fn Span.covers(self, other: Span) -> Bool { @start <= other.start and other.end <= @end }
 
+pub fn Span.overlaps(self, other: Span) -> Bool { @start < other.end and other.start < @end }
+
 pub fn Span.has(self, second: Second) -> Bool { @start <= second < @end }
 
 // The spans have to be in order.

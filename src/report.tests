@@ -1,0 +1,52 @@
+import ./services { Check }
+import ./sketch { sketch }
+
+// Each probe checks every second.
+fn service(name: Str, drawings: [Str]) -> Service {
+  var checks = List<Check>()
+  for at, drawing in drawings {
+    checks.push(Check { probe: "p{at + 1}", series: sketch(1, drawing) })
+  }
+
+  Service { name, checks }
+}
+
+test "two broken probes of three declare no outage, and are listed if they touch the period" {
+  api = service("api", ["xx+xxx++", "++++xxxx", "++++++++"])
+  web = service("web", ["xx+xxx++", "++++xxxx", "++++++++"])
+  expect write([api, web], Span { start: 2, end: 7 }, 0) == """
+    Period: 1970-01-01 00:00:02 to 1970-01-01 00:00:07 UTC (5 s)
+
+    Service       Worst        Best  Up (s)  Down (s)  Unknown (s)
+    api      100.00000%  100.00000%       5         0            0
+    web      100.00000%  100.00000%       5         0            0
+
+    Broken probes:
+      p1 failed everything from 1970-01-01 00:00:03 to 1970-01-01 00:00:05
+      p2 failed everything from 1970-01-01 00:00:04 to 1970-01-01 00:00:07
+
+    Outages: none
+
+    """
+}
+
+test "an outage says when it flapped, may be another, or reaches an edge of the period" {
+  expect write([service("api", [".x+x...x+++x"])], Span { start: 0, end: 12 }, 2).ends_with("""
+    Outages of api:
+      #1 lasted 3s to 8s
+        began 1970-01-01 00:00:00 to 1970-01-01 00:00:01
+        ended 1970-01-01 00:00:04 to 1970-01-01 00:00:08
+        joins flapping or gaps, and is known to be down for 2s
+        may have begun before the period
+      #2 lasted 1s to 8s
+        began 1970-01-01 00:00:00 to 1970-01-01 00:00:07
+        ended 1970-01-01 00:00:08 to 1970-01-01 00:00:08
+        may be the same outage as #1
+        may have begun before the period
+      #3 lasted 1s to 1s
+        began 1970-01-01 00:00:11 to 1970-01-01 00:00:11
+        ended 1970-01-01 00:00:12 to 1970-01-01 00:00:12
+        may have gone on after the period
+
+    """)
+}
