@@ -33,7 +33,7 @@ test "a report, in which a service with no results is unknown" with scenarios {
     Broken probes: none
 
     Outages of api:
-      #1 lasted 58s to 2m59s
+      #1 lasted 58s to 2m59s, with 58s counted as down
         began 2026-12-01 00:01:01 to 2026-12-01 00:02:03
         ended 2026-12-01 00:03:01 to 2026-12-01 00:04:00
 

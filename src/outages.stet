@@ -14,8 +14,8 @@ table is_down(state: State, case: Case) -> Bool {
   _        | _      => false
 }
 
-// `down` leaves out the recoveries inside the span.
-data Episode { span: Span, down: Length }
+// `down` leaves out the recoveries inside the span. It has flapped if any second inside was up.
+data Episode { span: Span, down: Length, has_flapped: Bool = false }
 
 spec fn are_apart(episodes: [Episode], flap_window: Int) -> Bool {
   every i in 0..episodes.size {
@@ -35,7 +35,7 @@ fn episodes(timeline: Timeline, case: Case, flap_window: Length) -> List<Episode
     result.sum(each => each.down) == total(timeline.stretches, :down)
   }
 
-  var found = List<Episode>()
+  var found = List<Episode>(), has_recovered = false
   for at, stretch in timeline.stretches {
     invariant are_apart(found, flap_window)
     invariant every each in found {
@@ -52,20 +52,25 @@ fn episodes(timeline: Timeline, case: Case, flap_window: Length) -> List<Episode
       found.sum(each => each.down) == total(timeline.stretches[..at], :down)
     }
 
+    if stretch.state is :up { has_recovered = true }
     if not is_down(stretch.state, case) { continue }
     if edit found.last() is some(last) and stretch.span.start - last.span.end <= flap_window {
       last.span.end = stretch.span.end
       last.down += stretch.span.length()
+      if has_recovered { last.has_flapped = true }
     } else {
       found.push(Episode { span: stretch.span, down: stretch.span.length() })
     }
+
+    has_recovered = false
   }
 
   found
 }
 
 // Outages that may be one and the same have the same `longest`.
-pub data Outage { shortest: Span, longest: Span, down: Length } where longest.covers(shortest)
+pub data Outage { shortest: Span, longest: Span, down: Length, has_flapped: Bool }
+  where longest.covers(shortest)
 
 // A recovery that lasts no longer than `flap_window` doesn't end an outage.
 pub fn find(timeline: Timeline, flap_window: Length) -> List<Outage> {
@@ -88,6 +93,7 @@ pub fn find(timeline: Timeline, flap_window: Length) -> List<Outage> {
   widest = episodes(timeline, :worst, flap_window)
   episodes(timeline, :best, flap_window).map(episode => {
     around = widest.partition_point(each => each.span.end <= episode.span.start)
-    Outage { shortest: episode.span, longest: widest[around].span, down: episode.down }
+    Episode { span: shortest, down, has_flapped } = episode
+    Outage { shortest, longest: widest[around].span, down, has_flapped }
   })
 }

@@ -5,11 +5,17 @@ fn outages_in(drawing: Str, flap_window: Length) -> List<Outage> {
   find(Timeline.new([sketch(1, drawing)], Span { start: 0, end: drawing.size }), flap_window)
 }
 
-fn outage(shortest: (Int, Int), longest: (Int, Int), down: Length) -> Outage {
+fn outage(
+  shortest: (Int, Int),
+  longest: (Int, Int),
+  down: Length,
+  has_flapped: Bool = false,
+) -> Outage {
   Outage {
     shortest: Span { start: shortest.0, end: shortest.1 },
     longest: Span { start: longest.0, end: longest.1 },
     down,
+    has_flapped,
   }
 }
 
@@ -20,8 +26,12 @@ test "the unknown seconds around an outage are its bounds" {
 test "unknown seconds alone aren't an outage" { expect outages_in("+???+", 5).is_empty() }
 
 test "a recovery is joined up to the flap window, and no further" {
-  expect outages_in("+x++x+", 2) == [outage((1, 5), (1, 5), 2)]
+  expect outages_in("+x++x+", 2) == [outage((1, 5), (1, 5), 2, has_flapped: true)]
   expect outages_in("+x++x+", 1) == [outage((1, 2), (1, 2), 1), outage((4, 5), (4, 5), 1)]
+}
+
+test "a short silence inside an outage isn't flapping" {
+  expect outages_in("+x??x+", 2) == [outage((1, 5), (1, 5), 2)]
 }
 
 test "outages on both sides of a long silence may be one" {
@@ -64,6 +74,7 @@ test "the bounds hold whatever happened in the unknown seconds, and are tight" (
     inside = found.shortest.start
     actual = episode_around(seconds.map(each => each.was_down), inside, flap_window)
     expect found.longest.covers(actual) and actual.covers(found.shortest)
+    expect found.has_flapped == seconds[inside..found.shortest.end].has(:up)
     expect found.shortest == episode_around(seconds.map(each => each == :down), inside, flap_window)
     expect found.longest == episode_around(seconds.map(each => each != :up), inside, flap_window)
   }

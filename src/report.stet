@@ -47,14 +47,13 @@ fn breakdown_list(breakdowns: Breakdowns, period: Span) -> Text {
 fn outage_list(name: Str, found: [Outage], period: Span) -> Text {
   var text = "Outages of {name}:\n"
   for at, outage in found {
-    Outage { shortest, longest, down } = outage
-    text.add(
-      "  #{at + 1} lasted {length_text(shortest.length())} to {length_text(longest.length())}\n"
-    )
+    Outage { shortest, longest, down, has_flapped } = outage
+    lengths = "{length_text(shortest.length())} to {length_text(longest.length())}"
+    text.add("  #{at + 1} lasted {lengths}, with {length_text(down)} counted as down\n")
     text.add("    began {time_range(longest.start, shortest.start)}\n")
     text.add("    ended {time_range(shortest.end, longest.end)}\n")
-    if down < shortest.length() {
-      text.add("    joins flapping or gaps, and is known to be down for {length_text(down)}\n")
+    if has_flapped {
+      text.add("    flapped, and the lengths include its recoveries\n")
     }
 
     if at > 0 and found[at - 1].longest == longest {

@@ -33,17 +33,17 @@ test "two broken probes of three declare no outage, and are listed if they touch
 test "an outage says when it flapped, may be another, or reaches an edge of the period" {
   expect write([service("api", [".x+x...x+++x"])], Span { start: 0, end: 12 }, 2).ends_with("""
     Outages of api:
-      #1 lasted 3s to 8s
+      #1 lasted 3s to 8s, with 2s counted as down
         began 1970-01-01 00:00:00 to 1970-01-01 00:00:01
         ended 1970-01-01 00:00:04 to 1970-01-01 00:00:08
-        joins flapping or gaps, and is known to be down for 2s
+        flapped, and the lengths include its recoveries
         may have begun before the period
-      #2 lasted 1s to 8s
+      #2 lasted 1s to 8s, with 1s counted as down
         began 1970-01-01 00:00:00 to 1970-01-01 00:00:07
         ended 1970-01-01 00:00:08 to 1970-01-01 00:00:08
         may be the same outage as #1
         may have begun before the period
-      #3 lasted 1s to 1s
+      #3 lasted 1s to 1s, with 1s counted as down
         began 1970-01-01 00:00:11 to 1970-01-01 00:00:11
         ended 1970-01-01 00:00:12 to 1970-01-01 00:00:12
         may have gone on after the period

@@ -1,0 +1,205 @@
+// Checks the whole analysis in two ways: against a slow model of the rules in README.md, and
+// against what really happened in a world that the test makes up.
+import random
+import ./broken
+import ./outages
+import ./series { Result, Series }
+import ./services { Check, Service }
+import ./span { Span }
+import ./timeline { Timeline }
+import ./vote { State }
+
+fn states_of(line: Timeline) -> List<State> {
+  line.stretches.flat_map(each => List.filled(each.span.length(), each.state))
+}
+
+// ## The model
+
+const probe_count = 3
+const service_count = 3
+const seconds = 14
+
+data Row { probe: Int, service: Int, at: Int, passed: Bool }
+
+// There's at most one row for a probe, a service and a second, and rows are in time order.
+data Model { rows: List<Row>, intervals: List<Int> }
+
+fn Model.interval(self, probe: Int, service: Int) -> Int {
+  @intervals[probe * service_count + service]
+}
+
+fn Model.latest(self, probe: Int, service: Int, at: Int) -> Row? {
+  row = try @rows.last_where(
+    each => each.probe == probe and each.service == service and each.at <= at
+  )
+  if at - row.at < @interval(probe, service) { row } else { none }
+}
+
+fn Model.next(self, probe: Int, service: Int, at: Int) -> Row? {
+  row = try @rows.first_where(
+    each => each.probe == probe and each.service == service and each.at >= at
+  )
+  interval = @interval(probe, service)
+  if @latest(probe, service, at) is some(before) and row.at - before.at > interval { return none }
+  if row.at - at < interval { row } else { none }
+}
+
+// Whether the probe passes nothing from one second to another, and never goes silent.
+fn Model.is_unbroken_run(self, probe: Int, first: Int, last: Int) -> Bool {
+  own = @rows.filter(row => row.probe == probe and first <= row.at <= last)
+  if own.any(row => row.passed) or not own.any(row => row.at == first) { return false }
+  own.any(row => row.at == last) and own.all(row => {
+    row.at == first or own.any(before => 0 < row.at - before.at <= @interval(probe, before.service))
+  })
+}
+
+fn Model.is_discounted(self, row: Row) -> Bool {
+  var first = row.at, last = row.at
+  if not @is_unbroken_run(row.probe, first, last) { return false }
+  for at in reverse 0..row.at {
+    if @is_unbroken_run(row.probe, at, last) { first = at }
+  }
+
+  for at in row.at..seconds {
+    if @is_unbroken_run(row.probe, first, at) { last = at }
+  }
+
+  var failed_services = 0, is_contradicted = false
+  for service in 0..service_count {
+    if @latest(row.probe, service, last) is some(latest) and latest.passed { return false }
+    during = @rows.filter(each => each.service == service and first <= each.at <= last)
+    times = during.filter(each => each.probe == row.probe).map(each => each.at)
+    if times.is_empty() { continue }
+    failed_services += 1
+    for other in 0..probe_count {
+      theirs =
+        during.filter(each => each.probe == other and times[0] <= each.at <= times[times.size - 1])
+      if theirs.count(each => each.passed) > theirs.count(each => not each.passed) {
+        is_contradicted = true
+      }
+    }
+  }
+
+  failed_services >= 2 and is_contradicted
+}
+
+fn Model.state(self, service: Int, at: Int) -> State {
+  var lead = 0, next_lead = 0, failing = 0, fails_now = false
+  for probe in 0..probe_count {
+    if @latest(probe, service, at) is some(row) {
+      lead += if row.passed { 1 } else { -1 }
+      if not row.passed { failing += 1 }
+      if not row.passed and row.at == at { fails_now = true }
+    }
+
+    if @next(probe, service, at) is some(row) {
+      next_lead += if row.passed { 1 } else { -1 }
+    }
+  }
+
+  if lead > 0 and next_lead > 0 { return :up }
+  if lead < 0 and (next_lead < 0 or (fails_now and failing >= 2)) { return :down }
+  :unknown
+}
+
+// Each probe fails at a rate of its own, so that some are healthy and some fail everything.
+fn random_model(seed: u64) -> Model {
+  var rng = random.new(seed), rows = List<Row>()
+  failure_rates = List.filled_by(probe_count, _ => [0, 0, 1, 3, 7, 10][rng.below(6)])
+  for at in 0..seconds {
+    for probe in 0..probe_count {
+      for service in 0..service_count {
+        if rng.below(3) > 0 { continue }
+        rows.push(Row { probe, service, at, passed: rng.below(10) >= failure_rates[probe] })
+      }
+    }
+  }
+
+  Model { rows, intervals: List.filled_by(probe_count * service_count, _ => 1 + rng.below(5)) }
+}
+
+fn Model.evidence(self, service: Int) -> Service {
+  checks = List.filled_by(probe_count, probe => {
+    results = @rows.reversed()
+      .filter(row => row.probe == probe and row.service == service)
+      .map(row => Result { at: row.at, outcome: if row.passed { :passed } else { :failed } })
+    Check { probe: "{probe}", series: Series.new(@interval(probe, service), 0, results) }
+  })
+
+  Service { name: "{service}", checks }
+}
+
+test "every second's state matches the model" {
+  var worlds_with_discounts = 0
+  for seed in 0..400 {
+    model = random_model(u64(seed))
+    trusted = Model { ..model, rows: model.rows.filter(row => not model.is_discounted(row)) }
+    if trusted.rows.size < model.rows.size { worlds_with_discounts += 1 }
+    all = List.filled_by(service_count, service => model.evidence(service))
+    for at, service in all {
+      line =
+        Timeline.new(broken.trusted(service, broken.find(all)), Span { start: 0, end: seconds })
+      expect (seed, states_of(line))
+        == (seed, List.filled_by(seconds, second => trusted.state(at, second)))
+    }
+  }
+
+  expect 100 < worlds_with_discounts < 350  // Both kinds of world get a fair trial.
+}
+
+// ## What really happened
+
+type Interval = Int where 1 <= it <= 6
+type Offset = Int where 0 <= it <= 5
+
+// No outage or recovery is short enough to fit between two checks.
+type Lasting = Int where 7 <= it <= 20
+
+data Probe { interval: Interval, offset: Offset }
+
+fn Probe.check(self, name: Str, is_passing: [Bool]) -> Check {
+  var results = List<Result>()
+  for at, passes in is_passing {
+    if (at + @offset) % @interval != 0 { continue }
+    results.push(Result { at, outcome: if passes { :passed } else { :failed } })
+  }
+
+  Check { probe: name, series: Series.new(@interval, 0, results) }
+}
+
+test "the truth is within the bounds, however many probes are broken throughout" (
+  changes: [(Lasting, Lasting); 3],
+  working: Probe,
+  others: [(Probe, Bool); 3],
+) {
+  var is_up = List<Bool>(), true_outages = List<Span>()
+  for (up_for, down_for) in changes {
+    is_up.grow_by(up_for, true)
+    true_outages.push(Span { start: is_up.size, end: is_up.size + down_for })
+    is_up.grow_by(down_for, false)
+  }
+
+  is_up.grow_by(7, true)
+
+  always_up = List.filled(is_up.size, true)
+  never_up = List.filled(is_up.size, false)
+  all = [is_up, always_up].map(truth => {
+    var checks: List<Check> = [working.check("working", truth)]
+    for at, (probe, is_broken) in others {
+      checks.push(probe.check("{at}", if is_broken { never_up } else { truth }))
+    }
+
+    Service { name: "", checks }
+  })
+
+  line = Timeline.new(broken.trusted(all[0], broken.find(all)), Span { start: 0, end: is_up.size })
+  for second, state in states_of(line) {
+    expect state != if is_up[second] { :down } else { :up }
+  }
+
+  found = outages.find(line, 0)
+  for truth in true_outages { expect found.any(outage => truth.covers(outage.shortest)) }
+  for outage in found {
+    expect true_outages.any(truth => truth.covers(outage.shortest) and outage.longest.covers(truth))
+  }
+}
