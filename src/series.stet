@@ -17,9 +17,24 @@ pub fn Series.new(interval: Length, grace: Length, take results: List<Result>) -
   require interval >= 1
   claim result.fresh_for == interval + grace
 
+  // No result is made up, and no second loses its evidence.
+  claim every one in result.results { (old results).has(one) }
+  claim every given in old results {
+    any one in result.results { one.at == given.at }
+  }
+
   results.sort_by_int(each => each.at * 2 + if each.outcome is :failed { 0 } else { 1 })
+  prove every i in 0..results.size {
+    every j in 0..i { results[j].at <= results[i].at }
+  }
+
   var kept = List<Result>()
-  for each in results {
+  for index, each in results {
+    invariant every i in 0..index {
+      any one in kept { one.at == results[i].at }
+    }
+
+    invariant every one in kept { results[..index].has(one) }
     invariant every i in 0..kept.size {
       every j in 0..i { kept[j].at < kept[i].at }
     }
