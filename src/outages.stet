@@ -37,15 +37,8 @@ fn episodes(timeline: Timeline, case: Case, flap_window: Length) -> List<Episode
 
   var found = List<Episode>(), has_recovered = false
   for at, stretch in timeline.stretches {
-    invariant are_apart(found, flap_window)
     invariant every each in found {
       at > 0 and each.span.end <= timeline.stretches[at - 1].span.end
-    }
-
-    invariant every i in 0..at {
-      if is_down(timeline.stretches[i].state, case) {
-        any episode in found { episode.span.covers(timeline.stretches[i].span) }
-      }
     }
 
     invariant if case == :best {

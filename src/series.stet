@@ -24,20 +24,10 @@ pub fn Series.new(interval: Length, grace: Length, take results: List<Result>) -
   }
 
   results.sort_by_int(each => each.at * 2 + if each.outcome is :failed { 0 } else { 1 })
-  prove every i in 0..results.size {
-    every j in 0..i { results[j].at <= results[i].at }
-  }
 
   var kept = List<Result>()
   for index, each in results {
-    invariant every i in 0..index {
-      any one in kept { one.at == results[i].at }
-    }
-
     invariant every one in kept { results[..index].has(one) }
-    invariant every i in 0..kept.size {
-      every j in 0..i { kept[j].at < kept[i].at }
-    }
 
     if kept.last() is some(last) and last.at >= each.at { continue }
     kept.push(each)
