@@ -26,7 +26,9 @@ Options is cli.Cli {
   results as "RESULTS",
   month as "--month YYYY-MM",
   from as "--from TIME",
-  to as "--to TIME"
+  to as "--to TIME",
+  grace as "--grace LENGTH",
+  flap as "--flap LENGTH"
 }
 
 type Failure = bad_usage(Text) | bad_input(Text) | unreadable(Text)
