@@ -14,3 +14,11 @@
 4. Every down second is in exactly one outage, and rapid flapping is one outage.
 5. Whatever happened in the unknown seconds, each outage's start, end and length, and the availability, lie within the printed bounds.
 6. A probe is only discounted while it fails everything and another probe passes, so an outage of every service is still an outage.
+
+## Other rules
+- A result's time is rounded down to the second. If a probe both passes and fails a service in one second, the failure counts. Repeated rows count once.
+- A mistake in a row stops the run, and no report is printed. That includes a result for a check that isn't listed.
+- Names are compared exactly, apart from the spaces around them. Services are reported in the order that the checks file first names them.
+- A listed service with no results is unknown for the whole period.
+- An outage is cut off at the period's edges, and says so if its bounds reach one. A broken probe's span is printed whole, if it overlaps the period.
+- Two outages that unknown seconds could join are listed separately, with the same outer bounds and a note. So the longest lengths can add up to more than the worst downtime.
