@@ -4,6 +4,7 @@
 - **Where do the intervals come from?** The team lists them in a file. Guessing them from the results would let a probe that rarely reports vouch for long silences.
 - **Can a probe that checks one service be "failing everything"?** Here it can't, since that looks just like an outage. It can only be outvoted.
 - **What if most probes fail everything while one passes?** They are discounted, and the one is believed. An outage that only one location escapes therefore shows under broken probes, and not as downtime.
+- **Is a broken probe still broken while nobody else passes?** No, by rule 6. If the probes that contradicted it go silent, its failures count again, and can make an outage. Calling those seconds unknown would be kinder to the figure, but could hide a real outage.
 - **Is a silent probe part of the majority?** No. Only fresh results vote, so a probe that is left alone decides alone.
 - **Are the recoveries inside a flapping episode downtime?** They count toward the episode's length, but not against availability. Some contracts count them.
 
@@ -20,5 +21,5 @@
 - A mistake in a row stops the run, and no report is printed. That includes a result for a check that isn't listed.
 - Names are compared exactly, apart from the spaces around them. Services are reported in the order that the checks file first names them.
 - A listed service with no results is unknown for the whole period.
-- An outage is cut off at the period's edges, and says so if its bounds reach one. A broken probe's span is printed whole, if it overlaps the period.
+- An outage is cut off at the period's edges, and says so if its bounds reach one. A broken probe's span is printed whole, if it overlaps the period. A run of failures is printed as several spans if the probe was believed for part of it.
 - Two outages that unknown seconds could join are listed separately, with the same outer bounds and a note. So the longest lengths can add up to more than the worst downtime.

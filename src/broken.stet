@@ -1,7 +1,7 @@
 // Finds when probes were broken, and takes those failures out of the vote.
 import ./series { Result, Series }
 import ./services { Service }
-import ./span { Span }
+import ./span { Second, Span }
 
 // One of the suspected probe's checks, with the service that it checks.
 data OwnCheck { service: read Service, series: read Series }
@@ -60,21 +60,17 @@ fn is_failing_everything(own: [OwnCheck], streak: Span) -> Bool {
     and own.count(check => not check.series.during(streak).is_empty()) >= 2
 }
 
-// Whether another probe mostly passed the service between this one's first and last failures of it.
+// Whether `other` mostly passed a service between this probe's first and last failures of it.
 // An earlier pass that's still fresh isn't enough, or the quickest probes would be blamed for
 // every real outage. Nor is one pass among failures, which may be a moment's recovery.
-fn is_contradicted(check: OwnCheck, probe: Str, streak: Span) -> Bool {
+fn contradicts(other: Series, own: Series, streak: Span) -> Bool {
   claim if result {
-    any other in check.service.checks {
-      other.probe != probe
-        and any each in other.series.results { each.outcome == :passed and streak.has(each.at) }
-    }
+    any each in other.results { each.outcome == :passed and streak.has(each.at) }
   }
 
-  failures = check.series.during(streak)
+  failures = own.during(streak)
   first = failures.first() else return false
-  failing = Span { start: first.at, end: failures[failures.size - 1].at + 1 }
-  check.service.checks.any(other => other.probe != probe and mostly_passed(other.series, failing))
+  mostly_passed(other, Span { start: first.at, end: failures[failures.size - 1].at + 1 })
 }
 
 fn mostly_passed(series: Series, window: Span) -> Bool {
@@ -86,12 +82,60 @@ fn mostly_passed(series: Series, window: Span) -> Bool {
   results.count(each => each.outcome is :passed) * 2 > results.size
 }
 
+// Returns the other probes' checks that contradict the streak.
+fn witnesses_of(own: [OwnCheck], probe: Str, streak: Span) -> List<read Series> {
+  var witnesses = List<read Series>()
+  for check in own {
+    for other in check.service.checks {
+      if other.probe != probe and contradicts(other.series, check.series, streak) {
+        witnesses.push(other.series)
+      }
+    }
+  }
+
+  witnesses
+}
+
+// Returns the seconds in which the probe reported during the streak, in order.
+fn seconds_of(own: [OwnCheck], streak: Span) -> List<Second> {
+  var seconds = List<Second>()
+  for check in own {
+    for each in check.series.during(streak) { seconds.push(each.at) }
+  }
+
+  seconds.sort_by_int(second => second)
+  seconds.dedup()
+  seconds
+}
+
+// Joins the seconds at which a witness has a fresh pass into spans, and leaves out the others. If
+// the witnesses fail too, or are silent, the probe may be right.
+fn witnessed_spans(seconds: [Second], witnesses: [read Series]) -> List<Span> {
+  var spans = List<Span>(), is_open = false
+  for second in seconds {
+    is_witnessed = witnesses.any(witness => witness.reading(second).latest == :passed)
+    if is_witnessed and is_open {
+      spans[spans.size - 1].end = second + 1
+    } else if is_witnessed {
+      spans.push(Span { start: second, end: second + 1 })
+    }
+
+    is_open = is_witnessed
+  }
+
+  spans
+}
+
 // Returns when this probe was broken, in order. Each span runs from a failure to a failure.
 fn broken_spans(services: [Service], probe: Str) -> List<Span> {
   own = own_checks(services, probe)
-  failing_streaks(own).filter(streak => {
-    is_failing_everything(own, streak) and own.any(check => is_contradicted(check, probe, streak))
-  })
+  var spans = List<Span>()
+  for streak in failing_streaks(own) {
+    if not is_failing_everything(own, streak) { continue }
+    spans.append(witnessed_spans(seconds_of(own, streak), witnesses_of(own, probe, streak)))
+  }
+
+  spans
 }
 
 // When each probe was broken, by its name.

@@ -62,3 +62,35 @@ test "a probe that's silent between two outages isn't broken" {
   both = service("", [(1, "xx.....xx"), (1, "xx+++++xx")])
   expect broken_in([both, both]) == ""
 }
+
+test "two probes that contradict each other are believed while both fail" {
+  both = service("", [(1, "+xxxxx++++"), (1, "++++xxxxx+")])
+  expect broken_in([both, both]) == "a 1..4, b 6..9"
+}
+
+test "a pass of some other service, or from before the streak, doesn't hide that outage" {
+  both = service("", [(1, "+xxxxx++++"), (1, "++++xxxxx+"), (10, "+.........+")])
+  elsewhere = service("", [(1, ""), (1, ""), (1, "++++++++++")])
+  expect broken_in([both, both, elsewhere]) == "a 1..4, b 6..9"
+}
+
+test "a broken probe is believed while its witness fails everything too, or is silent" {
+  both = service("", [(1, "xxxxxxxx"), (1, each("+++xx+++", "+++..+++"))])
+  expect broken_in([both, both]) == "a 0..3, a 5..8"
+}
+
+test "a broken probe stays broken through an outage of one service" {
+  api = service("api", [(1, "xxxxxxxx"), (1, "+++xx+++")])
+  web = service("web", [(1, "xxxxxxxx"), (1, "++++++++")])
+  expect broken_in([api, web]) == "a 0..8"
+}
+
+test "witnesses can take turns" {
+  both = service("", [(1, "xxxxxx"), (1, "+++..."), (1, "...+++")])
+  expect broken_in([both, both]) == "a 0..6"
+}
+
+test "failing probes are believed until another has passed" {
+  both = service("", [(1, "xxxxx"), (1, "xxxxx"), (2, ".+.+.")])
+  expect broken_in([both, both]) == "a 1..5, b 1..5"
+}

@@ -122,3 +122,50 @@ test "a reader that goes away ends the tool with 141" with scenarios {
     expect process.wait_for_exit(1m) == 141
   })
 }
+
+// Writes a result for each minute, where `+` is a pass and `x` a failure.
+fn each_minute(probe: Str, service: Str, drawing: Str) -> Text {
+  var rows = ""
+  for minute, mark in drawing.bytes {
+    outcome = if mark == '+' { "pass" } else { "fail" }
+    rows.add("2026-12-01T00:{minute.zero_pad(2)}:00Z,{probe},{service},{outcome}\n")
+  }
+
+  rows
+}
+
+test "an outage of everything is reported, though each probe is broken beside it" with scenarios {
+  var listed = "probe,service,interval\n", rows = copy header
+  for service in ["api", "web"] {
+    listed.add("a,{service},1m\nb,{service},1m\n")
+    rows.add(each_minute("a", service, "+xxxxx++++") + each_minute("b", service, "++++xxxxx+"))
+  }
+
+  outage = """
+      #1 lasted 1m1s to 3m9s, with 1m1s counted as down
+        began 2026-12-01 00:02:56 to 2026-12-01 00:04:00
+        ended 2026-12-01 00:05:01 to 2026-12-01 00:06:05
+    """
+  with_tool(() => {
+    scenarios.write_file("pair", listed)
+    run = run_command("pair - --from 2026-12-01T00:00:00Z --to 2026-12-01T00:09:00Z", input: rows)
+    expect run.stdout == """
+      Period: 2026-12-01 00:00:00 to 2026-12-01 00:09:00 UTC (540 s)
+
+      Service      Worst       Best  Up (s)  Down (s)  Unknown (s)
+      api      65.00000%  88.70371%     351        61          128
+      web      65.00000%  88.70371%     351        61          128
+
+      Broken probes:
+        a failed everything from 2026-12-01 00:01:00 to 2026-12-01 00:03:00
+        b failed everything from 2026-12-01 00:06:00 to 2026-12-01 00:08:00
+
+      Outages of api:
+      {outage}
+
+      Outages of web:
+      {outage}
+
+      """
+  })
+}

@@ -74,7 +74,8 @@ fn Model.is_discounted(self, row: Row) -> Bool {
     for other in 0..probe_count {
       theirs =
         during.filter(each => each.probe == other and times[0] <= each.at <= times[times.size - 1])
-      if theirs.count(each => each.passed) > theirs.count(each => not each.passed) {
+      is_passing = @latest(other, service, row.at) is some(latest) and latest.passed
+      if is_passing and theirs.count(each => each.passed) > theirs.count(each => not each.passed) {
         is_contradicted = true
       }
     }
@@ -155,6 +156,8 @@ type Offset = Int where 0 <= it <= 5
 // No outage or recovery is short enough to fit between two checks.
 type Lasting = Int where 7 <= it <= 20
 
+const lead_in = 12  // Time for every probe to report, and for that result to go stale.
+
 data Probe { interval: Interval, offset: Offset }
 
 fn Probe.check(self, name: Str, is_passing: [Bool]) -> Check {
@@ -172,7 +175,7 @@ test "the truth is within the bounds, however many probes are broken throughout"
   working: Probe,
   others: [(Probe, Bool); 3],
 ) {
-  var is_up = List<Bool>(), true_outages = List<Span>()
+  var is_up = List.filled(lead_in, true), true_outages = List<Span>()
   for (up_for, down_for) in changes {
     is_up.grow_by(up_for, true)
     true_outages.push(Span { start: is_up.size, end: is_up.size + down_for })
@@ -192,9 +195,14 @@ test "the truth is within the bounds, however many probes are broken throughout"
     Service { name: "", checks }
   })
 
-  line = Timeline.new(broken.trusted(all[0], broken.find(all)), Span { start: 0, end: is_up.size })
-  for second, state in states_of(line) {
-    expect state != if is_up[second] { :down } else { :up }
+  // A failure that comes before anyone has passed can't be discounted, and votes until it's stale.
+  first_pass = all[0].checks[0].series.results[0].at
+  has_early_failure =
+    all[0].checks.any(check => check.series.reading(first_pass - 1).latest == :failed)
+  start = if has_early_failure { lead_in } else { 0 }
+  line = Timeline.new(broken.trusted(all[0], broken.find(all)), Span { start, end: is_up.size })
+  for elapsed, state in states_of(line) {
+    expect state != if is_up[start + elapsed] { :down } else { :up }
   }
 
   found = outages.find(line, 0)
