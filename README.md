@@ -38,7 +38,7 @@ The exit code is 0 for a report, 1 for a mistake in a file, 2 for a wrong option
 
 ## How it decides
 1. **Freshness.** A result is fresh for its check's interval plus `--grace` (5s by default).
-2. **Broken probes.** Take a whole run in which a probe passed nothing and was never silent. It was *failing everything* if it failed at least two services and had no fresh pass left by the end. A *witness* is another probe that mostly passed one of those services between the first and last failures of it. A failure in that run is discounted if, in its second, a witness has a fresh pass of that witness's service. So while the witnesses fail too, or are silent, the probe is believed.
+2. **Broken probes.** Take a whole run in which a probe passed nothing and was never silent. It was *failing everything* if it failed at least two services and had no fresh pass left by the end. A *witness* is another probe that mostly passed one of those services between the first and last failures of it. A failure in that run is discounted if, in its second, a witness has a fresh pass of that witness's service. So while the witnesses fail too, or are silent, the probe is believed. A discounted failure has no vote, but still ends the result before it.
 3. **The vote.** Each second has two votes: among the probes' latest fresh results, and among their next results, if those are as near and on time. The second is *up* if most pass in both, and *down* if most fail in both. It's also down if a probe fails in that very second, and the latest results of at least two, and of a majority, are failures. Anything else is *unknown*: a tie, a silence, or the time between a pass and a failure.
 4. **Outages.** Down seconds that are at most `--flap` apart (5m by default) are one outage. Its shortest length supposes that every unknown second was up, and its longest that every one was down.
 5. **Availability.** The worst counts only the up seconds, and the best counts the unknown ones too.
@@ -51,7 +51,7 @@ The bounds take the trusted probes at their word. They can't allow for an outage
 - A second is only up if a probe has a fresh pass.
 - Every down second is in an outage and is counted once, and no two outages' shortest spans are within `--flap` of each other.
 - The worst and best percentages are the exact shares, rounded outward in the last place. The worst is 100% only if every second was up.
-- Discounting a probe never drops a pass, or a failure outside the spans that it's given. Finding those spans is only tested.
+- Discounting a probe never changes a pass, or a failure outside the spans that it's given. Finding those spans is only tested.
 
 That an outage's longest span contains its shortest is checked on every run.
 

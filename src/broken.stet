@@ -33,7 +33,7 @@ fn failing_streaks(own: [OwnCheck]) -> List<Span> {
   var streaks = List<Span>()
   var open_until: Int? = none  // When the current streak's results will all be stale.
   for together in events.chunks_by(event => event.result.at) {
-    if together.any(event => event.result.outcome is :passed) {
+    if together.any(event => event.result.outcome is not :failed) {
       open_until = none
       continue
     }

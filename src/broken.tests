@@ -1,5 +1,6 @@
 import ./services { Check }
 import ./sketch { sketch }
+import ./timeline
 
 // The probes are named a, b and c, and each has an interval and a drawing.
 fn service(name: Str, probes: [(Int, Str)]) -> Service {
@@ -24,7 +25,7 @@ test "a probe that fails everything while another passes loses just those failur
   api = service("api", [(2, "x.+.x.x.x.+"), (2, "+.+.+.+.+.+")])
   web = service("web", [(2, ".+.+.x.x.+."), (2, ".+.+.+.+.+.")])
   expect broken_in([api, web]) == "a 4..9"
-  expect trusted(api, find([api, web]))[0].results == sketch(2, "x.+.......+").results
+  expect trusted(api, find([api, web]))[0].results == sketch(2, "x.+.-.-.-.+").results
 }
 
 test "two probes can be broken at once" {
@@ -93,4 +94,12 @@ test "witnesses can take turns" {
 test "failing probes are believed until another has passed" {
   both = service("", [(1, "xxxxx"), (1, "xxxxx"), (2, ".+.+.")])
   expect broken_in([both, both]) == "a 1..5, b 1..5"
+}
+
+test "a discounted failure doesn't bring back the pass before it" {
+  both = service("", [(4, "+.x.+"), (4, "+.x.+"), (1, "+++x+")])
+  expect broken_in([both, both]) == "a 2..3, b 2..3"
+
+  // Every probe's latest result is a failure, though most are about to pass.
+  expect timeline.state_at(trusted(both, find([both, both])), 3) == :unknown
 }

@@ -142,9 +142,9 @@ test "an outage of everything is reported, though each probe is broken beside it
   }
 
   outage = """
-      #1 lasted 1m1s to 3m9s, with 1m1s counted as down
-        began 2026-12-01 00:02:56 to 2026-12-01 00:04:00
-        ended 2026-12-01 00:05:01 to 2026-12-01 00:06:05
+      #1 lasted 1m1s to 2m59s, with 1m1s counted as down
+        began 2026-12-01 00:03:01 to 2026-12-01 00:04:00
+        ended 2026-12-01 00:05:01 to 2026-12-01 00:06:00
     """
   with_tool(() => {
     scenarios.write_file("pair", listed)
@@ -153,8 +153,8 @@ test "an outage of everything is reported, though each probe is broken beside it
       Period: 2026-12-01 00:00:00 to 2026-12-01 00:09:00 UTC (540 s)
 
       Service      Worst       Best  Up (s)  Down (s)  Unknown (s)
-      api      65.00000%  88.70371%     351        61          128
-      web      65.00000%  88.70371%     351        61          128
+      api      66.85185%  88.70371%     361        61          118
+      web      66.85185%  88.70371%     361        61          118
 
       Broken probes:
         a failed everything from 2026-12-01 00:01:00 to 2026-12-01 00:03:00

@@ -19,7 +19,7 @@ const probe_count = 3
 const service_count = 3
 const seconds = 14
 
-data Row { probe: Int, service: Int, at: Int, passed: Bool }
+data Row { probe: Int, service: Int, at: Int, passed: Bool, has_vote: Bool = true }
 
 // There's at most one row for a probe, a service and a second, and rows are in time order.
 data Model { rows: List<Row>, intervals: List<Int> }
@@ -84,16 +84,20 @@ fn Model.is_discounted(self, row: Row) -> Bool {
   failed_services >= 2 and is_contradicted
 }
 
+fn Model.trusted(self) -> Model {
+  Model { ..self, rows: @rows.map(row => Row { ..row, has_vote: not @is_discounted(row) }) }
+}
+
 fn Model.state(self, service: Int, at: Int) -> State {
   var lead = 0, next_lead = 0, failing = 0, fails_now = false
   for probe in 0..probe_count {
-    if @latest(probe, service, at) is some(row) {
+    if @latest(probe, service, at) is some(row) and row.has_vote {
       lead += if row.passed { 1 } else { -1 }
       if not row.passed { failing += 1 }
       if not row.passed and row.at == at { fails_now = true }
     }
 
-    if @next(probe, service, at) is some(row) {
+    if @next(probe, service, at) is some(row) and row.has_vote {
       next_lead += if row.passed { 1 } else { -1 }
     }
   }
@@ -134,8 +138,8 @@ test "every second's state matches the model" {
   var worlds_with_discounts = 0
   for seed in 0..400 {
     model = random_model(u64(seed))
-    trusted = Model { ..model, rows: model.rows.filter(row => not model.is_discounted(row)) }
-    if trusted.rows.size < model.rows.size { worlds_with_discounts += 1 }
+    trusted = model.trusted()
+    if trusted.rows.any(row => not row.has_vote) { worlds_with_discounts += 1 }
     all = List.filled_by(service_count, service => model.evidence(service))
     for at, service in all {
       line =

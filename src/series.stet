@@ -1,7 +1,9 @@
 // One probe's results for one service, and what they say about any given second.
 import ./span { Length, Second, Span }
 
-pub type Outcome = failed | passed
+// A broken probe's failure is `discounted`, and has no vote. It keeps its place in the series, or
+// the pass before it would be the probe's latest result again.
+pub type Outcome = failed | passed | discounted
 
 pub data Result { at: Second, outcome: Outcome }
 
@@ -116,16 +118,21 @@ pub fn Series.steady_until(self, second: Second, limit: Second) -> Second {
   until
 }
 
-// Leaves out the failures in `spans`, which have to be in order.
+// Discounts the failures in `spans`, which have to be in order.
 pub fn Series.without_failures(self, spans: [Span]) -> Series {
-  claim result.fresh_for == @fresh_for
-  claim every each in result.results { @results.has(each) }
-  claim every each in @results {
-    if each.outcome == :passed or not spans.any(one => one.has(each.at)) {
-      result.results.has(each)
-    }
+  claim result.fresh_for == @fresh_for and result.results.size == @results.size
+  claim every i, each in @results {
+    result.results[i].at == each.at
+      and (result.results[i].outcome == each.outcome
+        or (result.results[i].outcome == :discounted
+          and each.outcome == :failed
+          and spans.any(one => one.has(each.at))))
   }
 
-  results = @results.filter(each => each.outcome is :passed or not span.is_in_any(spans, each.at))
+  results = @results.map(each => {
+    is_discounted = each.outcome is :failed and span.is_in_any(spans, each.at)
+    if is_discounted { Result { at: each.at, outcome: :discounted } } else { each }
+  })
+
   Series { fresh_for: @fresh_for, results }
 }

@@ -1,9 +1,10 @@
 import ./sketch { sketch }
 
 table mark(outcome: Outcome?) -> Str {
-  some(:passed) => "+"
-  some(:failed) => "x"
-  none          => " "
+  some(:passed)     => "+"
+  some(:failed)     => "x"
+  some(:discounted) => "-"
+  none              => " "
 }
 
 // Draws the latest and the next outcome at each second.
@@ -28,6 +29,10 @@ test "a result reaches for one interval in each direction" {
 
 test "a late result doesn't confirm the one before it" {
   expect sides(3, "+...+") == ("+++ +", "+  ++")
+}
+
+test "a discounted failure stands between the results on each side of it" {
+  expect sides(4, "+.-.+") == ("++--+", "+--++")
 }
 
 test "results are sorted, and a failure outweighs a pass in the same second" {
