@@ -25,11 +25,19 @@ pub fn Series.new(interval: Length, grace: Length, take results: List<Result>) -
     any one in result.results { one.at == given.at }
   }
 
+  // A failure wins over a pass in the same second.
+  claim every given in old results {
+    if given.outcome == :failed { result.results.has(given) }
+  }
+
   results.sort_by_int(each => each.at * 2 + if each.outcome is :failed { 0 } else { 1 })
 
   var kept = List<Result>()
   for index, each in results {
     invariant every one in kept { results[..index].has(one) }
+    invariant every given in results[..index] {
+      if given.outcome == :failed { kept.has(given) }
+    }
 
     if kept.last() is some(last) and last.at >= each.at { continue }
     kept.push(each)
@@ -68,9 +76,29 @@ pub spec fn says(series: Series, second: Int, outcome: Outcome) -> Bool {
   }
 }
 
+// Whether the probe's first result from this second on has this outcome, and is near and on time.
+// It's late if the result before it is fresh now, but goes stale before it comes.
+pub spec fn says_next(series: Series, second: Int, outcome: Outcome) -> Bool {
+  any i in 0..series.results.size {
+    series.results[i].outcome == outcome
+      and 0 <= series.results[i].at - second < series.fresh_for
+      and (i == 0 or series.results[i - 1].at < second)
+      and not (i > 0
+        and second < series.results[i - 1].at + series.fresh_for < series.results[i].at)
+  }
+}
+
+// Whether the probe gave this outcome in this very second.
+pub spec fn reports(series: Series, second: Int, outcome: Outcome) -> Bool {
+  any each in series.results { each.at == second and each.outcome == outcome }
+}
+
 pub fn Series.reading(self, second: Second) -> Reading {
   claim (result.latest == :passed) == says(self, second, :passed)
   claim (result.latest == :failed) == says(self, second, :failed)
+  claim (result.next == :passed) == says_next(self, second, :passed)
+  claim (result.next == :failed) == says_next(self, second, :failed)
+  claim (result.is_new and result.latest == :failed) == reports(self, second, :failed)
 
   count = @count_through(second)
   following = @results.get(count)

@@ -1,14 +1,35 @@
 // A service's state at every second of the reporting period.
-import ./series { Series, says }
+import ./series { Outcome, Series, reports, says, says_next }
 import ./span { Length, Second, Span }
 import ./vote { State }
 
 pub data Stretch { span: Span, state: State }
 
+spec fn votes(probes: [Series], second: Int, outcome: Outcome) -> Int {
+  probes.count(probe => says(probe, second, outcome))
+}
+
+spec fn next_votes(probes: [Series], second: Int, outcome: Outcome) -> Int {
+  probes.count(probe => says_next(probe, second, outcome))
+}
+
 pub fn state_at(probes: [Series], second: Second) -> State {
+  spec passes = votes(probes, second, :passed)
+  spec failures = votes(probes, second, :failed)
+  spec next_passes = next_votes(probes, second, :passed)
+  spec next_failures = next_votes(probes, second, :failed)
+  spec is_seconded = failures >= 2 and any probe in probes { reports(probe, second, :failed) }
+  claim (result == :up) == (passes > failures and next_passes > next_failures)
+  claim (result == :down) == (failures > passes and (next_failures > next_passes or is_seconded))
+
   // A second with no fresh pass is never up.
   claim if result == :up {
     any probe in probes { says(probe, second, :passed) }
+  }
+
+  // Nor is one whose pass no result confirms, as in the seconds before a probe falls silent.
+  claim if result == :up {
+    any probe in probes { says_next(probe, second, :passed) }
   }
 
   // A second is only down if most of the probes with a fresh result are failing.

@@ -25,9 +25,10 @@ pub fn decide(readings: [Reading]) -> State {
   spec failures = readings.count(each => each.latest == :failed)
   spec next_passes = readings.count(each => each.next == :passed)
   spec next_failures = readings.count(each => each.next == :failed)
+  spec is_seconded = failures >= 2
+    and any each in readings { each.is_new and each.latest == :failed }
   claim (result == :up) == (passes > failures and next_passes > next_failures)
-  claim if result == :down { failures > passes }
-  claim if failures > passes and next_failures > next_passes { result == :down }
+  claim (result == :down) == (failures > passes and (next_failures > next_passes or is_seconded))
 
   // One probe can't declare an outage against the others' next results either, as it otherwise
   // could by being the first to report.
