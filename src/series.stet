@@ -154,7 +154,16 @@ pub fn Series.without_failures(self, spans: [Span]) -> Series {
       and (result.results[i].outcome == each.outcome
         or (result.results[i].outcome == :discounted
           and each.outcome == :failed
-          and spans.any(one => one.has(each.at))))
+          and span.is_within(spans, each.at)))
+  }
+
+  // None of those failures keeps its vote.
+  claim if span.are_in_order(spans) {
+    every i, each in @results {
+      if each.outcome == :failed and span.is_within(spans, each.at) {
+        result.results[i].outcome == :discounted
+      }
+    }
   }
 
   results = @results.map(each => {

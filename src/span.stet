@@ -17,8 +17,20 @@ pub fn Span.overlaps(self, other: Span) -> Bool { @start < other.end and other.s
 
 pub fn Span.has(self, second: Second) -> Bool { @start <= second < @end }
 
+pub spec fn are_in_order(spans: [Span]) -> Bool {
+  every i in 0..spans.size {
+    every j in 0..i { spans[j].end <= spans[i].start }
+  }
+}
+
+pub spec fn is_within(spans: [Span], second: Int) -> Bool {
+  any each in spans { each.start <= second < each.end }
+}
+
 // The spans have to be in order.
 pub fn is_in_any(spans: [Span], second: Second) -> Bool {
+  claim if are_in_order(spans) { result == is_within(spans, second) }
+
   spans.get(spans.partition_point(each => each.end <= second)) is some(found) and found.has(second)
 }
 
