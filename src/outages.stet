@@ -3,7 +3,7 @@
 // The bounds come from doing that twice: once as if every unknown second was up, and once as if it
 // was down. More down seconds can only widen an episode, so the truth lies between the two.
 import ./span { Length, Span }
-import ./timeline { Timeline, total }
+import ./timeline { Stretch, Timeline, total }
 import ./vote { State }
 
 type Case = best | worst
@@ -23,12 +23,47 @@ spec fn are_apart(episodes: [Episode], flap_window: Int) -> Bool {
   }
 }
 
+spec fn is_down_at(timeline: Timeline, case: Case, second: Int) -> Bool {
+  timeline.is_at(second, :down) or (case == :worst and timeline.is_at(second, :unknown))
+}
+
+spec fn is_down_soon(second: Int, flap_window: Int, was_down: fn(Int) -> Bool) -> Bool {
+  any later in second..=second + flap_window { was_down(later) }
+}
+
+// Whether the span begins and ends with a down second, and has no recovery that's too long.
+spec fn is_unbroken(span: Span, flap_window: Int, was_down: fn(Int) -> Bool) -> Bool {
+  was_down(span.start)
+    and was_down(span.end - 1)
+    and every second in span.start..span.end { is_down_soon(second, flap_window, was_down) }
+}
+
+// Whether the span is one whole outage, if `was_down` says which seconds were down.
+pub spec fn is_outage(span: Span, flap_window: Int, was_down: fn(Int) -> Bool) -> Bool {
+  is_unbroken(span, flap_window, was_down)
+    and every second in span.start - flap_window - 1..=span.end + flap_window {
+      if was_down(second) { span.start <= second < span.end }
+    }
+}
+
+spec fn is_ever_up(stretches: [Stretch], start: Int, end: Int) -> Bool {
+  any each in stretches { each.state == :up and start <= each.span.start < end }
+}
+
 fn episodes(timeline: Timeline, case: Case, flap_window: Length) -> List<Episode> {
   claim are_apart(result, flap_window)
   claim every stretch in timeline.stretches {
     if is_down(stretch.state, case) {
       any episode in result { episode.span.covers(stretch.span) }
     }
+  }
+
+  claim every each in result {
+    is_outage(each.span, flap_window, second => is_down_at(timeline, case, second))
+  }
+
+  claim every each in result {
+    each.has_flapped == is_ever_up(timeline.stretches, each.span.start, each.span.end)
   }
 
   claim if case == :best {
@@ -39,6 +74,18 @@ fn episodes(timeline: Timeline, case: Case, flap_window: Length) -> List<Episode
   for at, stretch in timeline.stretches {
     invariant every each in found {
       at > 0 and each.span.end <= timeline.stretches[at - 1].span.end
+    }
+
+    invariant every each in found {
+      is_unbroken(each.span, flap_window, second => is_down_at(timeline, case, second))
+    }
+
+    invariant every each in found {
+      each.has_flapped == is_ever_up(timeline.stretches, each.span.start, each.span.end)
+    }
+
+    invariant if found.last() is some(last) {
+      has_recovered == is_ever_up(timeline.stretches[..at], last.span.end, timeline.period.end)
     }
 
     invariant if case == :best {
@@ -83,10 +130,87 @@ pub fn find(timeline: Timeline, flap_window: Length) -> List<Outage> {
     }
   }
 
+  // The bounds are the outage itself if no unknown second was down, and if every one was.
+  claim every outage in result {
+    is_outage(outage.shortest, flap_window, second => is_down_at(timeline, :best, second))
+  }
+
+  claim every outage in result {
+    is_outage(outage.longest, flap_window, second => is_down_at(timeline, :worst, second))
+  }
+
+  claim every outage in result {
+    outage.has_flapped == is_ever_up(timeline.stretches, outage.shortest.start, outage.shortest.end)
+  }
+
   widest = episodes(timeline, :worst, flap_window)
   episodes(timeline, :best, flap_window).map(episode => {
     around = widest.partition_point(each => each.span.end <= episode.span.start)
     Episode { span: shortest, down, has_flapped } = episode
+
+    // So the `where` of Outage never fails.
+    prove around < widest.size and widest[around].span.covers(shortest)
     Outage { shortest, longest: widest[around].span, down, has_flapped }
   })
+}
+
+// Whatever happened in the unknown seconds, a real outage that meets one that was found starts and
+// ends within its bounds.
+pub proof fn bounds_hold(
+  timeline: Timeline,
+  flap_window: Length,
+  was_down: fn(Int) -> Bool,
+  real: Span,
+) {
+  require every second: Int {
+    (if timeline.is_at(second, :down) { was_down(second) })
+      and (if was_down(second) {
+        timeline.is_at(second, :down) or timeline.is_at(second, :unknown)
+      })
+  }
+
+  require is_outage(real, flap_window, was_down)
+  claim every outage in find(timeline, flap_window) {
+    if real.overlaps(outage.shortest) {
+      real.covers(outage.shortest) and outage.longest.covers(real)
+    }
+  } by {
+    if real.overlaps(outage.shortest) {
+      more_down_only_widens(
+        outage.shortest,
+        real,
+        flap_window,
+        second => is_down_at(timeline, :best, second),
+        was_down,
+      )
+      more_down_only_widens(
+        real,
+        outage.longest,
+        flap_window,
+        was_down,
+        second => is_down_at(timeline, :worst, second),
+      )
+    }
+  }
+}
+
+proof fn more_down_only_widens(
+  inner: Span,
+  outer: Span,
+  flap_window: Length,
+  fewer: fn(Int) -> Bool,
+  more: fn(Int) -> Bool,
+) {
+  require every second: Int {
+    if fewer(second) { more(second) }
+  }
+
+  require is_outage(inner, flap_window, fewer), is_outage(outer, flap_window, more)
+  require inner.overlaps(outer)
+  claim outer.covers(inner)
+
+  if inner.end > outer.end { prove is_down_soon(outer.end, flap_window, fewer) }
+  if inner.start < outer.start - flap_window - 1 {
+    prove is_down_soon(outer.start - flap_window - 1, flap_window, fewer)
+  }
 }

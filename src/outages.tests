@@ -74,6 +74,7 @@ test "the bounds hold whatever happened in the unknown seconds, and are tight" (
     inside = found.shortest.start
     actual = episode_around(seconds.map(each => each.was_down), inside, flap_window)
     expect found.longest.covers(actual) and actual.covers(found.shortest)
+    expect found.down == seconds[inside..found.shortest.end].count(each => each == :down)
     expect found.has_flapped == seconds[inside..found.shortest.end].has(:up)
     expect found.shortest == episode_around(seconds.map(each => each == :down), inside, flap_window)
     expect found.longest == episode_around(seconds.map(each => each != :up), inside, flap_window)

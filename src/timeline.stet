@@ -68,6 +68,17 @@ pub spec fn total(stretches: [Stretch], state: State) -> Int {
 
 pub type Timeline { pub readonly period: Span, pub readonly stretches: List<Stretch> }
   claim tiles(@stretches, @period.start, @period.end)
+  claim every i in 0..@stretches.size {
+    @period.covers(@stretches[i].span)
+      and every j in 0..i { @stretches[j].span.end <= @stretches[i].span.start }
+  }
+
+// Whether the timeline gives this state to this second. Outside its period, it gives none.
+pub spec fn Timeline.is_at(self, second: Int, state: State) -> Bool {
+  any stretch in @stretches {
+    stretch.state == state and stretch.span.start <= second < stretch.span.end
+  }
+}
 
 // Steps from one change in a reading to the next, so the work doesn't depend on the period's
 // length.
