@@ -1,57 +1,8 @@
 // Finds when probes were broken, and takes those failures out of the vote.
-import ./series { Result, Series }
-import ./services { Service }
+import ./series { Series }
+import ./services { OwnCheck, Service, own_checks }
 import ./span { Second, Span }
-
-// One of the suspected probe's checks, with the service that it checks.
-data OwnCheck { service: read Service, series: read Series }
-
-fn own_checks(services: [Service], probe: Str) -> List<OwnCheck> {
-  var own = List<OwnCheck>()
-  for service in services {
-    for check in service.checks {
-      if check.probe == probe { own.push(OwnCheck { service, series: check.series }) }
-    }
-  }
-
-  own
-}
-
-data Event { result: Result, stale_at: Int }
-
-// Returns each run of failures, over all of a probe's services, that no pass or silence interrupts.
-fn failing_streaks(own: [OwnCheck]) -> List<Span> {
-  var events = List<Event>()
-  for check in own {
-    for each in check.series.results {
-      events.push(Event { result: each, stale_at: each.at + check.series.fresh_for })
-    }
-  }
-
-  events.sort_by_int(event => event.result.at)
-
-  var streaks = List<Span>()
-  var open_until: Int? = none  // When the current streak's results will all be stale.
-  for together in events.chunks_by(event => event.result.at) {
-    if together.any(event => event.result.outcome is not :failed) {
-      open_until = none
-      continue
-    }
-
-    for event in together {
-      at = event.result.at
-      if open_until is some(until) and at <= until {
-        streaks[streaks.size - 1].end = at + 1
-        open_until = max(until, event.stale_at)
-      } else {
-        streaks.push(Span { start: at, end: at + 1 })
-        open_until = event.stale_at
-      }
-    }
-  }
-
-  streaks
-}
+import ./streaks
 
 // One failing service isn't "everything", since it looks just like an outage. Nor is a streak that
 // falls between two passes of a slower check.
@@ -130,7 +81,7 @@ fn witnessed_spans(seconds: [Second], witnesses: [read Series]) -> List<Span> {
 fn broken_spans(services: [Service], probe: Str) -> List<Span> {
   own = own_checks(services, probe)
   var spans = List<Span>()
-  for streak in failing_streaks(own) {
+  for streak in streaks.find(own) {
     if not is_failing_everything(own, streak) { continue }
     spans.append(witnessed_spans(seconds_of(own, streak), witnesses_of(own, probe, streak)))
   }

@@ -3,3 +3,17 @@ import ./series { Series }
 
 pub data Check { probe: Text, series: Series }
 pub data Service { name: Text, checks: List<Check> }
+
+// One of a probe's checks, with the service that it checks.
+pub data OwnCheck { service: read Service, series: read Series }
+
+pub fn own_checks(services: [Service], probe: Str) -> List<OwnCheck> {
+  var own = List<OwnCheck>()
+  for service in services {
+    for check in service.checks {
+      if check.probe == probe { own.push(OwnCheck { service, series: check.series }) }
+    }
+  }
+
+  own
+}

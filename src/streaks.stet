@@ -1,0 +1,183 @@
+// Finds the runs of failures, over all of a probe's services, that no pass or silence interrupts.
+import ./series { Result, Series }
+import ./services { OwnCheck }
+import ./span { Second, Span }
+
+spec fn reported(own: [OwnCheck], second: Int, is_failure: Bool) -> Bool {
+  any check in own {
+    any each in check.series.results {
+      each.at == second and (each.outcome == :failed) == is_failure
+    }
+  }
+}
+
+// Whether a result that came at `since` or later is fresh at this second.
+spec fn is_heard(own: [OwnCheck], since: Int, second: Int) -> Bool {
+  any check in own {
+    any each in check.series.results {
+      since <= each.at <= second < each.at + check.series.fresh_for
+    }
+  }
+}
+
+// Whether the span runs from a failure to a failure, with no other result and no silence in it.
+pub spec fn is_run(own: [OwnCheck], run: Span) -> Bool {
+  reported(own, run.start, true)
+    and reported(own, run.end - 1, true)
+    and every second in run.start..run.end {
+      not reported(own, second, false) and is_heard(own, run.start, second)
+    }
+}
+
+pub fn find(own: [OwnCheck]) -> List<Span> {
+  claim span.are_in_order(result)
+  claim every streak in result { is_run(own, streak) }
+  claim every run: Span {
+    if is_run(own, run) {
+      any streak in result { streak.covers(run) }
+    }
+  }
+
+  events = events_of(own)
+  prove every second: Int {
+    every is_failure: Bool {
+      has_event(events, second, is_failure) == reported(own, second, is_failure)
+    }
+  }
+
+  prove every since: Int {
+    every second: Int {
+      has_fresh_event(events, since, second) == is_heard(own, since, second)
+    }
+  }
+
+  prove every run: Span { is_run(own, run) == is_run_of(events, run) }
+  streaks_in(events)
+}
+
+data Event { at: Second, is_failure: Bool, stale_at: Int } where at < stale_at
+
+// Failures come last in their second, so that a pass in it is already known.
+fn Event.rank(self) -> Int { @at * 2 + Int(@is_failure) }
+
+spec fn are_ranked(events: [Event]) -> Bool {
+  every i in 0..events.size {
+    every j in 0..i { events[j].rank() <= events[i].rank() }
+  }
+}
+
+spec fn has_event(events: [Event], second: Int, is_failure: Bool) -> Bool {
+  any event in events { event.at == second and event.is_failure == is_failure }
+}
+
+spec fn has_fresh_event(events: [Event], since: Int, second: Int) -> Bool {
+  any event in events { since <= event.at <= second < event.stale_at }
+}
+
+spec fn is_run_of(events: [Event], run: Span) -> Bool {
+  has_event(events, run.start, true)
+    and has_event(events, run.end - 1, true)
+    and every second in run.start..run.end {
+      not has_event(events, second, false) and has_fresh_event(events, run.start, second)
+    }
+}
+
+fn event_of(each: Result, series: Series) -> Event {
+  Event { at: each.at, is_failure: each.outcome is :failed, stale_at: each.at + series.fresh_for }
+}
+
+fn events_of(own: [OwnCheck]) -> List<Event> {
+  claim are_ranked(result)
+  claim every check in own {
+    every each in check.series.results { result.has(event_of(each, check.series)) }
+  }
+
+  claim every event in result {
+    any check in own {
+      any each in check.series.results { event == event_of(each, check.series) }
+    }
+  }
+
+  var events = List<Event>()
+  for i, check in own {
+    invariant every done in own[..i] {
+      every each in done.series.results { events.has(event_of(each, done.series)) }
+    }
+
+    for j, each in check.series.results {
+      invariant every done in check.series.results[..j] { events.has(event_of(done, check.series)) }
+
+      events.push(event_of(each, check.series))
+    }
+  }
+
+  events.sort_by_int(event => event.rank())
+  events
+}
+
+fn streaks_in(events: [Event]) -> List<Span> {
+  proved require are_ranked(events)
+  claim span.are_in_order(result)
+  claim every streak in result { is_run_of(events, streak) }
+  claim every run: Span {
+    if is_run_of(events, run) {
+      any streak in result { streak.covers(run) }
+    }
+  }
+
+  var streaks = List<Span>(), passed_at: Second? = none
+  var open_until: Int? = none  // When the current streak's results will all be stale.
+  for i, event in events {
+    invariant span.are_in_order(streaks)
+    invariant every streak in streaks { i > 0 and streak.end <= events[i - 1].at + 1 }
+    invariant if passed_at is some(at) { has_event(events[..i], at, false) }
+    invariant every each in events[..i] {
+      each.is_failure or (passed_at is some(at) and each.at <= at)
+    }
+
+    invariant if open_until is some(until) {
+      streaks.last() is some(last)
+        and last.end == events[i - 1].at + 1
+        and (passed_at is not some(at) or at < last.start)
+        and (any each in events[..i] { last.start <= each.at and each.stale_at == until })
+        and every each in events[..i] { each.at < last.start or each.stale_at <= until }
+    } else {
+      i == 0 or passed_at == events[i - 1].at
+    }
+
+    invariant every streak in streaks { is_run_of(events, streak) }
+    invariant every run: Span {
+      if is_run_of(events, run) and i > 0 and run.has(events[i - 1].at) {
+        open_until is not none and streaks[streaks.size - 1].start <= run.start
+      }
+    }
+
+    invariant every run: Span {
+      if is_run_of(events, run) and i > 0 and run.end <= events[i - 1].at + 1 {
+        any streak in streaks { streak.covers(run) }
+      }
+    }
+
+    if not event.is_failure or passed_at == event.at {
+      passed_at = event.at
+      open_until = none
+    } else if open_until is some(until) and event.at <= until {
+      streaks[streaks.size - 1].end = event.at + 1
+      open_until = max(until, event.stale_at)
+    } else {
+      prove every run: Span {
+        if is_run_of(events, run) and run.has(event.at) { run.start == event.at }
+      } by {
+        if run.start < event.at {
+          prove has_fresh_event(events, run.start, event.at - 1)
+          prove i > 0 and run.has(events[i - 1].at)
+        }
+      }
+
+      streaks.push(Span { start: event.at, end: event.at + 1 })
+      open_until = event.stale_at
+    }
+  }
+
+  streaks
+}
