@@ -1,12 +1,18 @@
 // Finds when probes were broken, and takes those failures out of the vote.
-import ./series { Series }
-import ./services { OwnCheck, Service, own_checks }
+import ./broken_rule {
+  are_breakdowns, fails_everything, is_all_failures, is_broken, is_mostly_passing, is_witness,
+  is_witnessed,
+}
+import ./series { Series, results_in, says }
+import ./services { OwnCheck, Service, checks_by, own_checks }
 import ./span { Second, Span }
 import ./streaks
 
 // One failing service isn't "everything", since it looks just like an outage. Nor is a streak that
 // falls between two passes of a slower check.
 fn is_failing_everything(own: [OwnCheck], streak: Span) -> Bool {
+  claim result == fails_everything(own, streak)
+
   own.all(check => check.series.reading(streak.end - 1).latest != :passed)
     and own.count(check => not check.series.during(streak).is_empty()) >= 2
 }
@@ -15,6 +21,7 @@ fn is_failing_everything(own: [OwnCheck], streak: Span) -> Bool {
 // An earlier pass that's still fresh isn't enough, or the quickest probes would be blamed for
 // every real outage. Nor is one pass among failures, which may be a moment's recovery.
 fn contradicts(other: Series, own: Series, streak: Span) -> Bool {
+  claim result == is_witness(other, own, streak)
   claim if result {
     any each in other.results { each.outcome == :passed and streak.has(each.at) }
   }
@@ -25,6 +32,7 @@ fn contradicts(other: Series, own: Series, streak: Span) -> Bool {
 }
 
 fn mostly_passed(series: Series, window: Span) -> Bool {
+  claim result == is_mostly_passing(results_in(series, window.start, window.end))
   claim if result {
     any each in series.results { each.outcome == :passed and window.has(each.at) }
   }
@@ -33,11 +41,33 @@ fn mostly_passed(series: Series, window: Span) -> Bool {
   results.count(each => each.outcome is :passed) * 2 > results.size
 }
 
+spec fn is_any_passing(witnesses: [read Series], second: Int) -> Bool {
+  any witness in witnesses { says(witness, second, :passed) }
+}
+
 // Returns the other probes' checks that contradict the streak.
 fn witnesses_of(own: [OwnCheck], probe: Str, streak: Span) -> List<read Series> {
+  claim every second: Second {
+    is_any_passing(result, second) == is_witnessed(own, probe, streak, second)
+  }
+
   var witnesses = List<read Series>()
-  for check in own {
-    for other in check.service.checks {
+  for i, check in own {
+    invariant every second: Second {
+      is_any_passing(witnesses, second) == is_witnessed(own[..i], probe, streak, second)
+    }
+
+    for j, other in check.service.checks {
+      invariant every second: Second {
+        is_any_passing(witnesses, second)
+          == (is_witnessed(own[..i], probe, streak, second)
+            or any done in check.service.checks[..j] {
+              done.probe != probe
+                and is_witness(done.series, check.series, streak)
+                and says(done.series, second, :passed)
+            })
+      }
+
       if other.probe != probe and contradicts(other.series, check.series, streak) {
         witnesses.push(other.series)
       }
@@ -47,8 +77,27 @@ fn witnesses_of(own: [OwnCheck], probe: Str, streak: Span) -> List<read Series> 
   witnesses
 }
 
+spec fn are_rising(seconds: [Second]) -> Bool {
+  every i in 0..seconds.size {
+    every j in 0..i { seconds[j] < seconds[i] }
+  }
+}
+
 // Returns the seconds in which the probe reported during the streak, in order.
 fn seconds_of(own: [OwnCheck], streak: Span) -> List<Second> {
+  claim are_rising(result)
+  claim every second in result {
+    streak.has(second) and any check in own {
+      any each in check.series.results { each.at == second }
+    }
+  }
+
+  claim every check in own {
+    every each in check.series.results {
+      if streak.has(each.at) { result.has(each.at) }
+    }
+  }
+
   var seconds = List<Second>()
   for check in own {
     for each in check.series.during(streak) { seconds.push(each.at) }
@@ -62,8 +111,28 @@ fn seconds_of(own: [OwnCheck], streak: Span) -> List<Second> {
 // Joins the seconds at which a witness has a fresh pass into spans, and leaves out the others. If
 // the witnesses fail too, or are silent, the probe may be right.
 fn witnessed_spans(seconds: [Second], witnesses: [read Series]) -> List<Span> {
+  proved require are_rising(seconds)
+  claim span.are_in_order(result)
+  claim every each in result { seconds.has(each.start) and seconds.has(each.end - 1) }
+  claim every second in seconds {
+    span.is_within(result, second) == is_any_passing(witnesses, second)
+  }
+
   var spans = List<Span>(), is_open = false
-  for second in seconds {
+  for i, second in seconds {
+    invariant span.are_in_order(spans)
+    invariant every each in spans {
+      seconds[..i].has(each.start) and seconds[..i].has(each.end - 1)
+    }
+
+    invariant if is_open {
+      i > 0 and spans.size > 0 and spans[spans.size - 1].end == seconds[i - 1] + 1
+    }
+
+    invariant every done in seconds[..i] {
+      span.is_within(spans, done) == is_any_passing(witnesses, done)
+    }
+
     is_witnessed = witnesses.any(witness => witness.reading(second).latest == :passed)
     if is_witnessed and is_open {
       spans[spans.size - 1].end = second + 1
@@ -77,13 +146,55 @@ fn witnessed_spans(seconds: [Second], witnesses: [read Series]) -> List<Span> {
   spans
 }
 
+// Returns the parts of a streak in which the probe was broken.
+fn broken_parts(own: [OwnCheck], probe: Str, streak: Span) -> List<Span> {
+  proved require streaks.is_streak(own, streak)
+  claim span.are_in_order(result)
+  claim every part in result { streak.covers(part) and is_all_failures(own, part) }
+  claim every check in own {
+    every each in check.series.results {
+      if streak.has(each.at) {
+        span.is_within(result, each.at) == is_broken(own, probe, each.at)
+      }
+    }
+  }
+
+  prove every second: Second {
+    if streak.has(second) {
+      is_broken(own, probe, second)
+        == (fails_everything(own, streak) and is_witnessed(own, probe, streak, second))
+    }
+  }
+
+  if not is_failing_everything(own, streak) { return [] }
+  seconds = seconds_of(own, streak)
+  prove every second in seconds { streaks.reported(own, second, true) } by {
+    prove not streaks.reported(own, second, false)
+  }
+
+  witnessed_spans(seconds, witnesses_of(own, probe, streak))
+}
+
 // Returns when this probe was broken, in order. Each span runs from a failure to a failure.
-fn broken_spans(services: [Service], probe: Str) -> List<Span> {
-  own = own_checks(services, probe)
+fn broken_spans(own: [OwnCheck], probe: Str) -> List<Span> {
+  claim are_breakdowns(own, probe, result)
+
+  found = streaks.find(own)
   var spans = List<Span>()
-  for streak in streaks.find(own) {
-    if not is_failing_everything(own, streak) { continue }
-    spans.append(witnessed_spans(seconds_of(own, streak), witnesses_of(own, probe, streak)))
+  for i, streak in found {
+    invariant span.are_in_order(spans)
+    invariant every each in spans {
+      i > 0 and each.end <= found[i - 1].end and is_all_failures(own, each)
+    }
+
+    invariant every check in own {
+      every each in check.series.results {
+        span.is_within(spans, each.at)
+          == (span.is_within(found[..i], each.at) and is_broken(own, probe, each.at))
+      }
+    }
+
+    spans.append(broken_parts(own, probe, streak))
   }
 
   spans
@@ -93,11 +204,17 @@ fn broken_spans(services: [Service], probe: Str) -> List<Span> {
 pub type Breakdowns = Map<Text, List<Span>>
 
 pub fn find(services: [Service]) -> Breakdowns {
+  claim every service in services {
+    every check in service.checks { result.has(check.probe) }
+  }
+
+  claim every probe, spans in result { are_breakdowns(checks_by(services, probe), probe, spans) }
+
   var breakdowns = Breakdowns()
   for service in services {
     for check in service.checks {
       if breakdowns.has(check.probe) { continue }
-      breakdowns[check.probe] = broken_spans(services, check.probe)
+      breakdowns[check.probe] = broken_spans(own_checks(services, check.probe), check.probe)
     }
   }
 

@@ -54,7 +54,12 @@ pub fn Series.count_through(self, second: Int) -> Size {
   @results.partition_point(each => each.at <= second)
 }
 
+pub spec fn results_in(series: Series, start: Int, end: Int) -> [Result] {
+  series.results.filter(each => start <= each.at < end)
+}
+
 pub fn Series.during(self, window: Span) -> [Result] {
+  claim result == results_in(self, window.start, window.end)
   claim every each in result { window.has(each.at) and @results.has(each) }
 
   @results[@count_through(window.start - 1)..@count_through(window.end - 1)]

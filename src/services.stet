@@ -7,7 +7,17 @@ pub data Service { name: Text, checks: List<Check> }
 // One of a probe's checks, with the service that it checks.
 pub data OwnCheck { service: read Service, series: read Series }
 
+pub spec fn checks_by(services: [Service], probe: Str) -> [OwnCheck] {
+  services.flat_map(service => {
+    service.checks
+      .filter(check => check.probe == probe)
+      .map(check => OwnCheck { service, series: check.series })
+  })
+}
+
 pub fn own_checks(services: [Service], probe: Str) -> List<OwnCheck> {
+  claim result == checks_by(services, probe)
+
   var own = List<OwnCheck>()
   for service in services {
     for check in service.checks {

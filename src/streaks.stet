@@ -3,7 +3,7 @@ import ./series { Result, Series }
 import ./services { OwnCheck }
 import ./span { Second, Span }
 
-spec fn reported(own: [OwnCheck], second: Int, is_failure: Bool) -> Bool {
+pub spec fn reported(own: [OwnCheck], second: Int, is_failure: Bool) -> Bool {
   any check in own {
     any each in check.series.results {
       each.at == second and (each.outcome == :failed) == is_failure
@@ -29,9 +29,16 @@ pub spec fn is_run(own: [OwnCheck], run: Span) -> Bool {
     }
 }
 
+// Whether it's a run that can't be made longer.
+pub spec fn is_streak(own: [OwnCheck], streak: Span) -> Bool {
+  is_run(own, streak) and every run: Span {
+    if is_run(own, run) and run.overlaps(streak) { streak.covers(run) }
+  }
+}
+
 pub fn find(own: [OwnCheck]) -> List<Span> {
   claim span.are_in_order(result)
-  claim every streak in result { is_run(own, streak) }
+  claim every streak: Span { result.has(streak) == is_streak(own, streak) }
   claim every run: Span {
     if is_run(own, run) {
       any streak in result { streak.covers(run) }

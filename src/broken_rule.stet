@@ -1,0 +1,61 @@
+// Says when a probe is broken, as README.md does. Only claims use this, and broken.stet is proved
+// to follow it.
+import ./series { Result, Series, results_in, says }
+import ./services { Check, OwnCheck, Service, checks_by }
+import ./span { Span }
+import ./streaks { is_streak, reported }
+
+pub spec fn fails_everything(own: [OwnCheck], streak: Span) -> Bool {
+  (every check in own { not says(check.series, streak.end - 1, :passed) })
+    and own.count(check => results_in(check.series, streak.start, streak.end).size > 0) >= 2
+}
+
+pub spec fn is_mostly_passing(results: [Result]) -> Bool {
+  passes = results.count(each => each.outcome == :passed)
+  passes > results.size - passes
+}
+
+// Whether `other` mostly passed between the first and last of `own`'s failures in the streak.
+pub spec fn is_witness(other: Series, own: Series, streak: Span) -> Bool {
+  failures = results_in(own, streak.start, streak.end)
+  if failures.is_empty() { return false }
+  is_mostly_passing(results_in(other, failures[0].at, failures[failures.size - 1].at + 1))
+}
+
+pub spec fn is_witnessed(own: [OwnCheck], probe: Str, streak: Span, second: Int) -> Bool {
+  any check in own {
+    any other in check.service.checks {
+      other.probe != probe
+        and is_witness(other.series, check.series, streak)
+        and says(other.series, second, :passed)
+    }
+  }
+}
+
+// Whether a failure that the probe reports in this second is discounted.
+pub spec fn is_broken(own: [OwnCheck], probe: Str, second: Int) -> Bool {
+  any streak: Span {
+    streak.start <= second < streak.end
+      and is_streak(own, streak)
+      and fails_everything(own, streak)
+      and is_witnessed(own, probe, streak, second)
+  }
+}
+
+// Whether the span runs from a failure to a failure, and the probe reported nothing else in it.
+pub spec fn is_all_failures(own: [OwnCheck], part: Span) -> Bool {
+  reported(own, part.start, true)
+    and reported(own, part.end - 1, true)
+    and every second in part.start..part.end { not reported(own, second, false) }
+}
+
+// Whether the spans hold just those of the probe's results that are discounted.
+pub spec fn are_breakdowns(own: [OwnCheck], probe: Str, spans: [Span]) -> Bool {
+  span.are_in_order(spans)
+    and (every part in spans { is_all_failures(own, part) })
+    and every check in own {
+      every each in check.series.results {
+        span.is_within(spans, each.at) == is_broken(own, probe, each.at)
+      }
+    }
+}
