@@ -1,7 +1,7 @@
 // Finds when probes were broken, and takes those failures out of the vote.
 import ./broken_rule {
-  are_breakdowns, fails_everything, is_all_failures, is_broken, is_mostly_passing, is_witness,
-  is_witnessed,
+  are_breakdowns, are_trusted, fails_everything, follows_rule, is_all_failures, is_broken,
+  is_mostly_passing, is_witness, is_witnessed,
 }
 import ./series { Series, results_in, says }
 import ./services { OwnCheck, Service, checks_by, own_checks }
@@ -204,11 +204,7 @@ fn broken_spans(own: [OwnCheck], probe: Str) -> List<Span> {
 pub type Breakdowns = Map<Text, List<Span>>
 
 pub fn find(services: [Service]) -> Breakdowns {
-  claim every service in services {
-    every check in service.checks { result.has(check.probe) }
-  }
-
-  claim every probe, spans in result { are_breakdowns(checks_by(services, probe), probe, spans) }
+  claim follows_rule(services, result)
 
   var breakdowns = Breakdowns()
   for service in services {
@@ -223,6 +219,12 @@ pub fn find(services: [Service]) -> Breakdowns {
 
 // Returns what each of the service's probes reported while it wasn't broken.
 pub fn trusted(service: Service, breakdowns: Breakdowns) -> List<Series> {
+  claim every services: List<Service> {
+    if services.has(service) and follows_rule(services, breakdowns) {
+      are_trusted(services, service, result)
+    }
+  }
+
   service.checks.map(check => {
     spans = breakdowns.get(check.probe) else panic("every probe has an entry")
     check.series.without_failures(spans)

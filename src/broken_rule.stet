@@ -59,3 +59,34 @@ pub spec fn are_breakdowns(own: [OwnCheck], probe: Str, spans: [Span]) -> Bool {
       }
     }
 }
+
+// Whether `trusted` has the check's results, with just those failures discounted.
+pub spec fn is_trusted(services: [Service], check: Check, trusted: Series) -> Bool {
+  own = checks_by(services, check.probe)
+  trusted.fresh_for == check.series.fresh_for
+    and trusted.results.size == check.series.results.size
+    and every i, each in check.series.results {
+      trusted.results[i].at == each.at
+        and trusted.results[i].outcome
+          == if each.outcome == :failed and is_broken(own, check.probe, each.at) {
+            :discounted
+          } else {
+            each.outcome
+          }
+    }
+}
+
+pub spec fn are_trusted(services: [Service], service: Service, probes: [Series]) -> Bool {
+  probes.size == service.checks.size
+    and every i, check in service.checks { is_trusted(services, check, probes[i]) }
+}
+
+// Whether `breakdowns` says when each of the probes was broken.
+pub spec fn follows_rule(services: [Service], breakdowns: Map<Text, List<Span>>) -> Bool {
+  (every service in services {
+    every check in service.checks { breakdowns.has(check.probe) }
+  })
+    and every probe, spans in breakdowns {
+      are_breakdowns(checks_by(services, probe), probe, spans)
+    }
+}

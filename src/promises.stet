@@ -1,0 +1,114 @@
+// What must never happen to a service's timeline, said of the results as the probes gave them.
+// These don't depend on how a broken probe is defined, so they should outlast a change to that.
+import ./broken_rule { are_trusted }
+import ./series { Series, reports, says, says_next }
+import ./services { Service }
+import ./span { Second }
+import ./timeline { state_at }
+
+// A second is never up unless some probe's latest result is a fresh pass.
+pub proof fn up_needs_a_pass(
+  services: [Service],
+  service: Service,
+  probes: [Series],
+  second: Second,
+) {
+  require are_trusted(services, service, probes)
+  claim if state_at(probes, second) == :up {
+    any check in service.checks { says(check.series, second, :passed) }
+  }
+}
+
+spec fn is_nothing_passing(services: [Service], second: Int) -> Bool {
+  every service in services {
+    every check in service.checks { not says(check.series, second, :passed) }
+  }
+}
+
+// An outage of every service is still an outage. While nothing passes, each new failure counts, and
+// it takes just two of them, or a service's only probe, to make that second down.
+pub proof fn outage_of_everything_counts(
+  services: [Service],
+  service: Service,
+  probes: [Series],
+  second: Second,
+) {
+  require services.has(service), are_trusted(services, service, probes)
+  require is_nothing_passing(services, second)
+  claim every i, check in service.checks {
+    reports(probes[i], second, :failed) == reports(check.series, second, :failed)
+  }
+
+  spec failures = service.checks.count(check => reports(check.series, second, :failed))
+  claim if failures >= 2 or failures == service.checks.size == 1 {
+    state_at(probes, second) == :down
+  }
+
+  discounting_only_removes_failures(services, service, probes, second)
+  prove every i, check in service.checks {
+    if reports(check.series, second, :failed) {
+      reports(probes[i], second, :failed) and says(probes[i], second, :failed)
+    }
+  }
+
+  count_at_most(
+    service.checks,
+    probes,
+    check => reports(check.series, second, :failed),
+    probe => says(probe, second, :failed),
+  )
+  prove probes.count(probe => says(probe, second, :passed)) == 0
+  if failures == service.checks.size == 1 {
+    prove says_next(probes[0], second, :failed) and not says_next(probes[0], second, :passed)
+  }
+}
+
+// Discounting never turns a failing minority, or a tie, into an outage.
+pub proof fn minority_declares_nothing(
+  services: [Service],
+  service: Service,
+  probes: [Series],
+  second: Second,
+) {
+  require are_trusted(services, service, probes)
+  claim if state_at(probes, second) == :down {
+    service.checks.count(check => says(check.series, second, :failed))
+      > service.checks.count(check => says(check.series, second, :passed))
+  }
+
+  discounting_only_removes_failures(services, service, probes, second)
+  count_at_most(
+    probes,
+    service.checks,
+    probe => says(probe, second, :failed),
+    check => says(check.series, second, :failed),
+  )
+  count_at_most(
+    service.checks,
+    probes,
+    check => says(check.series, second, :passed),
+    probe => says(probe, second, :passed),
+  )
+}
+
+proof fn discounting_only_removes_failures(
+  services: [Service],
+  service: Service,
+  probes: [Series],
+  second: Second,
+) {
+  require are_trusted(services, service, probes)
+  claim every i, check in service.checks {
+    says(probes[i], second, :passed) == says(check.series, second, :passed)
+      and if says(probes[i], second, :failed) { says(check.series, second, :failed) }
+  }
+}
+
+proof fn count_at_most<A: Exact, B: Exact>(xs: [A], ys: [B], f: fn(A) -> Bool, g: fn(B) -> Bool) {
+  require xs.size == ys.size,
+    every i, x in xs {
+      if f(x) { g(ys[i]) }
+    }
+
+  claim xs.count(f) <= ys.count(g)
+}
