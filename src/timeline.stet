@@ -13,14 +13,20 @@ spec fn next_votes(probes: [Series], second: Int, outcome: Outcome) -> Int {
   probes.count(probe => says_next(probe, second, outcome))
 }
 
+// The state that the vote gives a second, as README.md words it.
+pub spec fn verdict(probes: [Series], second: Int) -> State {
+  passes = votes(probes, second, :passed)
+  failures = votes(probes, second, :failed)
+  next_passes = next_votes(probes, second, :passed)
+  next_failures = next_votes(probes, second, :failed)
+  is_seconded = failures >= 2 and any probe in probes { reports(probe, second, :failed) }
+  if passes > failures and next_passes > next_failures { return :up }
+  if failures > passes and (next_failures > next_passes or is_seconded) { return :down }
+  :unknown
+}
+
 pub fn state_at(probes: [Series], second: Second) -> State {
-  spec passes = votes(probes, second, :passed)
-  spec failures = votes(probes, second, :failed)
-  spec next_passes = next_votes(probes, second, :passed)
-  spec next_failures = next_votes(probes, second, :failed)
-  spec is_seconded = failures >= 2 and any probe in probes { reports(probe, second, :failed) }
-  claim (result == :up) == (passes > failures and next_passes > next_failures)
-  claim (result == :down) == (failures > passes and (next_failures > next_passes or is_seconded))
+  claim result == verdict(probes, second)
 
   // A second with no fresh pass is never up.
   claim if result == :up {
@@ -66,6 +72,27 @@ pub spec fn total(stretches: [Stretch], state: State) -> Int {
   stretches.sum(each => if each.state == state { each.span.end - each.span.start } else { 0 })
 }
 
+// How many seconds the vote gives this state, counted one by one.
+pub spec fn seconds_in(state: State, probes: [Series], start: Int, end: Int) -> Int {
+  range_list(start, end).count(second => verdict(probes, second) == state)
+}
+
+proof fn steady_seconds(
+  counted: State,
+  probes: [Series],
+  from: Int,
+  start: Int,
+  end: Int,
+  state: State,
+) {
+  require from <= start <= end, every second in start..end { verdict(probes, second) == state }
+  claim seconds_in(counted, probes, from, end)
+    == seconds_in(counted, probes, from, start) + if counted == state { end - start } else { 0 }
+  decreases end - start
+
+  if start < end { steady_seconds(counted, probes, from, start, end - 1, state) }
+}
+
 pub type Timeline { pub readonly period: Span, pub readonly stretches: List<Stretch> }
   claim tiles(@stretches, @period.start, @period.end)
   claim every i in 0..@stretches.size {
@@ -92,12 +119,42 @@ pub fn Timeline.new(probes: [Series], period: Span) -> Timeline {
     }
   }
 
+  claim every second: Int {
+    every state: State {
+      result.is_at(second, state)
+        == (period.start <= second < period.end and verdict(probes, second) == state)
+    }
+  }
+
+  claim every state: State {
+    total(result.stretches, state) == seconds_in(state, probes, period.start, period.end)
+  }
+
   var stretches = List<Stretch>(), start = period.start
   while start < period.end {
     invariant start <= period.end and tiles(stretches, period.start, start)
+    invariant every second in period.start..start {
+      any each in stretches { each.span.start <= second < each.span.end }
+    }
+
+    invariant every each: State {
+      total(stretches, each) == seconds_in(each, probes, period.start, start)
+    }
 
     end = steady_until(probes, start, period.end)
     state = state_at(probes, start)
+    prove every second in start..end { verdict(probes, second) == state } by {
+      prove state_at(probes, second) == state
+    }
+
+    prove every each: State {
+      seconds_in(each, probes, period.start, end)
+        == seconds_in(each, probes, period.start, start)
+          + if each == state { end - start } else { 0 }
+    } by {
+      steady_seconds(each, probes, period.start, start, end, state)
+    }
+
     if edit stretches.last() is some(last) and last.state == state {
       last.span.end = end
     } else {
@@ -115,6 +172,7 @@ pub data Totals { up: Length, down: Length, unknown: Length }
 pub fn Timeline.totals(self) -> Totals {
   claim result.up + result.down + result.unknown == @period.end - @period.start
   claim result.up == total(@stretches, :up) and result.down == total(@stretches, :down)
+  claim result.unknown == total(@stretches, :unknown)
 
   var totals = Totals { up: 0, down: 0, unknown: 0 }
   for at, stretch in @stretches {
