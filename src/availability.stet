@@ -7,12 +7,18 @@ const hundred_percent = 10_000_000  // In a Percent's units.
 
 pub data Availability { worst: Percent, best: Percent }
 
+// Whether the worst is the share of up seconds rounded down, and the best is the share that weren't
+// down, rounded up.
+pub spec fn Availability.is_rounded_from(self, totals: Totals) -> Bool {
+  period = totals.up + totals.down + totals.unknown
+  0 <= totals.up * 10_000_000 - @worst.units * period < period
+    and 0 <= @best.units * period - (period - totals.down) * 10_000_000 < period
+}
+
 // Rounds outward, so that the true figure is never outside the range.
 pub fn Availability.new(totals: Totals) -> Availability {
   require totals.up + totals.down + totals.unknown > 0
-  spec period = totals.up + totals.down + totals.unknown
-  claim 0 <= totals.up * 10_000_000 - result.worst.units * period < period
-  claim 0 <= result.best.units * period - (period - totals.down) * 10_000_000 < period
+  claim result.is_rounded_from(totals)
 
   // The figure that can be promised is never a perfect one, unless every second was up.
   claim (result.worst == 100) == (totals.down == 0 and totals.unknown == 0)

@@ -112,36 +112,50 @@ fn episodes(timeline: Timeline, case: Case, flap_window: Length) -> List<Episode
 pub data Outage { shortest: Span, longest: Span, down: Length, has_flapped: Bool }
   where longest.covers(shortest)
 
+// Every down second is in an outage, and is counted once.
+spec fn hold_every_down_second(found: [Outage], timeline: Timeline) -> Bool {
+  found.sum(outage => outage.down) == total(timeline.stretches, :down)
+    and every stretch in timeline.stretches {
+      if stretch.state == :down {
+        any outage in found { outage.shortest.covers(stretch.span) }
+      }
+    }
+}
+
+// Outages are in order, and rapid flapping never makes two.
+spec fn are_separate(found: [Outage], flap_window: Length) -> Bool {
+  every i in 0..found.size {
+    every j in 0..i {
+      found[i].shortest.start - found[j].shortest.end > flap_window
+    }
+  }
+}
+
+// The bounds are the outage itself if no unknown second was down, and if every one was.
+spec fn has_tight_bounds(outage: Outage, timeline: Timeline, flap_window: Length) -> Bool {
+  is_outage(outage.shortest, flap_window, second => is_down_at(timeline, :best, second))
+    and is_outage(outage.longest, flap_window, second => is_down_at(timeline, :worst, second))
+}
+
+spec fn notes_flapping(outage: Outage, timeline: Timeline) -> Bool {
+  outage.has_flapped == is_ever_up(timeline.stretches, outage.shortest.start, outage.shortest.end)
+}
+
+pub spec fn are_outages_of(found: [Outage], timeline: Timeline, flap_window: Length) -> Bool {
+  hold_every_down_second(found, timeline)
+    and are_separate(found, flap_window)
+    and every outage in found {
+      has_tight_bounds(outage, timeline, flap_window) and notes_flapping(outage, timeline)
+    }
+}
+
 // A recovery that lasts no longer than `flap_window` doesn't end an outage.
 pub fn find(timeline: Timeline, flap_window: Length) -> List<Outage> {
-  // Every down second is in an outage, and is counted once.
-  claim every stretch in timeline.stretches {
-    if stretch.state == :down {
-      any outage in result { outage.shortest.covers(stretch.span) }
-    }
-  }
-
-  claim result.sum(outage => outage.down) == total(timeline.stretches, :down)
-
-  // Outages are in order, and rapid flapping never makes two.
-  claim every i in 0..result.size {
-    every j in 0..i {
-      result[i].shortest.start - result[j].shortest.end > flap_window
-    }
-  }
-
-  // The bounds are the outage itself if no unknown second was down, and if every one was.
-  claim every outage in result {
-    is_outage(outage.shortest, flap_window, second => is_down_at(timeline, :best, second))
-  }
-
-  claim every outage in result {
-    is_outage(outage.longest, flap_window, second => is_down_at(timeline, :worst, second))
-  }
-
-  claim every outage in result {
-    outage.has_flapped == is_ever_up(timeline.stretches, outage.shortest.start, outage.shortest.end)
-  }
+  claim hold_every_down_second(result, timeline)
+  claim are_separate(result, flap_window)
+  claim every outage in result { has_tight_bounds(outage, timeline, flap_window) }
+  claim every outage in result { notes_flapping(outage, timeline) }
+  claim are_outages_of(result, timeline, flap_window)
 
   widest = episodes(timeline, :worst, flap_window)
   episodes(timeline, :best, flap_window).map(episode => {
@@ -157,11 +171,13 @@ pub fn find(timeline: Timeline, flap_window: Length) -> List<Outage> {
 // Whatever happened in the unknown seconds, a real outage that meets one that was found starts and
 // ends within its bounds.
 pub proof fn bounds_hold(
+  found: [Outage],
   timeline: Timeline,
   flap_window: Length,
   was_down: fn(Int) -> Bool,
   real: Span,
 ) {
+  require are_outages_of(found, timeline, flap_window)
   require every second: Int {
     (if timeline.is_at(second, :down) { was_down(second) })
       and (if was_down(second) {
@@ -170,7 +186,7 @@ pub proof fn bounds_hold(
   }
 
   require is_outage(real, flap_window, was_down)
-  claim every outage in find(timeline, flap_window) {
+  claim every outage in found {
     if real.overlaps(outage.shortest) {
       real.covers(outage.shortest) and outage.longest.covers(real)
     }

@@ -1,36 +1,51 @@
-// Puts the steps together, and words what they find.
+// Words what the analysis found.
 import time
 import unicode
-import ./availability { Availability }
+import ./analysis { Analysis, Figures, is_analysis_of }
 import ./broken { Breakdowns }
 import ./outages { Outage }
 import ./services { Service }
 import ./span { Length, Second, Span }
-import ./timeline { Timeline, Totals }
 
 pub fn write(services: [Service], period: Span, flap_window: Length) -> Text {
-  breakdowns = broken.find(services)
-  var rows: List<List<Text>> = [["Service", "Worst", "Best", "Up (s)", "Down (s)", "Unknown (s)"]]
-  var outage_lists = List<Text>()
-  for service in services {
-    timeline = Timeline.new(broken.trusted(service, breakdowns), period)
-    rows.push(summary_row(service.name, timeline.totals()))
-    found = outages.find(timeline, flap_window)
-    if not found.is_empty() { outage_lists.push(outage_list(service.name, found, period)) }
+  claim any found: Analysis {
+    is_analysis_of(found, services, period, flap_window) and result == word(found)
   }
 
-  var sections: List<Text> = [
-    "Period: {time_range(period.start, period.end)} UTC ({period.length()} s)\n",
-    unicode.format_table(rows, [:left, :right, :right, :right, :right, :right]),
-    breakdown_list(breakdowns, period),
-  ]
-  if outage_lists.is_empty() { sections.push("Outages: none\n") }
-  (sections + outage_lists).join("\n")
+  word(Analysis(services, period, flap_window))
 }
 
-fn summary_row(name: Str, totals: Totals) -> List<Text> {
-  Availability { worst, best } = Availability(totals)
-  [name, "{worst}%", "{best}%", "{totals.up}", "{totals.down}", "{totals.unknown}"]
+fn word(found: Analysis) -> Text {
+  Analysis { period, breakdowns, figures } = found
+  var sections: List<Text> = [
+    "Period: {time_range(period.start, period.end)} UTC ({period.length()} s)\n",
+    unicode.format_table(summary_rows(figures), [:left, :right, :right, :right, :right, :right]),
+    breakdown_list(breakdowns, period),
+  ]
+  if figures.all(each => each.outages.is_empty()) { sections.push("Outages: none\n") }
+  for each in figures {
+    if not each.outages.is_empty() { sections.push(outage_list(each.name, each.outages, period)) }
+  }
+
+  sections.join("\n")
+}
+
+fn summary_rows(figures: [Figures]) -> List<List<Text>> {
+  var rows: List<List<Text>> = [["Service", "Worst", "Best", "Up (s)", "Down (s)", "Unknown (s)"]]
+  for each in figures { rows.push(summary_row(each)) }
+  rows
+}
+
+fn summary_row(figures: Figures) -> List<Text> {
+  Figures { name, totals, availability, .. } = figures
+  [
+    name,
+    "{availability.worst}%",
+    "{availability.best}%",
+    "{totals.up}",
+    "{totals.down}",
+    "{totals.unknown}",
+  ]
 }
 
 fn breakdown_list(breakdowns: Breakdowns, period: Span) -> Text {

@@ -107,10 +107,18 @@ pub spec fn Timeline.is_at(self, second: Int, state: State) -> Bool {
   }
 }
 
+pub spec fn is_timeline_of(timeline: Timeline, probes: [Series], period: Span) -> Bool {
+  timeline.period == period and every second: Int {
+    every state: State {
+      timeline.is_at(second, state)
+        == (period.start <= second < period.end and verdict(probes, second) == state)
+    }
+  }
+}
+
 // Steps from one change in a reading to the next, so the work doesn't depend on the period's
 // length.
 pub fn Timeline.new(probes: [Series], period: Span) -> Timeline {
-  claim result.period == period
   claim every stretch in result.stretches {
     every second: Second {
       if stretch.span.start <= second < stretch.span.end {
@@ -119,13 +127,7 @@ pub fn Timeline.new(probes: [Series], period: Span) -> Timeline {
     }
   }
 
-  claim every second: Int {
-    every state: State {
-      result.is_at(second, state)
-        == (period.start <= second < period.end and verdict(probes, second) == state)
-    }
-  }
-
+  claim is_timeline_of(result, probes, period)
   claim every state: State {
     total(result.stretches, state) == seconds_in(state, probes, period.start, period.end)
   }

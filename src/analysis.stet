@@ -1,0 +1,73 @@
+// Puts the steps together, and works out all that the report says.
+import ./availability { Availability }
+import ./broken { Breakdowns }
+import ./broken_rule { are_trusted, follows_rule }
+import ./outages { Outage, are_outages_of }
+import ./series { Series }
+import ./services { Service }
+import ./span { Length, Span }
+import ./timeline { Timeline, Totals, is_timeline_of, seconds_in }
+
+pub data Figures { name: Text, totals: Totals, availability: Availability, outages: List<Outage> }
+
+// Whether these are the figures for the period, if `probes` are the trusted results.
+pub spec fn are_figures_of(
+  figures: Figures,
+  probes: [Series],
+  period: Span,
+  flap_window: Length,
+) -> Bool {
+  figures.totals.up == seconds_in(:up, probes, period.start, period.end)
+    and figures.totals.down == seconds_in(:down, probes, period.start, period.end)
+    and figures.totals.unknown == seconds_in(:unknown, probes, period.start, period.end)
+    and figures.totals.up + figures.totals.down + figures.totals.unknown
+      == period.end - period.start
+    and figures.availability.is_rounded_from(figures.totals)
+    and any line: Timeline {
+      is_timeline_of(line, probes, period) and are_outages_of(figures.outages, line, flap_window)
+    }
+}
+
+fn Figures.new(name: Str, probes: [Series], period: Span, flap_window: Length) -> Figures {
+  claim result.name == name and are_figures_of(result, probes, period, flap_window)
+
+  line = Timeline.new(probes, period)
+  totals = line.totals()
+  Figures {
+    name,
+    totals,
+    availability: Availability(totals),
+    outages: outages.find(line, flap_window),
+  }
+}
+
+pub data Analysis { period: Span, breakdowns: Breakdowns, figures: List<Figures> }
+
+// Whether each service has its figures, in order, from its own trusted results over the period.
+pub spec fn is_analysis_of(
+  analysis: Analysis,
+  services: [Service],
+  period: Span,
+  flap_window: Length,
+) -> Bool {
+  analysis.period == period
+    and follows_rule(services, analysis.breakdowns)
+    and analysis.figures.size == services.size
+    and every i, service in services {
+      analysis.figures[i].name == service.name and any probes: List<Series> {
+        are_trusted(services, service, probes)
+          and are_figures_of(analysis.figures[i], probes, period, flap_window)
+      }
+    }
+}
+
+pub fn Analysis.new(services: [Service], period: Span, flap_window: Length) -> Analysis {
+  claim is_analysis_of(result, services, period, flap_window)
+
+  breakdowns = broken.find(services)
+  figures = services.map(service => {
+    Figures(service.name, broken.trusted(service, breakdowns), period, flap_window)
+  })
+
+  Analysis { period, breakdowns, figures }
+}
