@@ -33,7 +33,19 @@ Options is cli.Cli {
 
 type Failure = bad_usage(Text) | bad_input(Text) | unreadable(Text)
 
+spec fn is_asked_for(options: Options, period: Span) -> Bool {
+  match (options.month, options.from, options.to) {
+    (some(month), none, none) => period.start == month.first_day().start_of_day().seconds()
+      and period.end == month.last_day().start_of_day().seconds() + 86_400
+    (none, some(from), some(to)) =>
+      period.start * 1_000_000 == from.micros() and period.end * 1_000_000 == to.micros()
+    else => false
+  }
+}
+
 fn reporting_period(options: Options) -> Span {
+  claim if succeeds { is_asked_for(options, result) }
+
   (from, to) = match (options.month, options.from, options.to) {
     (some(month), none, none) =>
       (month.first_day().start_of_day(), month.last_day().start_of_day() + 24h)
@@ -73,6 +85,15 @@ fn each_row(path: Path?, name: Str, columns: List<Text>, handle: fn(Sheet) fails
 }
 
 fn run(options: Options) -> Text {
+  claim before Input.into_services(_, grace) { grace * 1_000_000 == options.grace.micros() }
+  claim before report.write(services, period, flap_window) {
+    (last Input.into_services returned gathered and gathered == services)
+      and is_asked_for(options, period)
+      and flap_window * 1_000_000 == options.flap.micros()
+  }
+
+  claim if succeeds { last report.write returned text and text == result }
+
   period = reporting_period(options)
   grace = length_option("--grace", options.grace)
   flap_window = length_option("--flap", options.flap)
@@ -93,6 +114,13 @@ fn complain(exit_code: u8, message: Str) -> u8 {
 }
 
 fn main() -> u8 {
+  // What it prints is the report, and a mistake prints none.
+  claim every run returned report_text {
+    if result == 0 { io.printed() == report_text.bytes }
+  }
+
+  claim before io.with_stdout(_) { run returned _ }
+
   options = cli.read<Options>("outages") catch e { return cli.report(e) }
   text = run(options) catch failure {
     return match failure {

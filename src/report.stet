@@ -16,21 +16,52 @@ pub fn write(services: [Service], period: Span, flap_window: Length) -> Text {
 }
 
 fn word(found: Analysis) -> Text {
+  claim result.contains(summary_table(found.figures))
+  claim result.ends_with(outage_lists(found.figures, found.period))
+
   Analysis { period, breakdowns, figures } = found
-  var sections: List<Text> = [
-    "Period: {time_range(period.start, period.end)} UTC ({period.length()} s)\n",
-    unicode.format_table(summary_rows(figures), [:left, :right, :right, :right, :right, :right]),
-    breakdown_list(breakdowns, period),
-  ]
-  if figures.all(each => each.outages.is_empty()) { sections.push("Outages: none\n") }
-  for each in figures {
-    if not each.outages.is_empty() { sections.push(outage_list(each.name, each.outages, period)) }
+  heading = period_line(period)
+  summary = summary_table(figures)
+  "{heading}\n{summary}\n{breakdown_list(breakdowns, period)}{outage_lists(figures, period)}"
+}
+
+fn period_line(period: Span) -> Text {
+  "Period: {time_range(period.start, period.end)} UTC ({period.length()} s)\n"
+}
+
+// Whether the row has this cell below this heading.
+spec fn has_cell(headings: [Text], row: [Text], heading: Str, cell: [u8]) -> Bool {
+  row.size == headings.size
+    and any column in 0..row.size { headings[column] == heading and row[column].bytes == cell }
+}
+
+spec fn is_row_of(headings: [Text], row: [Text], figures: Figures) -> Bool {
+  has_cell(headings, row, "Service", figures.name)
+    and has_cell(headings, row, "Worst", "{figures.availability.worst}%")
+    and has_cell(headings, row, "Best", "{figures.availability.best}%")
+    and has_cell(headings, row, "Up (s)", signed_decimal(figures.totals.up))
+    and has_cell(headings, row, "Down (s)", signed_decimal(figures.totals.down))
+    and has_cell(headings, row, "Unknown (s)", signed_decimal(figures.totals.unknown))
+}
+
+spec fn are_rows_of(rows: [List<Text>], figures: [Figures]) -> Bool {
+  rows.size == figures.size + 1
+    and every i, each in figures { is_row_of(rows[0], rows[i + 1], each) }
+}
+
+const alignments: List<unicode.Align> = [:left, :right, :right, :right, :right, :right]
+
+fn summary_table(figures: [Figures]) -> Text {
+  claim any rows: List<List<Text>> {
+    are_rows_of(rows, figures) and result == unicode.format_table(rows, alignments)
   }
 
-  sections.join("\n")
+  unicode.format_table(summary_rows(figures), alignments)
 }
 
 fn summary_rows(figures: [Figures]) -> List<List<Text>> {
+  claim are_rows_of(result, figures)
+
   var rows: List<List<Text>> = [["Service", "Worst", "Best", "Up (s)", "Down (s)", "Unknown (s)"]]
   for each in figures { rows.push(summary_row(each)) }
   rows
@@ -57,6 +88,26 @@ fn breakdown_list(breakdowns: Breakdowns, period: Span) -> Text {
   }
 
   if lines.is_empty() { "Broken probes: none\n" } else { "Broken probes:\n{lines}" }
+}
+
+fn outage_lists(figures: [Figures], period: Span) -> Text {
+  claim every each in figures {
+    if not each.outages.is_empty() {
+      result.contains(outage_list(each.name, each.outages, period))
+    }
+  }
+
+  if figures.all(each => each.outages.is_empty()) { return "\nOutages: none\n" }
+  var text = ""
+  for at, each in figures {
+    invariant every done in figures[..at] {
+      if not done.outages.is_empty() { text.contains(outage_list(done.name, done.outages, period)) }
+    }
+
+    if not each.outages.is_empty() { text.add("\n{outage_list(each.name, each.outages, period)}") }
+  }
+
+  text
 }
 
 fn outage_list(name: Str, found: [Outage], period: Span) -> Text {
