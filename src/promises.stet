@@ -1,10 +1,11 @@
-// What must never happen to a service's timeline, said of the results as the probes gave them.
-// These don't depend on how a broken probe is defined, so they should outlast a change to that.
+// What must never happen, said from the side of whoever reads the report. None of it depends on
+// the details of the vote or of finding broken probes, so it should outlast a change to those.
+import ./analysis { Figures, are_figures_of }
 import ./broken_rule { are_trusted }
 import ./series { Series, reports, says, says_next }
 import ./services { Service }
-import ./span { Second }
-import ./timeline { state_at }
+import ./span { Length, Second, Span }
+import ./timeline { state_at, verdict }
 
 // A second is never up unless some probe's latest result is a fresh pass.
 pub proof fn up_needs_a_pass(
@@ -89,6 +90,29 @@ pub proof fn minority_declares_nothing(
     check => says(check.series, second, :passed),
     probe => says(probe, second, :passed),
   )
+}
+
+// Whatever happened in the unknown seconds, the real availability is between the worst and the
+// best.
+pub proof fn availability_holds(
+  figures: Figures,
+  probes: [Series],
+  period: Span,
+  flap_window: Length,
+  was_up: fn(Int) -> Bool,
+) {
+  require are_figures_of(figures, probes, period, flap_window)
+  require every second in period.start..period.end {
+    verdict(probes, second) == :unknown or was_up(second) == (verdict(probes, second) == :up)
+  }
+
+  spec seconds = range_list(period.start, period.end)
+  claim figures.availability.worst.units * seconds.size <= seconds.count(was_up) * 10_000_000
+  claim figures.availability.best.units * seconds.size >= seconds.count(was_up) * 10_000_000
+
+  count_at_most(seconds, seconds, second => verdict(probes, second) == :up, was_up)
+  prove seconds.count(was_up) + seconds.count(second => verdict(probes, second) == :down)
+    <= seconds.size
 }
 
 proof fn discounting_only_removes_failures(
