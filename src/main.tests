@@ -1,5 +1,6 @@
 // These tests run the real main on a simulated machine.
 import server/scenarios { CommandResult, run_command, start_command }
+import ./model
 
 const checks = "probe,service,interval\nparis,api,1m\nparis,web,5m\n"
 const header = "time,probe,service,result\n"
@@ -167,5 +168,25 @@ test "an outage of everything is reported, though each probe is broken beside it
       {outage}
 
       """
+  })
+}
+
+type Few = Int where 0 <= it <= 3
+
+test "the whole report matches the model" (seed: u64, grace: Few, flap: Few, trimmed: (Few, Few))
+    with scenarios {
+  world = model.random_model(seed)
+  lines = world.result_lines(seed)
+  period = Span { start: trimmed.0, end: model.seconds - trimmed.1 }
+  times = "--from {Moment.from_seconds(period.start)} --to {Moment.from_seconds(period.end)}"
+  with_tool(() => {
+    scenarios.write_file("listed", world.checks_file())
+    scenarios.write_file("some", header + lines[..lines.size / 2].join(""))
+    rest = header + lines[lines.size / 2..].join("")
+    run = run_command("listed some - {times} --grace {grace}s --flap {flap}s", input: rest)
+    printed = run.stdout.lines()
+      .filter(line => not line.is_blank())
+      .map(line => line.words().list().join(" "))
+    expect printed == world.with_grace(grace).report(period, flap)
   })
 }

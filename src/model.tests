@@ -17,12 +17,12 @@ fn states_of(line: Timeline) -> List<State> {
 
 const probe_count = 3
 const service_count = 3
-const seconds = 14
+pub const seconds = 14
 
 data Row { probe: Int, service: Int, at: Int, passed: Bool, has_vote: Bool = true }
 
 // There's at most one row for a probe, a service and a second, and rows are in time order.
-data Model { rows: List<Row>, intervals: List<Int> }
+pub type Model { rows: List<Row>, intervals: List<Int> }
 
 fn Model.interval(self, probe: Int, service: Int) -> Int {
   @intervals[probe * service_count + service]
@@ -107,8 +107,22 @@ fn Model.state(self, service: Int, at: Int) -> State {
   :unknown
 }
 
+// Walks out from a down second, for as long as there's another within the flap window.
+pub fn episode_around(was_down: [Bool], second: Int, flap_window: Int) -> Span {
+  var first = second, last = second
+  for at in reverse 0..second {
+    if was_down[at] and first - at - 1 <= flap_window { first = at }
+  }
+
+  for at in second..was_down.size {
+    if was_down[at] and at - last - 1 <= flap_window { last = at }
+  }
+
+  Span { start: first, end: last + 1 }
+}
+
 // Each probe fails at a rate of its own, so that some are healthy and some fail everything.
-fn random_model(seed: u64) -> Model {
+pub fn random_model(seed: u64) -> Model {
   var rng = random.new(seed), rows = List<Row>()
   failure_rates = List.filled_by(probe_count, _ => [0, 0, 1, 3, 7, 10][rng.below(6)])
   for at in 0..seconds {
@@ -150,6 +164,124 @@ test "every second's state matches the model" {
   }
 
   expect 100 < worlds_with_discounts < 350  // Both kinds of world get a fair trial.
+}
+
+// ## The model's files and report, for main.tests
+
+// The model has no grace of its own, since a longer interval does the same.
+pub fn Model.with_grace(self, grace: Int) -> Model {
+  Model { ..self, intervals: @intervals.map(interval => interval + grace) }
+}
+
+pub fn Model.checks_file(self) -> Text {
+  var text = "probe,service,interval\n"
+  for probe in 0..probe_count {
+    for service in 0..service_count {
+      text.add("p{probe},s{service},{@interval(probe, service)}s\n")
+    }
+  }
+
+  text
+}
+
+// Returns the rows out of order. Some are repeated, and some failures have a pass in their second.
+pub fn Model.result_lines(self, seed: u64) -> List<Text> {
+  var rng = random.new(seed), lines = List<Text>()
+  for row in @rows {
+    for repeat in 0..1 + rng.below(2) {
+      outcome = if row.passed or (repeat > 0 and rng.below(2) == 0) { "pass" } else { "fail" }
+      lines.push(
+        "1970-01-01T00:00:{row.at.zero_pad(2)}.{rng.below(10)}Z,p{row.probe},s{row.service},{outcome}\n"
+      )
+    }
+  }
+
+  rng.shuffle(edit lines)
+  lines
+}
+
+fn times(first: Int, last: Int) -> Text {
+  "1970-01-01 00:00:{first.zero_pad(2)} to 1970-01-01 00:00:{last.zero_pad(2)}"
+}
+
+fn percent(units: Int) -> Text { "{units / 100_000}.{(units % 100_000).zero_pad(5)}%" }
+
+fn Model.broken_lines(self, probe: Int, period: Span) -> List<Text> {
+  var spans = List<Span>(), was_discounted = false
+  for row in @rows.filter(each => each.probe == probe) {
+    is_same_run = spans.last() is some(last) and @rows.any(first => {
+      first.at < last.end and @is_unbroken_run(probe, first.at, row.at)
+    })
+
+    is_discounted = @is_discounted(row)
+    if is_discounted and was_discounted and is_same_run {
+      spans[spans.size - 1].end = row.at + 1
+    } else if is_discounted {
+      spans.push(Span { start: row.at, end: row.at + 1 })
+    }
+
+    was_discounted = is_discounted
+  }
+
+  spans
+    .filter(each => each.start < period.end and period.start < each.end)
+    .map(each => "p{probe} failed everything from {times(each.start, each.end - 1)}")
+}
+
+// `states` begins at the second `start`.
+fn outage_lines(states: [State], start: Int, flap_window: Int) -> List<Text> {
+  var lines = List<Text>(), number = 0, previous: Span? = none
+  for at, state in states {
+    if state != :down { continue }
+    least = episode_around(states.map(each => each == :down), at, flap_window)
+    most = episode_around(states.map(each => each != :up), at, flap_window)
+    if least.start != at { continue }
+    number += 1
+    inside = states[least.start..least.end]
+    down = inside.count(each => each == :down)
+    lines.push(
+      "#{number} lasted {inside.size}s to {most.end - most.start}s, with {down}s counted as down"
+    )
+    lines.push("began {times(start + most.start, start + least.start)}")
+    lines.push("ended {times(start + least.end, start + most.end)}")
+    if inside.has(:up) {
+      lines.push("flapped, and the lengths include its recoveries")
+    }
+
+    if previous == most { lines.push("may be the same outage as #{number - 1}") }
+    if most.start == 0 { lines.push("may have begun before the period") }
+    if most.end == states.size { lines.push("may have gone on after the period") }
+    previous = most
+  }
+
+  lines
+}
+
+// Returns the report's lines, with single spaces and no blank ones.
+pub fn Model.report(self, period: Span, flap_window: Int) -> List<Text> {
+  length = period.end - period.start
+  trusted = @trusted()
+  var summary: List<Text> = [
+    "Period: {times(period.start, period.end)} UTC ({length} s)",
+    "Service Worst Best Up (s) Down (s) Unknown (s)",
+  ]
+  var broken_probes = List<Text>(), listed = List<Text>()
+  for service in 0..service_count {
+    states = List.filled_by(length, elapsed => trusted.state(service, period.start + elapsed))
+    up = states.count(each => each == :up)
+    down = states.count(each => each == :down)
+    worst = percent(up * 10_000_000 / length)
+    best = percent(((length - down) * 10_000_000).ceil_div(length))
+    summary.push("s{service} {worst} {best} {up} {down} {length - up - down}")
+    if down > 0 {
+      listed += ["Outages of s{service}:"] + outage_lines(states, period.start, flap_window)
+    }
+  }
+
+  for probe in 0..probe_count { broken_probes += @broken_lines(probe, period) }
+  summary.push(if broken_probes.is_empty() { "Broken probes: none" } else { "Broken probes:" })
+  if listed.is_empty() { listed.push("Outages: none") }
+  summary + broken_probes + listed
 }
 
 // ## What really happened

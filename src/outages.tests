@@ -1,3 +1,4 @@
+import ./model { episode_around }
 import ./sketch { sketch }
 
 // With a probe that checks every second, `+` is an up second, `x` a down one and `?` unknown.
@@ -40,20 +41,6 @@ test "outages on both sides of a long silence may be one" {
 
 test "a nearby unknown second may have been a flap" {
   expect outages_in("?+++?+x+", 2) == [outage((6, 7), (4, 7), 1)]
-}
-
-// Walks out from a down second, for as long as there's another within the flap window.
-fn episode_around(was_down: [Bool], second: Int, flap_window: Int) -> Span {
-  var first = second, last = second
-  for at in reverse 0..second {
-    if was_down[at] and first - at - 1 <= flap_window { first = at }
-  }
-
-  for at in second..was_down.size {
-    if was_down[at] and at - last - 1 <= flap_window { last = at }
-  }
-
-  Span { start: first, end: last + 1 }
 }
 
 table Truth   | mark: Str | was_down: Bool {
