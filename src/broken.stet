@@ -108,6 +108,20 @@ fn seconds_of(own: [OwnCheck], streak: Span) -> List<Second> {
   seconds
 }
 
+// Returns the next second at which a witness may start or stop passing, or `limit` if that's first.
+fn next_change(witnesses: [read Series], second: Second, limit: Second) -> Second {
+  require second < limit
+  claim every later: Second {
+    if second <= later < result {
+      is_any_passing(witnesses, later) == is_any_passing(witnesses, second)
+    }
+  }
+
+  var until = limit
+  for witness in witnesses { until = witness.steady_until(second, until) }
+  until
+}
+
 // Joins the seconds at which a witness has a fresh pass into spans, and leaves out the others. If
 // the witnesses fail too, or are silent, the probe may be right.
 fn witnessed_spans(seconds: [Second], witnesses: [read Series]) -> List<Span> {
@@ -119,7 +133,14 @@ fn witnessed_spans(seconds: [Second], witnesses: [read Series]) -> List<Span> {
   }
 
   var spans = List<Span>(), is_open = false
+  var quiet_until: Second? = none  // No witness passes before this, so a long silence costs little.
   for i, second in seconds {
+    invariant if quiet_until is some(until) {
+      i > 0 and (not is_open or until <= seconds[i - 1]) and every later: Second {
+        if seconds[i - 1] <= later < until { not is_any_passing(witnesses, later) }
+      }
+    }
+
     invariant span.are_in_order(spans)
     invariant every each in spans {
       seconds[..i].has(each.start) and seconds[..i].has(each.end - 1)
@@ -133,7 +154,12 @@ fn witnessed_spans(seconds: [Second], witnesses: [read Series]) -> List<Span> {
       span.is_within(spans, done) == is_any_passing(witnesses, done)
     }
 
+    if quiet_until is some(until) and second < until { continue }
     is_witnessed = witnesses.any(witness => witness.reading(second).latest == :passed)
+    if not is_witnessed {
+      quiet_until = next_change(witnesses, second, seconds[seconds.size - 1] + 1)
+    }
+
     if is_witnessed and is_open {
       spans[spans.size - 1].end = second + 1
     } else if is_witnessed {
