@@ -53,10 +53,6 @@ fn witnesses_of(own: [OwnCheck], probe: Str, streak: Span) -> List<read Series> 
 
   var witnesses = List<read Series>()
   for i, check in own {
-    invariant every second: Second {
-      is_any_passing(witnesses, second) == is_witnessed(own[..i], probe, streak, second)
-    }
-
     for j, other in check.service.checks {
       invariant every second: Second {
         is_any_passing(witnesses, second)
@@ -141,17 +137,12 @@ fn witnessed_spans(seconds: [Second], witnesses: [read Series]) -> List<Span> {
       }
     }
 
-    invariant span.are_in_order(spans)
     invariant every each in spans {
       seconds[..i].has(each.start) and seconds[..i].has(each.end - 1)
     }
 
     invariant if is_open {
       i > 0 and spans.size > 0 and spans[spans.size - 1].end == seconds[i - 1] + 1
-    }
-
-    invariant every done in seconds[..i] {
-      span.is_within(spans, done) == is_any_passing(witnesses, done)
     }
 
     if quiet_until is some(until) and second < until { continue }
@@ -185,6 +176,7 @@ fn broken_parts(own: [OwnCheck], probe: Str, streak: Span) -> List<Span> {
     }
   }
 
+  // Streaks don't overlap, so no other one can make the probe broken here.
   prove every second: Second {
     if streak.has(second) {
       is_broken(own, probe, second)

@@ -225,6 +225,7 @@ proof fn more_down_only_widens(
   require inner.overlaps(outer)
   claim outer.covers(inner)
 
+  // If `inner` stuck out at either end, it would have a down second too near to `outer`.
   if inner.end > outer.end { prove is_down_soon(outer.end, flap_window, fewer) }
   if inner.start < outer.start - flap_window - 1 {
     prove is_down_soon(outer.start - flap_window - 1, flap_window, fewer)

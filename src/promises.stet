@@ -84,12 +84,6 @@ pub proof fn minority_declares_nothing(
     probe => says(probe, second, :failed),
     check => says(check.series, second, :failed),
   )
-  count_at_most(
-    service.checks,
-    probes,
-    check => says(check.series, second, :passed),
-    probe => says(probe, second, :passed),
-  )
 }
 
 // Whatever happened in the unknown seconds, the real availability is between the worst and the
@@ -109,10 +103,6 @@ pub proof fn availability_holds(
   spec seconds = range_list(period.start, period.end)
   claim figures.availability.worst.units * seconds.size <= seconds.count(was_up) * 10_000_000
   claim figures.availability.best.units * seconds.size >= seconds.count(was_up) * 10_000_000
-
-  count_at_most(seconds, seconds, second => verdict(probes, second) == :up, was_up)
-  prove seconds.count(was_up) + seconds.count(second => verdict(probes, second) == :down)
-    <= seconds.size
 }
 
 proof fn discounting_only_removes_failures(

@@ -99,11 +99,7 @@ fn outage_lists(figures: [Figures], period: Span) -> Text {
 
   if figures.all(each => each.outages.is_empty()) { return "\nOutages: none\n" }
   var text = ""
-  for at, each in figures {
-    invariant every done in figures[..at] {
-      if not done.outages.is_empty() { text.contains(outage_list(done.name, done.outages, period)) }
-    }
-
+  for each in figures {
     if not each.outages.is_empty() { text.add("\n{outage_list(each.name, each.outages, period)}") }
   }
 

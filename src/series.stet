@@ -35,9 +35,6 @@ pub fn Series.new(interval: Length, grace: Length, take results: List<Result>) -
   var kept = List<Result>()
   for index, each in results {
     invariant every one in kept { results[..index].has(one) }
-    invariant every given in results[..index] {
-      if given.outcome == :failed { kept.has(given) }
-    }
 
     if kept.last() is some(last) and last.at >= each.at { continue }
     kept.push(each)

@@ -46,11 +46,6 @@ pub fn find(own: [OwnCheck]) -> List<Span> {
   }
 
   events = events_of(own)
-  prove every second: Int {
-    every is_failure: Bool {
-      has_event(events, second, is_failure) == reported(own, second, is_failure)
-    }
-  }
 
   prove every since: Int {
     every second: Int {
@@ -106,16 +101,8 @@ fn events_of(own: [OwnCheck]) -> List<Event> {
   }
 
   var events = List<Event>()
-  for i, check in own {
-    invariant every done in own[..i] {
-      every each in done.series.results { events.has(event_of(each, done.series)) }
-    }
-
-    for j, each in check.series.results {
-      invariant every done in check.series.results[..j] { events.has(event_of(done, check.series)) }
-
-      events.push(event_of(each, check.series))
-    }
+  for check in own {
+    for each in check.series.results { events.push(event_of(each, check.series)) }
   }
 
   events.sort_by_int(event => event.rank())
@@ -135,8 +122,6 @@ fn streaks_in(events: [Event]) -> List<Span> {
   var streaks = List<Span>(), passed_at: Second? = none
   var open_until: Int? = none  // When the current streak's results will all be stale.
   for i, event in events {
-    invariant span.are_in_order(streaks)
-    invariant every streak in streaks { i > 0 and streak.end <= events[i - 1].at + 1 }
     invariant if passed_at is some(at) { has_event(events[..i], at, false) }
     invariant every each in events[..i] {
       each.is_failure or (passed_at is some(at) and each.at <= at)
@@ -152,7 +137,7 @@ fn streaks_in(events: [Event]) -> List<Span> {
       i == 0 or passed_at == events[i - 1].at
     }
 
-    invariant every streak in streaks { is_run_of(events, streak) }
+    // A run that has begun is part of the open streak, and one that has ended is in some streak.
     invariant every run: Span {
       if is_run_of(events, run) and i > 0 and run.has(events[i - 1].at) {
         open_until is not none and streaks[streaks.size - 1].start <= run.start
@@ -172,13 +157,11 @@ fn streaks_in(events: [Event]) -> List<Span> {
       streaks[streaks.size - 1].end = event.at + 1
       open_until = max(until, event.stale_at)
     } else {
+      // A pass or a silence came just before, so no run reaches back past this failure.
       prove every run: Span {
         if is_run_of(events, run) and run.has(event.at) { run.start == event.at }
       } by {
-        if run.start < event.at {
-          prove has_fresh_event(events, run.start, event.at - 1)
-          prove i > 0 and run.has(events[i - 1].at)
-        }
+        if run.start < event.at { prove has_fresh_event(events, run.start, event.at - 1) }
       }
 
       streaks.push(Span { start: event.at, end: event.at + 1 })

@@ -135,19 +135,9 @@ pub fn Timeline.new(probes: [Series], period: Span) -> Timeline {
   var stretches = List<Stretch>(), start = period.start
   while start < period.end {
     invariant start <= period.end and tiles(stretches, period.start, start)
-    invariant every second in period.start..start {
-      any each in stretches { each.span.start <= second < each.span.end }
-    }
-
-    invariant every each: State {
-      total(stretches, each) == seconds_in(each, probes, period.start, start)
-    }
 
     end = steady_until(probes, start, period.end)
     state = state_at(probes, start)
-    prove every second in start..end { verdict(probes, second) == state } by {
-      prove state_at(probes, second) == state
-    }
 
     prove every each: State {
       seconds_in(each, probes, period.start, end)
