@@ -5,6 +5,7 @@
 - **Can a probe that checks one service be "failing everything"?** Here it can't, since that looks just like an outage. It can only be outvoted.
 - **What if most probes fail everything while one passes?** They are discounted, and the one is believed. An outage that only one location escapes therefore shows under broken probes, and not as downtime.
 - **Is a broken probe still broken while nobody else passes?** No, by rule 6. If the probes that contradicted it go silent, its failures count again, and can make an outage. Calling those seconds unknown would be kinder to the figure, but could hide a real outage.
+- **Must a broken probe be failing every service in the very second?** Its checks take turns, so no. It's "failing everything" from the first failure of a run in which it passes nothing, even while an earlier pass of another service is still fresh.
 - **Is a silent probe part of the majority?** No. Only fresh results vote, so a probe that is left alone decides alone.
 - **Are the recoveries inside a flapping episode downtime?** They count toward the episode's length, but not against availability. Some contracts count them.
 

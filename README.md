@@ -38,26 +38,38 @@ The exit code is 0 for a report, 1 for a mistake in a file, 2 for a wrong option
 
 ## How it decides
 1. **Freshness.** A result is fresh for its check's interval plus `--grace` (5s by default).
-2. **Broken probes.** Take a whole run in which a probe passed nothing and was never silent. It was *failing everything* if it failed at least two services and had no fresh pass left by the end. A *witness* is another probe that mostly passed one of those services between the first and last failures of it. A failure in that run is discounted if, in its second, a witness has a fresh pass of that witness's service. So while the witnesses fail too, or are silent, the probe is believed. A discounted failure has no vote, but still ends the result before it.
+2. **Broken probes.** Take a whole run in which a probe passed nothing and was never silent. It was *failing everything* if it failed at least two services and had no fresh pass left by the end. A *witness* is another probe that mostly passed one of those services, between this probe's first and last failures of it. A failure in the run is discounted if, in its second, a witness's latest result for that service is a fresh pass. So while the witnesses fail too, or are silent, the probe is believed. A discounted failure has no vote, but it still replaces the result before it.
 3. **The vote.** Each second has two votes: among the probes' latest fresh results, and among their next results, if those are as near and on time. The second is *up* if most pass in both, and *down* if most fail in both. It's also down if a probe fails in that very second, and the latest results of at least two, and of a majority, are failures. Anything else is *unknown*: a tie, a silence, or the time between a pass and a failure.
 4. **Outages.** Down seconds that are at most `--flap` apart (5m by default) are one outage. Its shortest length supposes that every unknown second was up, and its longest that every one was down.
 5. **Availability.** The worst counts only the up seconds, and the best counts the unknown ones too.
 
-The bounds take the trusted probes at their word. They can't allow for an outage, or a recovery, that fits between two checks.
+The bounds take the trusted probes at their word. They can't allow for an outage, or a recovery, that fits between two checks, and an outage that lies wholly in unknown seconds lowers the worst figure without being listed.
 
 ## What's proved
-- Up, down and unknown seconds add up to the period, and each second has the state that the vote gives it.
-- A second is only down if more of the voting probes are failing than passing, going by their latest fresh results. So one failing probe never outvotes a passing majority.
-- A second is only up if a probe has a fresh pass.
-- Every down second is in an outage and is counted once, and no two outages' shortest spans are within `--flap` of each other.
-- The worst and best percentages are the exact shares, rounded outward in the last place. The worst is 100% only if every second was up.
-- Discounting a probe never changes a pass, or a failure outside the spans that it's given. Finding those spans is only tested.
+The proofs start from each check's results, once they've been read. They cover the runs that finish, so they don't rule out a crash.
 
-That an outage's longest span contains its shortest is checked on every run.
+**What can't happen** (src/promises.stet, and `bounds_hold` in src/outages.stet):
+- A second is never up unless some probe's latest result is a fresh pass.
+- A second is never down unless more probes are failing than passing, going by their latest fresh results. So one failing probe never outvotes a passing majority, whoever is discounted.
+- In a second when no probe has a fresh pass of any service, no new failure is discounted. If two probes fail a service in that second, or its only probe does, the second is down.
+- Whatever happened in the unknown seconds, the real availability is between the worst and the best, and a real outage that overlaps a listed one starts and ends within its bounds. This supposes that the up and down seconds are right.
+
+**That the program follows the steps above:**
+- Sorting a check's results makes none up and loses no second, and a failure wins over a pass in the same second.
+- The failures that are discounted are exactly those that step 2 describes (src/broken_rule.stet), and no other result is changed. A probe's broken span runs from a failure to a failure, with no pass in it.
+- Each second has exactly the state that step 3 gives it, from the latest and the next results.
+- A service's up, down and unknown totals count those seconds, from its own trusted results over the period, and add up to the period.
+- Every down second is in exactly one outage, and no two outages' shortest spans are within `--flap` of each other. The shortest and longest spans are exactly those of step 4, and an outage has flapped just if its shortest span has an up second.
+- The worst and best percentages are the exact shares, rounded outward in the last place. The worst is 100% only if every second was up.
+- The period and the flap window are those that the options give, and so is the grace that's passed on with the results.
+- Once the report is made, the exit code is only 0 if exactly that was printed. It has a table that's made from a row for each service, with each figure under its own heading, and a list for each service that has outages.
 
 ## What's only tested
-- Finding broken probes, and which next results vote. Both are compared with a slow model, second by second.
-- That the bounds on an outage's start, end and length are tight and hold the truth, in made-up worlds where the truth is known.
-- Reading the files and the options, passing the right values from step to step, and the report's wording.
+- Reading the files and the command line, and filing each result under its check, with that check's interval and the grace.
+- The wording: how times and lengths are written, which bound goes where in an outage's lines, its notes, the list of broken probes, and lining up the table.
+- Each outage's own count of down seconds. Only their sum is proved.
+- That the up and down seconds are what really happened, in made-up worlds where no outage fits between two checks.
 
-A month of 100 services with three probes each (14 million results) took 8 seconds and 500 MB. Many probes on one service cost more: a month of 100 probes took 30 seconds.
+The first three are tested by example, and by comparing the whole printed report with a slow model's, on generated files.
+
+A month of 100 services with three probes each (14 million results) took 9 seconds and 500 MB. Many probes on one service cost more: a month of 100 probes took 30 seconds.
