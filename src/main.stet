@@ -121,6 +121,9 @@ fn main() -> u8 {
 
   claim before io.with_stdout(_) { run returned _ }
 
+  // It only succeeds without a report if the command line was answered, as --help is.
+  claim if result == 0 { run returned _ or cli.report returned 0 }
+
   options = cli.read<Options>("outages") catch e { return cli.report(e) }
   text = run(options) catch failure {
     return match failure {
