@@ -171,6 +171,31 @@ test "an outage of everything is reported, though each probe is broken beside it
   })
 }
 
+test "an outage that flaps across an edge of the period says so on both sides" with scenarios {
+  rows = header + each_minute("paris", "api", "+++++++xxx+++xxx+++++++")
+  with_tool(() => {
+    earlier = "checks - --from 2026-12-01T00:00:00Z --to 2026-12-01T00:11:00Z"
+    expect run_command(earlier, input: rows).stdout.ends_with("""
+      Outages of api:
+        #1 lasted 2m1s to 4m59s, with 2m1s counted as down
+          began 2026-12-01 00:06:01 to 2026-12-01 00:07:00
+          ended 2026-12-01 00:09:01 to 2026-12-01 00:11:00
+          may have gone on after the period
+
+      """)
+
+    later = "checks - --from 2026-12-01T00:11:00Z --to 2026-12-01T00:22:00Z"
+    expect run_command(later, input: rows).stdout.ends_with("""
+      Outages of api:
+        #1 lasted 2m1s to 4m59s, with 2m1s counted as down
+          began 2026-12-01 00:11:00 to 2026-12-01 00:13:00
+          ended 2026-12-01 00:15:01 to 2026-12-01 00:16:00
+          may have begun before the period
+
+      """)
+  })
+}
+
 type Few = Int where 0 <= it <= 3
 
 test "the whole report matches the model" (seed: u64, grace: Few, flap: Few, trimmed: (Few, Few))
