@@ -2,6 +2,7 @@
 // the details of the vote or of finding broken probes, so it should outlast a change to those.
 import ./analysis { Figures, are_figures_of }
 import ./broken_rule { are_trusted }
+import ./outages { is_outage }
 import ./series { Series, reports, says, says_next }
 import ./services { Service }
 import ./span { Length, Second, Span }
@@ -103,6 +104,31 @@ pub proof fn availability_holds(
   spec seconds = range_list(period.start, period.end)
   claim figures.availability.worst.units * seconds.size <= seconds.count(was_up) * 10_000_000
   claim figures.availability.best.units * seconds.size >= seconds.count(was_up) * 10_000_000
+}
+
+// Whatever happened in the unknown seconds, in the period or outside it, a real outage that meets a
+// listed one is within its bounds, once it's cut off at the period's edges.
+pub proof fn outage_bounds_hold(
+  figures: Figures,
+  probes: [Series],
+  period: Span,
+  flap_window: Length,
+  was_down: fn(Int) -> Bool,
+  real: Span,
+) {
+  require are_figures_of(figures, probes, period, flap_window)
+  require every second: Int {
+    verdict(probes, second) == :unknown or was_down(second) == (verdict(probes, second) == :down)
+  }
+
+  require is_outage(real, flap_window, was_down)
+  claim every outage in figures.outages {
+    if real.overlaps(outage.shortest) {
+      real.covers(outage.shortest)
+        and outage.longest.start <= max(real.start, period.start)
+        and min(real.end, period.end) <= outage.longest.end
+    }
+  }
 }
 
 proof fn discounting_only_removes_failures(
