@@ -14,7 +14,7 @@
 2. One failing probe never declares an outage while a majority of trusted probes pass.
 3. A stretch with no fresh results is never counted as up.
 4. Every down second is in exactly one outage, and rapid flapping is one outage.
-5. Whatever happened in the unknown seconds, each outage's start, end and length, and the availability, lie within the printed bounds.
+5. Whatever happened in the unknown seconds, each outage's start, end and length in the period, and the availability, lie within the printed bounds.
 6. A probe is only discounted while it fails everything and another probe passes, so an outage of every service is still an outage.
 
 ## Other rules
@@ -22,5 +22,6 @@
 - A mistake in a row stops the run, and no report is printed. That includes a result for a check that isn't listed.
 - Names are compared exactly, apart from the spaces around them. Services are reported in the order that the checks file first names them.
 - A listed service with no results is unknown for the whole period.
-- An outage is cut off at the period's edges, and says so if its bounds reach one. A broken probe's span is printed whole, if it overlaps the period. A run of failures is printed as several spans if the probe was believed for part of it.
+- An outage is cut off at the period's edges, and says so if its bounds reach one. They do if it may have flapped across the edge, so each period that it touches lists its own part.
+- A broken probe's span is printed whole, if it overlaps the period. A run of failures is printed as several spans if the probe was believed for part of it.
 - Two outages that unknown seconds could join are listed separately, with the same outer bounds and a note. So the longest lengths can add up to more than the worst downtime.

@@ -2,6 +2,7 @@
 import ./availability { Availability }
 import ./broken { Breakdowns }
 import ./broken_rule { are_trusted, follows_rule }
+import ./edges { is_padded }
 import ./outages { Outage, are_outages_of }
 import ./series { Series }
 import ./services { Service }
@@ -24,7 +25,10 @@ pub spec fn are_figures_of(
       == period.end - period.start
     and figures.availability.is_rounded_from(figures.totals)
     and any line: Timeline {
-      is_timeline_of(line, probes, period) and are_outages_of(figures.outages, line, flap_window)
+      is_timeline_of(line, probes, period) and any padded: Span {
+        is_padded(padded, probes, period, flap_window)
+          and are_outages_of(figures.outages, line, padded, flap_window)
+      }
     }
 }
 
@@ -37,7 +41,7 @@ fn Figures.new(name: Str, probes: [Series], period: Span, flap_window: Length) -
     name,
     totals,
     availability: Availability(totals),
-    outages: outages.find(line, flap_window),
+    outages: outages.find(line, edges.pad(probes, period, flap_window), flap_window),
   }
 }
 

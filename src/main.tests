@@ -34,9 +34,11 @@ test "a report, in which a service with no results is unknown" with scenarios {
     Broken probes: none
 
     Outages of api:
-      #1 lasted 58s to 2m59s, with 58s counted as down
-        began 2026-12-01 00:01:01 to 2026-12-01 00:02:03
-        ended 2026-12-01 00:03:01 to 2026-12-01 00:04:00
+      #1 lasted 58s to 5m0s, with 58s counted as down
+        began 2026-12-01 00:00:00 to 2026-12-01 00:02:03
+        ended 2026-12-01 00:03:01 to 2026-12-01 00:05:00
+        may have begun before the period
+        may have gone on after the period
 
     """
   with_tool(() => {
@@ -149,7 +151,8 @@ test "an outage of everything is reported, though each probe is broken beside it
     """
   with_tool(() => {
     scenarios.write_file("pair", listed)
-    run = run_command("pair - --from 2026-12-01T00:00:00Z --to 2026-12-01T00:09:00Z", input: rows)
+    times = "--from 2026-12-01T00:00:00Z --to 2026-12-01T00:09:00Z"
+    run = run_command("pair - {times} --flap 1m", input: rows)
     expect run.stdout == """
       Period: 2026-12-01 00:00:00 to 2026-12-01 00:09:00 UTC (540 s)
 
@@ -187,7 +190,7 @@ test "an outage that flaps across an edge of the period says so on both sides" w
     later = "checks - --from 2026-12-01T00:11:00Z --to 2026-12-01T00:22:00Z"
     expect run_command(later, input: rows).stdout.ends_with("""
       Outages of api:
-        #1 lasted 2m1s to 4m59s, with 2m1s counted as down
+        #1 lasted 2m1s to 5m0s, with 2m1s counted as down
           began 2026-12-01 00:11:00 to 2026-12-01 00:13:00
           ended 2026-12-01 00:15:01 to 2026-12-01 00:16:00
           may have begun before the period

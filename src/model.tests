@@ -228,13 +228,20 @@ fn Model.broken_lines(self, probe: Int, period: Span) -> List<Text> {
     .map(each => "p{probe} failed everything from {times(each.start, each.end - 1)}")
 }
 
-// `states` begins at the second `start`.
-fn outage_lines(states: [State], start: Int, flap_window: Int) -> List<Text> {
+// `all_states` has `flap_window` more seconds on each side than the period, which begins at
+// `start`.
+fn outage_lines(all_states: [State], start: Int, flap_window: Int) -> List<Text> {
+  states = all_states[flap_window..all_states.size - flap_window]
   var lines = List<Text>(), number = 0, previous: Span? = none
   for at, state in states {
     if state != :down { continue }
     least = episode_around(states.map(each => each == :down), at, flap_window)
-    most = episode_around(states.map(each => each != :up), at, flap_window)
+    whole = episode_around(all_states.map(each => each != :up), at + flap_window, flap_window)
+    most = Span {
+      start: max(whole.start - flap_window, 0),
+      end: min(whole.end - flap_window, states.size),
+    }
+
     if least.start != at { continue }
     number += 1
     inside = states[least.start..least.end]
@@ -274,7 +281,11 @@ pub fn Model.report(self, period: Span, flap_window: Int) -> List<Text> {
     best = percent(((length - down) * 10_000_000).ceil_div(length))
     summary.push("s{service} {worst} {best} {up} {down} {length - up - down}")
     if down > 0 {
-      listed += ["Outages of s{service}:"] + outage_lines(states, period.start, flap_window)
+      all_states = List.filled_by(
+        length + 2 * flap_window,
+        at => trusted.state(service, period.start - flap_window + at),
+      )
+      listed += ["Outages of s{service}:"] + outage_lines(all_states, period.start, flap_window)
     }
   }
 
@@ -341,7 +352,7 @@ test "the truth is within the bounds, however many probes are broken throughout"
     expect state != if is_up[start + elapsed] { :down } else { :up }
   }
 
-  found = outages.find(line, 0)
+  found = outages.find(line, line.period, 0)
   for truth in true_outages { expect found.any(outage => truth.covers(outage.shortest)) }
   for outage in found {
     expect true_outages.any(truth => truth.covers(outage.shortest) and outage.longest.covers(truth))

@@ -131,31 +131,61 @@ spec fn are_separate(found: [Outage], flap_window: Length) -> Bool {
   }
 }
 
+// Whether `longest` is `inside`, and any recovery between that and an edge of the period that's too
+// short to end an outage.
+spec fn reaches_edges(
+  longest: Span,
+  inside: Span,
+  period: Span,
+  padded: Span,
+  flap_window: Length,
+) -> Bool {
+  may_begin_before = inside.start - padded.start <= flap_window
+  may_end_after = padded.end - inside.end <= flap_window
+  longest.start == (if may_begin_before { period.start } else { inside.start })
+    and longest.end == (if may_end_after { period.end } else { inside.end })
+}
+
 // The bounds are the outage itself if no unknown second was down, and if every one was.
-spec fn has_tight_bounds(outage: Outage, timeline: Timeline, flap_window: Length) -> Bool {
+spec fn has_tight_bounds(
+  outage: Outage,
+  timeline: Timeline,
+  padded: Span,
+  flap_window: Length,
+) -> Bool {
   is_outage(outage.shortest, flap_window, second => is_down_at(timeline, :best, second))
-    and is_outage(outage.longest, flap_window, second => is_down_at(timeline, :worst, second))
+    and any inside: Span {
+      inside.covers(outage.shortest)
+        and is_outage(inside, flap_window, second => is_down_at(timeline, :worst, second))
+        and reaches_edges(outage.longest, inside, timeline.period, padded, flap_window)
+    }
 }
 
 spec fn notes_flapping(outage: Outage, timeline: Timeline) -> Bool {
   outage.has_flapped == is_ever_up(timeline.stretches, outage.shortest.start, outage.shortest.end)
 }
 
-pub spec fn are_outages_of(found: [Outage], timeline: Timeline, flap_window: Length) -> Bool {
+pub spec fn are_outages_of(
+  found: [Outage],
+  timeline: Timeline,
+  padded: Span,
+  flap_window: Length,
+) -> Bool {
   hold_every_down_second(found, timeline)
     and are_separate(found, flap_window)
     and every outage in found {
-      has_tight_bounds(outage, timeline, flap_window) and notes_flapping(outage, timeline)
+      has_tight_bounds(outage, timeline, padded, flap_window) and notes_flapping(outage, timeline)
     }
 }
 
-// A recovery that lasts no longer than `flap_window` doesn't end an outage.
-pub fn find(timeline: Timeline, flap_window: Length) -> List<Outage> {
+// A recovery that lasts no longer than `flap_window` doesn't end an outage. `padded` is the period
+// and the up seconds that adjoin it. Anything beyond that may have been down.
+pub fn find(timeline: Timeline, padded: Span, flap_window: Length) -> List<Outage> {
   claim hold_every_down_second(result, timeline)
   claim are_separate(result, flap_window)
-  claim every outage in result { has_tight_bounds(outage, timeline, flap_window) }
+  claim every outage in result { has_tight_bounds(outage, timeline, padded, flap_window) }
   claim every outage in result { notes_flapping(outage, timeline) }
-  claim are_outages_of(result, timeline, flap_window)
+  claim are_outages_of(result, timeline, padded, flap_window)
 
   widest = episodes(timeline, :worst, flap_window)
   episodes(timeline, :best, flap_window).map(episode => {
@@ -164,23 +194,37 @@ pub fn find(timeline: Timeline, flap_window: Length) -> List<Outage> {
 
     // So the `where` of Outage never fails.
     prove around < widest.size and widest[around].span.covers(shortest)
-    Outage { shortest, longest: widest[around].span, down, has_flapped }
+    longest = reach_edges(widest[around].span, timeline.period, padded, flap_window)
+    outage = Outage { shortest, longest, down, has_flapped }
+    prove has_tight_bounds(outage, timeline, padded, flap_window)
+    outage
   })
 }
 
-// Whatever happened in the unknown seconds, a real outage that meets one that was found starts and
-// ends within its bounds.
+fn reach_edges(inside: Span, period: Span, padded: Span, flap_window: Length) -> Span {
+  require period.covers(inside)
+  claim reaches_edges(result, inside, period, padded, flap_window)
+
+  Span {
+    start: if inside.start - padded.start <= flap_window { period.start } else { inside.start },
+    end: if padded.end - inside.end <= flap_window { period.end } else { inside.end },
+  }
+}
+
+// Whatever happened in the unknown seconds, and beyond `padded`, a real outage that meets one that
+// was found is within its bounds, once it's cut off at the period's edges.
 pub proof fn bounds_hold(
   found: [Outage],
   timeline: Timeline,
+  padded: Span,
   flap_window: Length,
   was_down: fn(Int) -> Bool,
   real: Span,
 ) {
-  require are_outages_of(found, timeline, flap_window)
+  require are_outages_of(found, timeline, padded, flap_window), padded.covers(timeline.period)
   require every second: Int {
     (if timeline.is_at(second, :down) { was_down(second) })
-      and (if was_down(second) {
+      and (if was_down(second) and padded.start <= second < padded.end {
         timeline.is_at(second, :down) or timeline.is_at(second, :unknown)
       })
   }
@@ -188,46 +232,61 @@ pub proof fn bounds_hold(
   require is_outage(real, flap_window, was_down)
   claim every outage in found {
     if real.overlaps(outage.shortest) {
-      real.covers(outage.shortest) and outage.longest.covers(real)
+      real.covers(outage.shortest)
+        and outage.longest.start <= max(real.start, timeline.period.start)
+        and min(real.end, timeline.period.end) <= outage.longest.end
     }
   } by {
     if real.overlaps(outage.shortest) {
-      more_down_only_widens(
+      stays_within(
         outage.shortest,
         real,
         flap_window,
         second => is_down_at(timeline, :best, second),
         was_down,
       )
-      more_down_only_widens(
-        real,
-        outage.longest,
-        flap_window,
-        was_down,
-        second => is_down_at(timeline, :worst, second),
-      )
+      prove every inside: Span {
+        if inside.covers(outage.shortest)
+            and is_outage(inside, flap_window, second => is_down_at(timeline, :worst, second)) {
+          (inside.start - padded.start <= flap_window or inside.start <= real.start)
+            and (padded.end - inside.end <= flap_window or real.end <= inside.end)
+        }
+      } by {
+        if inside.covers(outage.shortest)
+            and is_outage(inside, flap_window, second => is_down_at(timeline, :worst, second)) {
+          stays_within(
+            real,
+            inside,
+            flap_window,
+            was_down,
+            second => is_down_at(timeline, :worst, second),
+          )
+        }
+      }
     }
   }
 }
 
-proof fn more_down_only_widens(
+// If `inner` sticks out of `outer`, they disagree about a second that's near that end of `outer`.
+proof fn stays_within(
   inner: Span,
   outer: Span,
   flap_window: Length,
-  fewer: fn(Int) -> Bool,
-  more: fn(Int) -> Bool,
+  inner_down: fn(Int) -> Bool,
+  outer_down: fn(Int) -> Bool,
 ) {
-  require every second: Int {
-    if fewer(second) { more(second) }
+  require is_outage(inner, flap_window, inner_down), is_outage(outer, flap_window, outer_down)
+  require inner.overlaps(outer)
+  claim outer.start <= inner.start or any second in outer.start - flap_window - 1..outer.start {
+    inner_down(second) and not outer_down(second)
   }
 
-  require is_outage(inner, flap_window, fewer), is_outage(outer, flap_window, more)
-  require inner.overlaps(outer)
-  claim outer.covers(inner)
+  claim inner.end <= outer.end or any second in outer.end..=outer.end + flap_window {
+    inner_down(second) and not outer_down(second)
+  }
 
-  // If `inner` stuck out at either end, it would have a down second too near to `outer`.
-  if inner.end > outer.end { prove is_down_soon(outer.end, flap_window, fewer) }
+  if inner.end > outer.end { prove is_down_soon(outer.end, flap_window, inner_down) }
   if inner.start < outer.start - flap_window - 1 {
-    prove is_down_soon(outer.start - flap_window - 1, flap_window, fewer)
+    prove is_down_soon(outer.start - flap_window - 1, flap_window, inner_down)
   }
 }

@@ -2,8 +2,10 @@ import ./model { episode_around }
 import ./sketch { sketch }
 
 // With a probe that checks every second, `+` is an up second, `x` a down one and `?` unknown.
-fn outages_in(drawing: Str, flap_window: Length) -> List<Outage> {
-  find(Timeline.new([sketch(1, drawing)], Span { start: 0, end: drawing.size }), flap_window)
+// The `margin` seconds on each side of the drawing were up.
+fn outages_in(drawing: Str, flap_window: Length, margin: Length = 99) -> List<Outage> {
+  line = Timeline.new([sketch(1, drawing)], Span { start: 0, end: drawing.size })
+  find(line, Span { start: -margin, end: drawing.size + margin }, flap_window)
 }
 
 fn outage(
@@ -41,6 +43,11 @@ test "outages on both sides of a long silence may be one" {
 
 test "a nearby unknown second may have been a flap" {
   expect outages_in("?+++?+x+", 2) == [outage((6, 7), (4, 7), 1)]
+}
+
+test "a recovery that crosses an edge of the period ends an outage only if it's long enough" {
+  expect outages_in("++x++", 3, margin: 1) == [outage((2, 3), (0, 5), 1)]
+  expect outages_in("++x++", 3, margin: 2) == [outage((2, 3), (2, 3), 1)]
 }
 
 table Truth   | mark: Str | was_down: Bool {

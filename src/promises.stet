@@ -2,11 +2,12 @@
 // the details of the vote or of finding broken probes, so it should outlast a change to those.
 import ./analysis { Figures, are_figures_of }
 import ./broken_rule { are_trusted }
-import ./outages { is_outage }
+import ./edges { is_padded }
+import ./outages { are_outages_of, bounds_hold, is_outage }
 import ./series { Series, reports, says, says_next }
 import ./services { Service }
 import ./span { Length, Second, Span }
-import ./timeline { state_at, verdict }
+import ./timeline { Timeline, is_timeline_of, state_at, verdict }
 
 // A second is never up unless some probe's latest result is a fresh pass.
 pub proof fn up_needs_a_pass(
@@ -128,6 +129,24 @@ pub proof fn outage_bounds_hold(
         and outage.longest.start <= max(real.start, period.start)
         and min(real.end, period.end) <= outage.longest.end
     }
+  }
+
+  prove every line: Timeline {
+    every padded: Span {
+      if is_timeline_of(line, probes, period)
+          and is_padded(padded, probes, period, flap_window)
+          and are_outages_of(figures.outages, line, padded, flap_window) {
+        every outage in figures.outages {
+          if real.overlaps(outage.shortest) {
+            real.covers(outage.shortest)
+              and outage.longest.start <= max(real.start, period.start)
+              and min(real.end, period.end) <= outage.longest.end
+          }
+        }
+      }
+    }
+  } by {
+    bounds_hold(figures.outages, line, padded, flap_window, was_down, real)
   }
 }
 

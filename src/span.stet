@@ -1,7 +1,10 @@
 // Time is counted in whole seconds, so that every total is exact.
 
-// A second, counted from 1970 in UTC, from the start of the year 0 to the end of 9999.
-pub type Second = Int where -62_167_219_200 <= it <= 253_402_300_800
+pub const first_second = -62_167_219_200  // The start of the year 0.
+pub const last_second = 253_402_300_800   // The end of 9999.
+
+// A second, counted from 1970 in UTC.
+pub type Second = Int where first_second <= it <= last_second
 
 // A number of seconds. The range has room for any Duration that isn't negative.
 pub type Length = Int where 0 <= it <= 1 << 41
