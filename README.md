@@ -72,4 +72,4 @@ The proofs start from each check's results, once they've been read. They cover t
 
 The first three are tested by example, and by comparing the whole printed report with a slow model's, on generated files.
 
-A month of 100 services with three probes each (14 million results) took 9 seconds and 500 MB. Many probes on one service cost more: a month of 100 probes took 30 seconds.
+A month of 100 services with three probes each (13 million results) took 6 seconds and 350 MB. As many results from 10 services with 30 probes each took 10 seconds.

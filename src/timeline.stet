@@ -1,5 +1,5 @@
 // A service's state at every second of the reporting period.
-import ./series { Outcome, Series, reports, says, says_next }
+import ./series { Outcome, Reading, Series, reports, says, says_next }
 import ./span { Length, Second, Span }
 import ./vote { State }
 
@@ -25,6 +25,7 @@ pub spec fn verdict(probes: [Series], second: Int) -> State {
   :unknown
 }
 
+// The plain way to find a second's state. Timeline.new is proved to agree with it.
 pub fn state_at(probes: [Series], second: Second) -> State {
   claim result == verdict(probes, second)
 
@@ -47,16 +48,50 @@ pub fn state_at(probes: [Series], second: Second) -> State {
   vote.decide(probes.map(probe => probe.reading(second)))
 }
 
-// Returns the next second at which the state may differ, or `limit` if that comes first.
-fn steady_until(probes: [Series], second: Second, limit: Second) -> Second {
+// Each probe's reading, and the second at which that may change.
+data Poll { readings: List<Reading>, steady_until: List<Second> }
+
+spec fn Poll.holds_from(self, probes: [Series], second: Int) -> Bool {
+  @readings.size == probes.size and @steady_until.size == probes.size and every i, probe in probes {
+    every later: Second {
+      if second <= later < @steady_until[i] { probe.reading(later) == @readings[i] }
+    }
+  }
+}
+
+// Returns a poll in which every probe has yet to be read.
+fn Poll.new(probes: [Series], start: Second) -> Poll {
+  claim result.holds_from(probes, start)
+
+  Poll {
+    readings: List.filled(probes.size, Reading { latest: none, next: none, is_new: false }),
+    steady_until: List.filled(probes.size, start),
+  }
+}
+
+// Reads just the probes whose reading may have changed by this second, since each costs a search.
+// Returns the next second at which one may change, or `limit` if that comes first.
+fn Poll.advance(edit self, probes: [Series], second: Second, limit: Second) -> Second {
   require second < limit
-  claim second < result <= limit
+  proved require @holds_from(probes, second)
+  claim second < result <= limit and @holds_from(probes, second)
   claim every later: Second {
-    if second <= later < result { state_at(probes, later) == state_at(probes, second) }
+    if second <= later < result { @readings == probes.map(probe => probe.reading(later)) }
   }
 
   var until = limit
-  for probe in probes { until = probe.steady_until(second, until) }
+  for i, probe in probes {
+    invariant second < until <= limit and @holds_from(probes, second)
+    invariant every j in 0..i { until <= @steady_until[j] }
+
+    if @steady_until[i] <= second {
+      @readings[i] = probe.reading(second)
+      @steady_until[i] = probe.steady_until(second, limit)
+    }
+
+    until = min(until, @steady_until[i])
+  }
+
   until
 }
 
@@ -132,12 +167,17 @@ pub fn Timeline.new(probes: [Series], period: Span) -> Timeline {
     total(result.stretches, state) == seconds_in(state, probes, period.start, period.end)
   }
 
-  var stretches = List<Stretch>(), start = period.start
+  var stretches = List<Stretch>(), start = period.start, poll = Poll(probes, period.start)
   while start < period.end {
     invariant start <= period.end and tiles(stretches, period.start, start)
+    invariant poll.holds_from(probes, start)
 
-    end = steady_until(probes, start, period.end)
-    state = state_at(probes, start)
+    end = poll.advance(probes, start, period.end)
+    state = vote.decide(poll.readings)
+
+    prove every second in start..end { verdict(probes, second) == state } by {
+      prove state_at(probes, second) == state
+    }
 
     prove every each: State {
       seconds_in(each, probes, period.start, end)
