@@ -43,6 +43,12 @@ test "a header has to have every column" {
   expect load(each("", "probe,service", "a,api,1m"), "") fails Mistake { line: 1, message }
 }
 
+test "columns that aren't used may share a name" {
+  results = "id,time,probe,id,service,result\n1,1970-01-01T00:00:00Z,a,2,api,pass"
+  [service] = load("probe,service,interval\na,api,1m", results) else panic("one service")
+  expect service.checks[0].series.results == [Result { at: 0, outcome: :passed }]
+}
+
 test "an interval is whole seconds, with a unit" {
   expect mistake_in("a,api,{each("0s", "-1m", "1.5s", "60", "", "99999999y")}")
     == "2: the interval has to be one or more whole seconds, such as 30s or 5m"
