@@ -49,6 +49,29 @@ test "columns that aren't used may share a name" {
   expect service.checks[0].series.results == [Result { at: 0, outcome: :passed }]
 }
 
+type Column = id | note | probe | service | interval
+
+test "other columns change nothing, and one that's used may only be there once" (
+  extras: List<(Column, u8)>,
+) {
+  var names: List<Text> = ["probe", "service", "interval"], cells: List<Text> = ["a", "api", "1m"]
+  for (column, position) in extras {
+    at = Int(position) % (names.size + 1)
+    names.insert(at, column.name)
+    cells.insert(at, "5m")
+  }
+
+  checks = "{names.join(",")}\n{cells.join(",")}"
+  results = "time,probe,service,result"
+  if extras.any(((column, _)) => column is :probe | :service | :interval) {
+    expect load(checks, results) fails Mistake { line: 1, .. }
+  } else {
+    [service] = load(checks, results) else panic("one service")
+    [check] = service.checks else panic("one check")
+    expect check.probe == "a" and service.name == "api" and check.series.fresh_for == 65
+  }
+}
+
 test "an interval is whole seconds, with a unit" {
   expect mistake_in("a,api,{each("0s", "-1m", "1.5s", "60", "", "99999999y")}")
     == "2: the interval has to be one or more whole seconds, such as 30s or 5m"
