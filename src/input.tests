@@ -43,6 +43,13 @@ test "a header has to have every column" {
   expect load(each("", "probe,service", "a,api,1m"), "") fails Mistake { line: 1, message }
 }
 
+test "a column that's used can't be there twice" {
+  expect load("probe,service,interval,service", "") fails Mistake {
+    line: 1,
+    message: "two columns are called service",
+  }
+}
+
 test "columns that aren't used may share a name" {
   results = "id,time,probe,id,service,result\n1,1970-01-01T00:00:00Z,a,2,api,pass"
   [service] = load("probe,service,interval\na,api,1m", results) else panic("one service")

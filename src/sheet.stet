@@ -5,9 +5,10 @@ pub data Mistake { line: Int, message: Text }
 
 pub type Sheet { reader: csv.LineReader, columns: List<Text> }
 
-// `columns` are those that the header must have. Any others are ignored.
+// `columns` are those that the header must have, once each. Any others are ignored.
 pub fn Sheet.new(take columns: List<Text>) -> Sheet {
-  Sheet { reader: csv.named_line_reader(','), columns }
+  header_rules = csv.HeaderRules { duplicate_names: :first }
+  Sheet { reader: csv.named_line_reader_with(csv.Options { header_rules }), columns }
 }
 
 // Returns whether this line completes a row.
@@ -43,5 +44,11 @@ fn Sheet.check_header(self) {
   if not @columns.all(column => @reader.names.has(column)) {
     message = "expected a header with the columns {@columns.join(",")}"
     fail Mistake { line: max(@reader.line, 1), message }
+  }
+
+  for column in @columns {
+    if @reader.names.count(name => name == column) > 1 {
+      fail @mistake("two columns are called {column}")
+    }
   }
 }
