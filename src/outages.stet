@@ -285,6 +285,7 @@ proof fn stays_within(
     inner_down(second) and not outer_down(second)
   }
 
+  // `inner` has no long recovery, so it has a down second just past whichever end it crosses.
   if inner.end > outer.end { prove is_down_soon(outer.end, flap_window, inner_down) }
   if inner.start < outer.start - flap_window - 1 {
     prove is_down_soon(outer.start - flap_window - 1, flap_window, inner_down)

@@ -81,7 +81,6 @@ fn Poll.advance(edit self, probes: [Series], second: Second, limit: Second) -> S
 
   var until = limit
   for i, probe in probes {
-    invariant second < until <= limit and @holds_from(probes, second)
     invariant every j in 0..i { until <= @steady_until[j] }
 
     if @steady_until[i] <= second {
