@@ -43,7 +43,7 @@ The exit code is 0 for a report, 1 for a mistake in a file, 2 for a wrong option
 4. **Outages.** Down seconds that are at most `--flap` apart (5m by default) are one outage. Its shortest length supposes that every unknown second was up, and its longest that every one was down. Only the part in the period counts. The longest runs to the period's edge if it could have flapped across it: that is, if a second outside, at most `--flap` away, wasn't up.
 5. **Availability.** The worst counts only the up seconds, and the best counts the unknown ones too.
 
-The bounds take the trusted probes at their word. They can't allow for an outage, or a recovery, that fits between two checks, and an outage that lies wholly in unknown seconds lowers the worst figure without being listed.
+The bounds take the trusted probes at their word, and that includes a broken probe while step 2 believes it. They can't allow for an outage, or a recovery, that fits between two checks, and an outage that lies wholly in unknown seconds lowers the worst figure without being listed.
 
 ## What's proved
 The proofs start from each check's results, once they've been read. They cover the runs that finish, so they don't rule out a crash.
@@ -59,7 +59,7 @@ The proofs start from each check's results, once they've been read. They cover t
 - The failures that are discounted are exactly those that step 2 describes (src/broken_rule.stet), and no other result is changed. A probe's broken span runs from a failure to a failure, with no pass in it.
 - Each second has exactly the state that step 3 gives it, from the latest and the next results.
 - A service's up, down and unknown totals count those seconds, from its own trusted results over the period, and add up to the period.
-- Every down second is in exactly one outage, and no two outages' shortest spans are within `--flap` of each other. The shortest and longest spans are exactly those of step 4, and an outage has flapped just if its shortest span has an up second.
+- Every down second is in exactly one outage, and no two outages' shortest spans are within `--flap` of each other. The shortest and longest spans are exactly those of step 4, at the period's edges too, and an outage has flapped just if its shortest span has an up second.
 - The worst and best percentages are the exact shares, rounded outward in the last place. The worst is 100% only if every second was up.
 - The period and the flap window are those that the options give, and so is the grace that's passed on with the results.
 - Once the report is made, the exit code is only 0 if exactly that was printed. It has a table that's made from a row for each service, with each figure under its own heading, and a list for each service that has outages.
@@ -68,7 +68,7 @@ The proofs start from each check's results, once they've been read. They cover t
 - Reading the files and the command line, and filing each result under its check, with that check's interval and the grace.
 - The wording: how times and lengths are written, which bound goes where in an outage's lines, its notes, the list of broken probes, and lining up the table.
 - Each outage's own count of down seconds. Only their sum is proved.
-- That the up and down seconds are what really happened, in made-up worlds where no outage fits between two checks.
+- That the up and down seconds are what really happened, in made-up worlds where no outage fits between two checks, no probe goes silent and one service is always up. In an outage of everything, a broken probe is believed, and can make seconds down that weren't.
 
 The first three are tested by example, and by comparing the whole printed report with a slow model's, on generated files.
 
