@@ -126,12 +126,14 @@ test "a reader that goes away ends the tool with 141" with scenarios {
   })
 }
 
-// Writes a result for each minute, where `+` is a pass and `x` a failure.
-fn each_minute(probe: Str, service: Str, drawing: Str) -> Text {
+// Writes a result for each minute, where `+` is a pass, `x` a failure and `.` no result.
+fn each_minute(probe: Str, service: Str, drawing: Str, hour: Int = 0) -> Text {
   var rows = ""
   for minute, mark in drawing.bytes {
+    if mark == '.' { continue }
     outcome = if mark == '+' { "pass" } else { "fail" }
-    rows.add("2026-12-01T00:{minute.zero_pad(2)}:00Z,{probe},{service},{outcome}\n")
+    at = "2026-12-01T{hour.zero_pad(2)}:{minute.zero_pad(2)}:00Z"
+    rows.add("{at},{probe},{service},{outcome}\n")
   }
 
   rows
@@ -228,4 +230,118 @@ test "a probe can be broken in the last second that a time can name" with scenar
     expect run_command("pair - --month 9999-12", input: header + rows.join("")).stdout
       .contains("paris failed everything from 9999-12-31 23:59:59 to 9999-12-31 23:59:59")
   })
+}
+
+// ## Whole reports around broken probes
+
+// Each check has a drawing, a probe, a service and an interval. The period runs from the drawings'
+// first minute, which is 09:00, to their last.
+fn expect_report(drawn: [(Str, Str, Str, Str)], expected: Str) {
+  var listed = "probe,service,interval\n", rows = copy header
+  for (drawing, probe, service, interval) in drawn {
+    listed.add("{probe},{service},{interval}\n")
+    rows.add(each_minute(probe, service, drawing, hour: 9))
+  }
+
+  last_minute = drawn[0].0.size - 1
+  times = "--from 2026-12-01T09:00:00Z --to 2026-12-01T09:{last_minute.zero_pad(2)}:00Z"
+  with_tool(() => {
+    scenarios.write_file("listed", listed)
+    expect run_command("listed - {times}", input: rows) == CommandResult { stdout: expected }
+  })
+}
+
+test "a broken probe makes no outage while its witness is silent" with scenarios {
+  drawn = [
+    ("xxxxxxxxxxx", "paris", "api", "60s"),
+    ("xxxxxxxxxxx", "paris", "web", "60s"),
+    ("+++.....+++", "tokyo", "api", "60s"),
+    ("+++.....+++", "tokyo", "web", "60s"),
+  ]
+  expected = """
+    Period: 2026-12-01 09:00:00 to 2026-12-01 09:10:00 UTC (600 s)
+
+    Service      Worst        Best  Up (s)  Down (s)  Unknown (s)
+    api      40.16666%  100.00000%     241         0          359
+    web      40.16666%  100.00000%     241         0          359
+
+    Broken probes:
+      paris failed everything from 2026-12-01 09:00:00 to 2026-12-01 09:10:00
+
+    Outages: none
+
+    """
+  expect_report(drawn, expected)
+}
+
+test "two probes that are each other's witness are believed while both fail" with scenarios {
+  drawn = [
+    ("+xxxxx++++", "paris", "api", "60s"),
+    ("+xxxxx++++", "paris", "web", "60s"),
+    ("++++xxxxx+", "tokyo", "api", "60s"),
+    ("++++xxxxx+", "tokyo", "web", "60s"),
+  ]
+  expected = """
+    Period: 2026-12-01 09:00:00 to 2026-12-01 09:09:00 UTC (540 s)
+
+    Service      Worst       Best  Up (s)  Down (s)  Unknown (s)
+    api      66.85185%  88.70371%     361        61          118
+    web      66.85185%  88.70371%     361        61          118
+
+    Broken probes:
+      paris failed everything from 2026-12-01 09:01:00 to 2026-12-01 09:03:00
+      tokyo failed everything from 2026-12-01 09:06:00 to 2026-12-01 09:08:00
+
+    Outages of api:
+      #1 lasted 1m1s to 9m0s, with 1m1s counted as down
+        began 2026-12-01 09:00:00 to 2026-12-01 09:04:00
+        ended 2026-12-01 09:05:01 to 2026-12-01 09:09:00
+        may have begun before the period
+        may have gone on after the period
+
+    Outages of web:
+      #1 lasted 1m1s to 9m0s, with 1m1s counted as down
+        began 2026-12-01 09:00:00 to 2026-12-01 09:04:00
+        ended 2026-12-01 09:05:01 to 2026-12-01 09:09:00
+        may have begun before the period
+        may have gone on after the period
+
+    """
+  expect_report(drawn, expected)
+}
+
+test "a witness's failure stops mattering once it's stale" with scenarios {
+  drawn = [
+    ("xxxxxxxxxxxxx", "paris", "api", "60s"),
+    ("xxxxxxxxxxxxx", "paris", "web", "60s"),
+    ("+++xx.....+++", "tokyo", "api", "60s"),
+    ("+++xx.....+++", "tokyo", "web", "60s"),
+  ]
+  expected = """
+    Period: 2026-12-01 09:00:00 to 2026-12-01 09:12:00 UTC (720 s)
+
+    Service      Worst       Best  Up (s)  Down (s)  Unknown (s)
+    api      33.47222%  83.19445%     241       121          358
+    web      33.47222%  83.19445%     241       121          358
+
+    Broken probes:
+      paris failed everything from 2026-12-01 09:00:00 to 2026-12-01 09:02:00
+      paris failed everything from 2026-12-01 09:06:00 to 2026-12-01 09:12:00
+
+    Outages of api:
+      #1 lasted 2m1s to 12m0s, with 2m1s counted as down
+        began 2026-12-01 09:00:00 to 2026-12-01 09:03:00
+        ended 2026-12-01 09:05:01 to 2026-12-01 09:12:00
+        may have begun before the period
+        may have gone on after the period
+
+    Outages of web:
+      #1 lasted 2m1s to 12m0s, with 2m1s counted as down
+        began 2026-12-01 09:00:00 to 2026-12-01 09:03:00
+        ended 2026-12-01 09:05:01 to 2026-12-01 09:12:00
+        may have begun before the period
+        may have gone on after the period
+
+    """
+  expect_report(drawn, expected)
 }
