@@ -342,14 +342,9 @@ test "the truth is within the bounds, however many probes are broken throughout"
     Service { name: "", checks }
   })
 
-  // A failure that comes before anyone has passed can't be discounted, and votes until it's stale.
-  first_pass = all[0].checks[0].series.results[0].at
-  has_early_failure =
-    all[0].checks.any(check => check.series.reading(first_pass - 1).latest == :failed)
-  start = if has_early_failure { lead_in } else { 0 }
-  line = Timeline.new(broken.trusted(all[0], broken.find(all)), Span { start, end: is_up.size })
-  for elapsed, state in states_of(line) {
-    expect state != if is_up[start + elapsed] { :down } else { :up }
+  line = Timeline.new(broken.trusted(all[0], broken.find(all)), Span { start: 0, end: is_up.size })
+  for second, state in states_of(line) {
+    expect state != if is_up[second] { :down } else { :up }
   }
 
   found = outages.find(line, line.period, 0)

@@ -1,12 +1,13 @@
-// What must never happen, said from the side of whoever reads the report. None of it depends on
+// What must never happen, said from the side of whoever reads the report. Little of it depends on
 // the details of the vote or of finding broken probes, so it should outlast a change to those.
 import ./analysis { Figures, are_figures_of }
-import ./broken_rule { are_trusted }
+import ./broken_rule { are_trusted, fails_everything, is_witness }
 import ./edges { is_padded }
 import ./outages { are_outages_of, bounds_hold, is_outage }
 import ./series { Series, reports, says, says_next }
-import ./services { Service }
+import ./services { OwnCheck, Service, checks_by }
 import ./span { Length, Second, Span }
+import ./streaks { is_streak }
 import ./timeline { Timeline, is_timeline_of, state_at, verdict }
 
 // A second is never up unless some probe's latest result is a fresh pass.
@@ -88,6 +89,70 @@ pub proof fn minority_declares_nothing(
   )
 }
 
+// Whether the probe is in a run that fails everything and has witnesses, and they're all silent.
+spec fn is_failing_unheard(own: [OwnCheck], probe: Str, second: Int) -> Bool {
+  any streak: Span {
+    streak.start <= second < streak.end
+      and is_streak(own, streak)
+      and fails_everything(own, streak)
+      and (any check in own {
+        any other in check.service.checks {
+          other.probe != probe and is_witness(other.series, check.series, streak)
+        }
+      })
+      and every check in own {
+        every other in check.service.checks {
+          if other.probe != probe and is_witness(other.series, check.series, streak) {
+            not says(other.series, second, :passed) and not says(other.series, second, :failed)
+          }
+        }
+      }
+  }
+}
+
+// A failure that a broken probe reports while all its witnesses are silent never counts toward a
+// down second. `rest` is all the results with just those struck out, and it's down by itself.
+pub proof fn silence_declares_nothing(
+  services: [Service],
+  service: Service,
+  probes: [Series],
+  rest: [Series],
+  second: Second,
+) {
+  require are_trusted(services, service, probes)
+  require rest.size == service.checks.size,
+    every i, check in service.checks {
+      rest[i].fresh_for == check.series.fresh_for
+        and rest[i].results.size == check.series.results.size
+        and every j, each in check.series.results {
+          rest[i].results[j].at == each.at
+            and rest[i].results[j].outcome
+              == if each.outcome == :failed
+                  and is_failing_unheard(checks_by(services, check.probe), check.probe, each.at) {
+                    :discounted
+                  } else {
+                    each.outcome
+                  }
+        }
+    }
+
+  claim if state_at(probes, second) == :down {
+    verdict(rest, second) == :down
+      and rest.count(probe => says(probe, second, :failed))
+        > rest.count(probe => says(probe, second, :passed))
+  }
+
+  prove every i, probe in probes {
+    every j, each in probe.results {
+      each.at == rest[i].results[j].at
+        and (each.outcome == :passed) == (rest[i].results[j].outcome == :passed)
+        and if each.outcome == :failed { rest[i].results[j].outcome == :failed }
+    }
+  }
+
+  more_failures_stay_down(probes, rest, second)
+}
+
 // Whatever happened in the unknown seconds, the real availability is between the worst and the
 // best.
 pub proof fn availability_holds(
@@ -161,6 +226,46 @@ proof fn discounting_only_removes_failures(
     says(probes[i], second, :passed) == says(check.series, second, :passed)
       and if says(probes[i], second, :failed) { says(check.series, second, :failed) }
   }
+}
+
+proof fn more_failures_stay_down(fewer: [Series], more: [Series], second: Int) {
+  require fewer.size == more.size,
+    every i, probe in fewer {
+      probe.fresh_for == more[i].fresh_for
+        and probe.results.size == more[i].results.size
+        and every j, each in probe.results {
+          each.at == more[i].results[j].at
+            and (each.outcome == :passed) == (more[i].results[j].outcome == :passed)
+            and if each.outcome == :failed { more[i].results[j].outcome == :failed }
+        }
+    }
+
+  claim if verdict(fewer, second) == :down { verdict(more, second) == :down }
+
+  count_at_most(
+    fewer,
+    more,
+    probe => says(probe, second, :failed),
+    probe => says(probe, second, :failed),
+  )
+  count_at_most(
+    fewer,
+    more,
+    probe => says_next(probe, second, :failed),
+    probe => says_next(probe, second, :failed),
+  )
+  count_at_most(
+    more,
+    fewer,
+    probe => says(probe, second, :passed),
+    probe => says(probe, second, :passed),
+  )
+  count_at_most(
+    more,
+    fewer,
+    probe => says_next(probe, second, :passed),
+    probe => says_next(probe, second, :passed),
+  )
 }
 
 proof fn count_at_most<A: Exact, B: Exact>(xs: [A], ys: [B], f: fn(A) -> Bool, g: fn(B) -> Bool) {
