@@ -4,7 +4,6 @@
 - **Where do the intervals come from?** The team lists them in a file. Guessing them from the results would let a probe that rarely reports vouch for long silences.
 - **Can a probe that checks one service be "failing everything"?** Here it can't, since that looks just like an outage. It can only be outvoted.
 - **What if most probes fail everything while one passes?** They are discounted, and the one is believed. An outage that only one location escapes therefore shows under broken probes, and not as downtime, and even the worst figure stays at 100%. One pass can be enough, as when a slow probe is the first to see a short outage end. The alternative is to call those seconds unknown.
-- **Is a broken probe still broken while nobody else passes?** No, by rule 6. If the probes that contradicted it go silent, its failures count again, and can make an outage that lowers even the best figure: six silent hours are six hours down. They also count during a real outage of everything, and can put its printed end later than the real one. Calling those seconds unknown would be kinder to the figure, but could hide a real outage.
 - **Must a broken probe be failing every service in the very second?** Its checks take turns, so no. It's "failing everything" from the first failure of a run in which it passes nothing, even while an earlier pass of another service is still fresh. So if api's only probe fails it for an hour, and then fails one hourly check of web that another probe passes, that hour of api is unknown and lists no outage.
 - **Should a slow check keep a probe trusted?** It does. A probe whose daily check passed this morning isn't broken, however long it fails the rest today. Two such probes of three make an outage. The alternative is to leave out checks that didn't run during the failures.
 - **Is a run of failures judged as a whole?** Yes. If two probes of three break for an hour, and then everything is down for longer than that, their witness mostly failed, so the first hour is down too. After a shorter outage it's up.
@@ -17,7 +16,9 @@
 3. A stretch with no fresh results is never counted as up.
 4. Every down second is in exactly one outage, and rapid flapping is one outage.
 5. Whatever happened in the unknown seconds, each outage's start, end and length in the period, and the availability, lie within the printed bounds.
-6. A probe is only discounted while it fails everything and another probe passes, so an outage of every service is still an outage.
+6. A probe is only discounted while it fails everything and its witnesses pass or are silent: that is, one of them passes, or all are silent.
+7. While every check's latest result is a fresh failure, no new failure is discounted, and a second in which two probes report a failure of a service, or its only probe does, is down.
+8. A failure that a broken probe reports while all its witnesses are silent never counts toward a down second.
 
 ## Other rules
 - A result's time is rounded down to the second. If a probe both passes and fails a service in one second, the failure counts. Repeated rows count once.

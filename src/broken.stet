@@ -1,9 +1,9 @@
 // Finds when probes were broken, and takes those failures out of the vote.
 import ./broken_rule {
-  are_breakdowns, are_trusted, fails_everything, follows_rule, is_all_failures, is_broken,
-  is_mostly_passing, is_witness, is_witnessed,
+  are_breakdowns, are_trusted, fails_everything, follows_rule, has_witness, is_all_failures,
+  is_broken, is_disbelieved, is_mostly_passing, is_witness, witness_says,
 }
-import ./series { Series, results_in, says }
+import ./series { Outcome, Series, results_in, says }
 import ./services { OwnCheck, Service, checks_by, own_checks }
 import ./span { Second, Span }
 import ./streaks
@@ -41,27 +41,32 @@ fn mostly_passed(series: Series, window: Span) -> Bool {
   results.count(each => each.outcome is :passed) * 2 > results.size
 }
 
-spec fn is_any_passing(witnesses: [read Series], second: Int) -> Bool {
-  any witness in witnesses { says(witness, second, :passed) }
+spec fn any_says(witnesses: [read Series], second: Int, outcome: Outcome) -> Bool {
+  any witness in witnesses { says(witness, second, outcome) }
 }
 
 // Returns the other probes' checks that contradict the streak.
 fn witnesses_of(own: [OwnCheck], probe: Str, streak: Span) -> List<read Series> {
+  claim (result.size > 0) == has_witness(own, probe, streak)
   claim every second: Second {
-    is_any_passing(result, second) == is_witnessed(own, probe, streak, second)
+    every outcome: Outcome {
+      any_says(result, second, outcome) == witness_says(own, probe, streak, second, outcome)
+    }
   }
 
   var witnesses = List<read Series>()
   for i, check in own {
     for j, other in check.service.checks {
       invariant every second: Second {
-        is_any_passing(witnesses, second)
-          == (is_witnessed(own[..i], probe, streak, second)
-            or any done in check.service.checks[..j] {
-              done.probe != probe
-                and is_witness(done.series, check.series, streak)
-                and says(done.series, second, :passed)
-            })
+        every outcome: Outcome {
+          any_says(witnesses, second, outcome)
+            == (witness_says(own[..i], probe, streak, second, outcome)
+              or any done in check.service.checks[..j] {
+                done.probe != probe
+                  and is_witness(done.series, check.series, streak)
+                  and says(done.series, second, outcome)
+              })
+        }
       }
 
       if other.probe != probe and contradicts(other.series, check.series, streak) {
@@ -104,12 +109,17 @@ fn seconds_of(own: [OwnCheck], streak: Span) -> List<Second> {
   seconds
 }
 
-// Returns the next second at which a witness may start or stop passing, or `limit` if that's first.
+spec fn is_backed_up(witnesses: [read Series], second: Int) -> Bool {
+  any_says(witnesses, second, :failed) and not any_says(witnesses, second, :passed)
+}
+
+// Returns the next second at which a witness may say something else, or `limit` if that's first.
 fn next_change(witnesses: [read Series], second: Second, limit: Second) -> Second {
   require second < limit
   claim every later: Second {
     if second <= later < result {
-      is_any_passing(witnesses, later) == is_any_passing(witnesses, second)
+      any_says(witnesses, later, :passed) == any_says(witnesses, second, :passed)
+        and any_says(witnesses, later, :failed) == any_says(witnesses, second, :failed)
     }
   }
 
@@ -118,22 +128,24 @@ fn next_change(witnesses: [read Series], second: Second, limit: Second) -> Secon
   until
 }
 
-// Joins the seconds at which a witness has a fresh pass into spans, and leaves out the others. If
-// the witnesses fail too, or are silent, the probe may be right.
-fn witnessed_spans(seconds: [Second], witnesses: [read Series]) -> List<Span> {
+// Joins the seconds into spans, but leaves out those in which a witness is failing too and none is
+// passing, since then the probe may be right.
+fn discounted_spans(seconds: [Second], witnesses: [read Series]) -> List<Span> {
   proved require are_rising(seconds)
   claim span.are_in_order(result)
   claim every each in result { seconds.has(each.start) and seconds.has(each.end - 1) }
   claim every second in seconds {
-    span.is_within(result, second) == is_any_passing(witnesses, second)
+    span.is_within(result, second) == not is_backed_up(witnesses, second)
   }
 
-  var spans = List<Span>(), is_open = false
-  var quiet_until: Second? = none  // No witness passes before this, so a long silence costs little.
+  var spans = List<Span>(), is_discounted = false
+
+  // Finding that no witness passes takes a search of each, so that answer is kept until this.
+  var steady_until: Second? = none
   for i, second in seconds {
-    invariant if quiet_until is some(until) {
-      i > 0 and (not is_open or until <= seconds[i - 1]) and every later: Second {
-        if seconds[i - 1] <= later < until { not is_any_passing(witnesses, later) }
+    invariant if steady_until is some(until) {
+      i > 0 and every later: Second {
+        if seconds[i - 1] <= later < until { is_discounted == not is_backed_up(witnesses, later) }
       }
     }
 
@@ -141,23 +153,25 @@ fn witnessed_spans(seconds: [Second], witnesses: [read Series]) -> List<Span> {
       seconds[..i].has(each.start) and seconds[..i].has(each.end - 1)
     }
 
-    invariant if is_open {
+    invariant if is_discounted {
       i > 0 and spans.size > 0 and spans[spans.size - 1].end == seconds[i - 1] + 1
     }
 
-    if quiet_until is some(until) and second < until { continue }
-    is_witnessed = witnesses.any(witness => witness.reading(second).latest == :passed)
-    if not is_witnessed {
-      quiet_until = next_change(witnesses, second, seconds[seconds.size - 1] + 1)
+    was_discounted = is_discounted
+    if steady_until is not some(until) or until <= second {
+      if witnesses.any(witness => witness.reading(second).latest == :passed) {
+        is_discounted = true
+      } else {
+        is_discounted = not witnesses.any(witness => witness.reading(second).latest == :failed)
+        steady_until = next_change(witnesses, second, seconds[seconds.size - 1] + 1)
+      }
     }
 
-    if is_witnessed and is_open {
+    if is_discounted and was_discounted {
       spans[spans.size - 1].end = second + 1
-    } else if is_witnessed {
+    } else if is_discounted {
       spans.push(Span { start: second, end: second + 1 })
     }
-
-    is_open = is_witnessed
   }
 
   spans
@@ -180,17 +194,20 @@ fn broken_parts(own: [OwnCheck], probe: Str, streak: Span) -> List<Span> {
   prove every second: Second {
     if streak.has(second) {
       is_broken(own, probe, second)
-        == (fails_everything(own, streak) and is_witnessed(own, probe, streak, second))
+        == (fails_everything(own, streak) and is_disbelieved(own, probe, streak, second))
     }
   }
 
   if not is_failing_everything(own, streak) { return [] }
+  witnesses = witnesses_of(own, probe, streak)
+  if witnesses.is_empty() { return [] }
+
   seconds = seconds_of(own, streak)
   prove every second in seconds { streaks.reported(own, second, true) } by {
     prove not streaks.reported(own, second, false)
   }
 
-  witnessed_spans(seconds, witnesses_of(own, probe, streak))
+  discounted_spans(seconds, witnesses)
 }
 
 // Returns when this probe was broken, in order. Each span runs from a failure to a failure.

@@ -75,9 +75,25 @@ test "a pass of some other service, or from before the streak, doesn't hide that
   expect broken_in([both, both, elsewhere]) == "a 1..4, b 6..9"
 }
 
-test "a broken probe is believed while its witness fails everything too, or is silent" {
-  both = service("", [(1, "xxxxxxxx"), (1, each("+++xx+++", "+++..+++"))])
+test "a broken probe is believed while its witness fails everything too" {
+  both = service("", [(1, "xxxxxxxx"), (1, "+++xx+++")])
   expect broken_in([both, both]) == "a 0..3, a 5..8"
+}
+
+test "a broken probe stays broken while its witness is silent" {
+  both = service("", [(1, "xxxxxxxx"), (1, each("+++..+++", "+++.....", ".....+++"))])
+  expect broken_in([both, both]) == "a 0..8"
+}
+
+test "one failing witness backs a probe up if the rest are silent, until its failure is stale" {
+  both = service("", [(1, "xxxxxxxx"), (2, "+.+.x..."), (1, "++......")])
+  expect broken_in([both, both]) == "a 0..4, a 6..8"
+}
+
+test "a witness's failure of a service that doesn't make it one backs nobody up" {
+  api = service("api", [(1, "xxxxxxxx"), (1, "+++..+++")])
+  web = service("web", [(1, "xxxxxxxx"), (1, "xxxxxxxx")])
+  expect broken_in([api, web]) == "a 0..8"
 }
 
 test "a broken probe stays broken through an outage of one service" {
@@ -91,9 +107,9 @@ test "witnesses can take turns" {
   expect broken_in([both, both]) == "a 0..6"
 }
 
-test "failing probes are believed until another has passed" {
+test "failing probes are broken even before their witness first reports" {
   both = service("", [(1, "xxxxx"), (1, "xxxxx"), (2, ".+.+.")])
-  expect broken_in([both, both]) == "a 1..5, b 1..5"
+  expect broken_in([both, both]) == "a 0..5, b 0..5"
 }
 
 test "a discounted failure doesn't bring back the pass before it" {

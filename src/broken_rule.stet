@@ -1,6 +1,6 @@
 // Says when a probe is broken, as README.md does. Only claims use this, and broken.stet is proved
 // to follow it.
-import ./series { Result, Series, results_in, says }
+import ./series { Outcome, Result, Series, results_in, says }
 import ./services { Check, OwnCheck, Service, checks_by }
 import ./span { Span }
 import ./streaks { is_streak, reported }
@@ -22,14 +22,36 @@ pub spec fn is_witness(other: Series, own: Series, streak: Span) -> Bool {
   is_mostly_passing(results_in(other, failures[0].at, failures[failures.size - 1].at + 1))
 }
 
-pub spec fn is_witnessed(own: [OwnCheck], probe: Str, streak: Span, second: Int) -> Bool {
+pub spec fn has_witness(own: [OwnCheck], probe: Str, streak: Span) -> Bool {
+  any check in own {
+    any other in check.service.checks {
+      other.probe != probe and is_witness(other.series, check.series, streak)
+    }
+  }
+}
+
+// Whether some witness's latest result, for a service that makes it one, is fresh and is `outcome`.
+pub spec fn witness_says(
+  own: [OwnCheck],
+  probe: Str,
+  streak: Span,
+  second: Int,
+  outcome: Outcome,
+) -> Bool {
   any check in own {
     any other in check.service.checks {
       other.probe != probe
         and is_witness(other.series, check.series, streak)
-        and says(other.series, second, :passed)
+        and says(other.series, second, outcome)
     }
   }
+}
+
+// Whether the streak has witnesses, and they don't back the probe up in this second.
+pub spec fn is_disbelieved(own: [OwnCheck], probe: Str, streak: Span, second: Int) -> Bool {
+  is_backed_up = witness_says(own, probe, streak, second, :failed)
+    and not witness_says(own, probe, streak, second, :passed)
+  has_witness(own, probe, streak) and not is_backed_up
 }
 
 // Whether a failure that the probe reports in this second is discounted.
@@ -38,7 +60,7 @@ pub spec fn is_broken(own: [OwnCheck], probe: Str, second: Int) -> Bool {
     streak.start <= second < streak.end
       and is_streak(own, streak)
       and fails_everything(own, streak)
-      and is_witnessed(own, probe, streak, second)
+      and is_disbelieved(own, probe, streak, second)
   }
 }
 

@@ -64,7 +64,7 @@ fn Model.is_discounted(self, row: Row) -> Bool {
     if @is_unbroken_run(row.probe, first, at) { last = at }
   }
 
-  var failed_services = 0, is_contradicted = false
+  var failed_services = 0, has_witness = false, witness_passes = false, witness_fails = false
   for service in 0..service_count {
     if @latest(row.probe, service, last) is some(latest) and latest.passed { return false }
     during = @rows.filter(each => each.service == service and first <= each.at <= last)
@@ -74,14 +74,15 @@ fn Model.is_discounted(self, row: Row) -> Bool {
     for other in 0..probe_count {
       theirs =
         during.filter(each => each.probe == other and times[0] <= each.at <= times[times.size - 1])
-      is_passing = @latest(other, service, row.at) is some(latest) and latest.passed
-      if is_passing and theirs.count(each => each.passed) > theirs.count(each => not each.passed) {
-        is_contradicted = true
+      if theirs.count(each => each.passed) <= theirs.count(each => not each.passed) { continue }
+      has_witness = true
+      if @latest(other, service, row.at) is some(latest) {
+        if latest.passed { witness_passes = true } else { witness_fails = true }
       }
     }
   }
 
-  failed_services >= 2 and is_contradicted
+  failed_services >= 2 and has_witness and (witness_passes or not witness_fails)
 }
 
 fn Model.trusted(self) -> Model {

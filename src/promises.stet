@@ -1,7 +1,7 @@
 // What must never happen, said from the side of whoever reads the report. Little of it depends on
 // the details of the vote or of finding broken probes, so it should outlast a change to those.
 import ./analysis { Figures, are_figures_of }
-import ./broken_rule { are_trusted, fails_everything, is_witness }
+import ./broken_rule { are_trusted, fails_everything, has_witness, is_broken, is_witness }
 import ./edges { is_padded }
 import ./outages { are_outages_of, bounds_hold, is_outage }
 import ./series { Series, reports, says, says_next }
@@ -23,14 +23,15 @@ pub proof fn up_needs_a_pass(
   }
 }
 
-spec fn is_nothing_passing(services: [Service], second: Int) -> Bool {
+spec fn is_everything_failing(services: [Service], second: Int) -> Bool {
   every service in services {
-    every check in service.checks { not says(check.series, second, :passed) }
+    every check in service.checks { says(check.series, second, :failed) }
   }
 }
 
-// An outage of every service is still an outage. While nothing passes, each new failure counts, and
-// it takes just two of them, or a service's only probe, to make that second down.
+// An outage of every service is still an outage. While every check's latest result is a fresh
+// failure, each new failure counts, and it takes just two of them, or a service's only probe, to
+// make that second down.
 pub proof fn outage_of_everything_counts(
   services: [Service],
   service: Service,
@@ -38,7 +39,7 @@ pub proof fn outage_of_everything_counts(
   second: Second,
 ) {
   require services.has(service), are_trusted(services, service, probes)
-  require is_nothing_passing(services, second)
+  require is_everything_failing(services, second)
   claim every i, check in service.checks {
     reports(probes[i], second, :failed) == reports(check.series, second, :failed)
   }
@@ -49,6 +50,16 @@ pub proof fn outage_of_everything_counts(
   }
 
   discounting_only_removes_failures(services, service, probes, second)
+  prove every check in service.checks {
+    not is_broken(checks_by(services, check.probe), check.probe, second)
+  } by {
+    prove every own in checks_by(services, check.probe) {
+      every other in own.service.checks {
+        says(other.series, second, :failed) and not says(other.series, second, :passed)
+      }
+    }
+  }
+
   prove every i, check in service.checks {
     if reports(check.series, second, :failed) {
       reports(probes[i], second, :failed) and says(probes[i], second, :failed)
@@ -95,11 +106,7 @@ spec fn is_failing_unheard(own: [OwnCheck], probe: Str, second: Int) -> Bool {
     streak.start <= second < streak.end
       and is_streak(own, streak)
       and fails_everything(own, streak)
-      and (any check in own {
-        any other in check.service.checks {
-          other.probe != probe and is_witness(other.series, check.series, streak)
-        }
-      })
+      and has_witness(own, probe, streak)
       and every check in own {
         every other in check.service.checks {
           if other.probe != probe and is_witness(other.series, check.series, streak) {
