@@ -345,3 +345,89 @@ test "a witness's failure stops mattering once it's stale" with scenarios {
     """
   expect_report(drawn, expected)
 }
+
+test "when four probes of five are broken, the time is unknown" with scenarios {
+  drawn = [
+    ("+++xxxxx+++", "paris", "api", "60s"),
+    ("+++xxxxx+++", "paris", "web", "60s"),
+    ("+++xxxxx+++", "tokyo", "api", "60s"),
+    ("+++xxxxx+++", "tokyo", "web", "60s"),
+    ("+++xxxxx+++", "ohio", "api", "60s"),
+    ("+++xxxxx+++", "ohio", "web", "60s"),
+    ("+++xxxxx+++", "lima", "api", "60s"),
+    ("+++xxxxx+++", "lima", "web", "60s"),
+    ("+++++++++++", "inside", "api", "60s"),
+    ("+++++++++++", "inside", "web", "60s"),
+  ]
+  expected = """
+    Period: 2026-12-01 09:00:00 to 2026-12-01 09:10:00 UTC (600 s)
+
+    Service      Worst        Best  Up (s)  Down (s)  Unknown (s)
+    api      40.16666%  100.00000%     241         0          359
+    web      40.16666%  100.00000%     241         0          359
+
+    Broken probes:
+      paris failed everything from 2026-12-01 09:03:00 to 2026-12-01 09:07:00
+      tokyo failed everything from 2026-12-01 09:03:00 to 2026-12-01 09:07:00
+      ohio failed everything from 2026-12-01 09:03:00 to 2026-12-01 09:07:00
+      lima failed everything from 2026-12-01 09:03:00 to 2026-12-01 09:07:00
+
+    Outages: none
+
+    """
+  expect_report(drawn, expected)
+}
+
+test "two broken probes of three leave it unknown, through a silence too" with scenarios {
+  drawn = [
+    ("+xxxxxxxxx+", "paris", "api", "60s"),
+    ("+xxxxxxxxx+", "paris", "web", "60s"),
+    ("+xxxxxxxxx+", "ohio", "api", "60s"),
+    ("+xxxxxxxxx+", "ohio", "web", "60s"),
+    ("++++..+++++", "tokyo", "api", "60s"),
+    ("++++..+++++", "tokyo", "web", "60s"),
+  ]
+  expected = """
+    Period: 2026-12-01 09:00:00 to 2026-12-01 09:10:00 UTC (600 s)
+
+    Service     Worst        Best  Up (s)  Down (s)  Unknown (s)
+    api      0.16666%  100.00000%       1         0          599
+    web      0.16666%  100.00000%       1         0          599
+
+    Broken probes:
+      paris failed everything from 2026-12-01 09:01:00 to 2026-12-01 09:09:00
+      ohio failed everything from 2026-12-01 09:01:00 to 2026-12-01 09:09:00
+
+    Outages: none
+
+    """
+  expect_report(drawn, expected)
+}
+
+test "two broken probes of four leave it up" with scenarios {
+  drawn = [
+    ("++xx++", "paris", "api", "60s"),
+    ("++xx++", "paris", "web", "60s"),
+    ("++xx++", "ohio", "api", "60s"),
+    ("++xx++", "ohio", "web", "60s"),
+    ("++++++", "tokyo", "api", "60s"),
+    ("++++++", "tokyo", "web", "60s"),
+    ("++++++", "lima", "api", "60s"),
+    ("++++++", "lima", "web", "60s"),
+  ]
+  expected = """
+    Period: 2026-12-01 09:00:00 to 2026-12-01 09:05:00 UTC (300 s)
+
+    Service       Worst        Best  Up (s)  Down (s)  Unknown (s)
+    api      100.00000%  100.00000%     300         0            0
+    web      100.00000%  100.00000%     300         0            0
+
+    Broken probes:
+      paris failed everything from 2026-12-01 09:02:00 to 2026-12-01 09:03:00
+      ohio failed everything from 2026-12-01 09:02:00 to 2026-12-01 09:03:00
+
+    Outages: none
+
+    """
+  expect_report(drawn, expected)
+}
