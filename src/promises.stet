@@ -23,6 +23,26 @@ pub proof fn up_needs_a_pass(
   }
 }
 
+// A second is never up while more probes are failing than passing, whoever is discounted. That goes
+// for their latest results and for their next.
+pub proof fn failing_majority_is_never_up(
+  services: [Service],
+  service: Service,
+  probes: [Series],
+  second: Second,
+) {
+  require are_trusted(services, service, probes)
+  claim if state_at(probes, second) == :up {
+    service.checks.count(check => says(check.series, second, :failed))
+      <= service.checks.count(check => says(check.series, second, :passed))
+  }
+
+  claim if state_at(probes, second) == :up {
+    service.checks.count(check => says_next(check.series, second, :failed))
+      <= service.checks.count(check => says_next(check.series, second, :passed))
+  }
+}
+
 spec fn is_everything_failing(services: [Service], second: Int) -> Bool {
   every service in services {
     every check in service.checks { says(check.series, second, :failed) }
