@@ -3,7 +3,6 @@
 ## Open questions about the spec
 - **Where do the intervals come from?** The team lists them in a file. Guessing them from the results would let a probe that rarely reports vouch for long silences.
 - **Can a probe that checks one service be "failing everything"?** Here it can't, since that looks just like an outage. It can only be outvoted.
-- **What if most probes fail everything while one passes?** They are discounted, and the one is believed. An outage that only one location escapes therefore shows under broken probes, and not as downtime, and even the worst figure stays at 100%. One pass can be enough, as when a slow probe is the first to see a short outage end. The alternative is to call those seconds unknown.
 - **Must a broken probe be failing every service in the very second?** Its checks take turns, so no. It's "failing everything" from the first failure of a run in which it passes nothing, even while an earlier pass of another service is still fresh. So if api's only probe fails it for an hour, and then fails one hourly check of web that another probe passes, that hour of api is unknown and lists no outage.
 - **Should a slow check keep a probe trusted?** It does. A probe whose daily check passed this morning isn't broken, however long it fails the rest today. Two such probes of three make an outage. The alternative is to leave out checks that didn't run during the failures.
 - **Is a run of failures judged as a whole?** Yes. If two probes of three break for an hour, and then everything is down for longer than that, their witness mostly failed, so the first hour is down too. After a shorter outage it's up.
@@ -19,6 +18,7 @@
 6. A probe is only discounted while it fails everything and its witnesses pass or are silent: that is, one of them passes, or all are silent.
 7. While every check's latest result is a fresh failure, no new failure is discounted, and a second in which two probes report a failure of a service, or its only probe does, is down.
 8. A failure that a broken probe reports while all its witnesses are silent never counts toward a down second.
+9. A second is never up while more of the probes' latest fresh results are failures than passes, whoever is discounted.
 
 ## Other rules
 - A result's time is rounded down to the second. If a probe both passes and fails a service in one second, the failure counts. Repeated rows count once.

@@ -89,6 +89,17 @@ fn Model.trusted(self) -> Model {
   Model { ..self, rows: @rows.map(row => Row { ..row, has_vote: not @is_discounted(row) }) }
 }
 
+// Whether failures outnumber passes among these rows, counting those that have no vote.
+fn is_mostly_failing(rows: [Row]) -> Bool {
+  rows.count(row => not row.passed) > rows.count(row => row.passed)
+}
+
+fn Model.is_disputed(self, service: Int, at: Int) -> Bool {
+  probes = List.filled_by(probe_count, probe => probe)
+  is_mostly_failing(probes.filter_map(probe => @latest(probe, service, at)))
+    or is_mostly_failing(probes.filter_map(probe => @next(probe, service, at)))
+}
+
 fn Model.state(self, service: Int, at: Int) -> State {
   var lead = 0, next_lead = 0, failing = 0, fails_now = false
   for probe in 0..probe_count {
@@ -103,7 +114,7 @@ fn Model.state(self, service: Int, at: Int) -> State {
     }
   }
 
-  if lead > 0 and next_lead > 0 { return :up }
+  if lead > 0 and next_lead > 0 and not @is_disputed(service, at) { return :up }
   if lead < 0 and (next_lead < 0 or (fails_now and failing >= 2)) { return :down }
   :unknown
 }

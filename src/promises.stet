@@ -41,6 +41,33 @@ pub proof fn failing_majority_is_never_up(
     service.checks.count(check => says_next(check.series, second, :failed))
       <= service.checks.count(check => says_next(check.series, second, :passed))
   }
+
+  count_at_most(
+    probes,
+    service.checks,
+    probe => says(probe, second, :passed),
+    check => says(check.series, second, :passed),
+  )
+  count_at_most(
+    probes,
+    service.checks,
+    probe => says_next(probe, second, :passed),
+    check => says_next(check.series, second, :passed),
+  )
+  count_at_most_either(
+    service.checks,
+    probes,
+    check => says(check.series, second, :failed),
+    probe => says(probe, second, :failed),
+    probe => says(probe, second, :discounted),
+  )
+  count_at_most_either(
+    service.checks,
+    probes,
+    check => says_next(check.series, second, :failed),
+    probe => says_next(probe, second, :failed),
+    probe => says_next(probe, second, :discounted),
+  )
 }
 
 spec fn is_everything_failing(services: [Service], second: Int) -> Bool {
@@ -302,4 +329,19 @@ proof fn count_at_most<A: Exact, B: Exact>(xs: [A], ys: [B], f: fn(A) -> Bool, g
     }
 
   claim xs.count(f) <= ys.count(g)
+}
+
+proof fn count_at_most_either<A: Exact, B: Exact>(
+  xs: [A],
+  ys: [B],
+  f: fn(A) -> Bool,
+  g: fn(B) -> Bool,
+  h: fn(B) -> Bool,
+) {
+  require xs.size == ys.size,
+    every i, x in xs {
+      if f(x) { g(ys[i]) or h(ys[i]) }
+    }
+
+  claim xs.count(f) <= ys.count(g) + ys.count(h)
 }

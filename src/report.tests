@@ -17,9 +17,9 @@ test "two broken probes of three declare no outage, and are listed if they touch
   expect write([api, web], Span { start: 2, end: 7 }, 0) == """
     Period: 1970-01-01 00:00:02 to 1970-01-01 00:00:07 UTC (5 s)
 
-    Service       Worst        Best  Up (s)  Down (s)  Unknown (s)
-    api      100.00000%  100.00000%       5         0            0
-    web      100.00000%  100.00000%       5         0            0
+    Service      Worst        Best  Up (s)  Down (s)  Unknown (s)
+    api      60.00000%  100.00000%       3         0            2
+    web      60.00000%  100.00000%       3         0            2
 
     Broken probes:
       p1 failed everything from 1970-01-01 00:00:03 to 1970-01-01 00:00:05

@@ -1,8 +1,8 @@
 // One probe's results for one service, and what they say about any given second.
 import ./span { Length, Second, Span }
 
-// A broken probe's failure is `discounted`, and has no vote. It keeps its place in the series, or
-// the pass before it would be the probe's latest result again.
+// A broken probe's failure is `discounted`. It has no vote for down, but can keep a second from
+// being up. It keeps its place in the series, or the pass before it would be the latest again.
 pub type Outcome = failed | passed | discounted
 
 pub data Result { at: Second, outcome: Outcome }
@@ -96,10 +96,8 @@ pub spec fn reports(series: Series, second: Int, outcome: Outcome) -> Bool {
 }
 
 pub fn Series.reading(self, second: Second) -> Reading {
-  claim (result.latest == :passed) == says(self, second, :passed)
-  claim (result.latest == :failed) == says(self, second, :failed)
-  claim (result.next == :passed) == says_next(self, second, :passed)
-  claim (result.next == :failed) == says_next(self, second, :failed)
+  claim every outcome: Outcome { (result.latest == outcome) == says(self, second, outcome) }
+  claim every outcome: Outcome { (result.next == outcome) == says_next(self, second, outcome) }
   claim (result.is_new and result.latest == :failed) == reports(self, second, :failed)
 
   count = @count_through(second)

@@ -20,7 +20,9 @@ pub spec fn verdict(probes: [Series], second: Int) -> State {
   next_passes = next_votes(probes, second, :passed)
   next_failures = next_votes(probes, second, :failed)
   is_seconded = failures >= 2 and any probe in probes { reports(probe, second, :failed) }
-  if passes > failures and next_passes > next_failures { return :up }
+  is_disputed = failures + votes(probes, second, :discounted) > passes
+    or next_failures + next_votes(probes, second, :discounted) > next_passes
+  if passes > failures and next_passes > next_failures and not is_disputed { return :up }
   if failures > passes and (next_failures > next_passes or is_seconded) { return :down }
   :unknown
 }
@@ -45,7 +47,13 @@ pub fn state_at(probes: [Series], second: Second) -> State {
       > probes.count(probe => says(probe, second, :passed))
   }
 
-  vote.decide(probes.map(probe => probe.reading(second)))
+  readings = probes.map(probe => probe.reading(second))
+  prove every outcome: Outcome {
+    readings.count(each => each.latest == outcome) == votes(probes, second, outcome)
+      and readings.count(each => each.next == outcome) == next_votes(probes, second, outcome)
+  }
+
+  vote.decide(readings)
 }
 
 // Each probe's reading, and the second at which that may change.

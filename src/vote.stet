@@ -6,11 +6,15 @@ import ./series { Outcome, Reading }
 
 pub type State = up | down | unknown
 
-// Returns the outcome that more than half of the voters give. A tie has none.
+// Returns the outcome that more than half of the voters give. A tie has none. Nor do passes that
+// are outnumbered once the discounted failures are counted too, since that may be a real outage.
 fn majority(readings: [Reading], ballot: fn(Reading) -> Outcome?) -> Outcome? {
   passes = readings.count(each => ballot(each) == :passed)
   failures = readings.count(each => ballot(each) == :failed)
-  if passes > failures { :passed } else if failures > passes { :failed } else { none }
+  if failures > passes { return :failed }
+
+  discounted = readings.count(each => ballot(each) == :discounted)
+  if passes > failures and passes >= failures + discounted { :passed } else { none }
 }
 
 // Whether a probe fails in this very second, and another's latest result backs it up. Probes take
@@ -27,7 +31,9 @@ pub fn decide(readings: [Reading]) -> State {
   spec next_failures = readings.count(each => each.next == :failed)
   spec is_seconded = failures >= 2
     and any each in readings { each.is_new and each.latest == :failed }
-  claim (result == :up) == (passes > failures and next_passes > next_failures)
+  spec is_disputed = failures + readings.count(each => each.latest == :discounted) > passes
+    or next_failures + readings.count(each => each.next == :discounted) > next_passes
+  claim (result == :up) == (passes > failures and next_passes > next_failures and not is_disputed)
   claim (result == :down) == (failures > passes and (next_failures > next_passes or is_seconded))
 
   // One probe can't declare an outage against the others' next results either, as it otherwise

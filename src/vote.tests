@@ -4,6 +4,9 @@ const just_failed = Reading { latest: :failed, next: :failed, is_new: true }
 const about_to_fail = Reading { latest: :passed, next: :failed, is_new: false }
 const recovering = Reading { latest: :failed, next: :passed, is_new: false }
 const about_to_start = Reading { latest: none, next: :passed, is_new: false }
+const broken = Reading { latest: :discounted, next: :discounted, is_new: false }
+const about_to_break = Reading { latest: :passed, next: :discounted, is_new: false }
+const about_to_mend = Reading { latest: :discounted, next: :passed, is_new: false }
 const silent = Reading { latest: none, next: none, is_new: false }
 
 test "the majority decides" {
@@ -31,4 +34,19 @@ test "a new failure that another probe backs up is down" {
 
 test "a failing probe declares nothing by reporting first" {
   expect decide([just_failed, about_to_start, about_to_start]) == :unknown
+}
+
+test "passes that are outnumbered in either vote, counting broken probes, are unknown" {
+  expect decide([passing, broken, each(broken, about_to_break, about_to_mend)]) == :unknown
+  expect decide([passing, passing, failing, broken, broken]) == :unknown
+}
+
+test "broken probes that only make a tie leave it up" {
+  expect decide([passing, broken]) == :up
+  expect decide([passing, passing, broken, each(broken, failing)]) == :up
+}
+
+test "broken probes make no second down" {
+  expect decide([broken, broken]) == :unknown
+  expect decide([passing, just_failed, broken, broken]) == :unknown
 }
