@@ -431,3 +431,65 @@ test "two broken probes of four leave it up" with scenarios {
     """
   expect_report(drawn, expected)
 }
+
+test "one pass by a slow probe doesn't erase an outage" with scenarios {
+  drawn = [
+    ("+xxxxx+++++", "paris", "api", "60s"),
+    ("+xxxxx+++++", "paris", "web", "60s"),
+    ("+xxxxx+++++", "tokyo", "api", "60s"),
+    ("+xxxxx+++++", "tokyo", "web", "60s"),
+    ("+....+....+", "ohio", "api", "300s"),
+    ("+....+....+", "ohio", "web", "300s"),
+  ]
+  expected = """
+    Period: 2026-12-01 09:00:00 to 2026-12-01 09:10:00 UTC (600 s)
+
+    Service      Worst       Best  Up (s)  Down (s)  Unknown (s)
+    api      40.16666%  59.83334%     241       241          118
+    web      40.16666%  59.83334%     241       241          118
+
+    Broken probes: none
+
+    Outages of api:
+      #1 lasted 4m1s to 10m0s, with 4m1s counted as down
+        began 2026-12-01 09:00:00 to 2026-12-01 09:01:00
+        ended 2026-12-01 09:05:01 to 2026-12-01 09:10:00
+        may have begun before the period
+        may have gone on after the period
+
+    Outages of web:
+      #1 lasted 4m1s to 10m0s, with 4m1s counted as down
+        began 2026-12-01 09:00:00 to 2026-12-01 09:01:00
+        ended 2026-12-01 09:05:01 to 2026-12-01 09:10:00
+        may have begun before the period
+        may have gone on after the period
+
+    """
+  expect_report(drawn, expected)
+}
+
+test "one disputed failure of web doesn't erase an outage of api" with scenarios {
+  drawn = [
+    ("++xxxxxx+++", "paris", "api", "60s"),
+    ("+....x....+", "paris", "web", "300s"),
+    ("+++++++++++", "tokyo", "web", "60s"),
+  ]
+  expected = """
+    Period: 2026-12-01 09:00:00 to 2026-12-01 09:10:00 UTC (600 s)
+
+    Service      Worst        Best  Up (s)  Down (s)  Unknown (s)
+    api      30.16666%   49.83334%     181       301          118
+    web       0.16666%  100.00000%       1         0          599
+
+    Broken probes: none
+
+    Outages of api:
+      #1 lasted 5m1s to 10m0s, with 5m1s counted as down
+        began 2026-12-01 09:00:00 to 2026-12-01 09:02:00
+        ended 2026-12-01 09:07:01 to 2026-12-01 09:10:00
+        may have begun before the period
+        may have gone on after the period
+
+    """
+  expect_report(drawn, expected)
+}
