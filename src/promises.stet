@@ -4,10 +4,10 @@ import ./analysis { Figures, are_figures_of }
 import ./broken_rule { are_trusted, fails_everything, has_witness, is_broken, is_witness }
 import ./edges { is_padded }
 import ./outages { are_outages_of, bounds_hold, is_outage }
-import ./series { Series, reports, says, says_next }
+import ./series { Series, reports, results_in, says, says_next }
 import ./services { OwnCheck, Service, checks_by }
 import ./span { Length, Second, Span }
-import ./streaks { is_streak }
+import ./streaks { is_run, is_streak }
 import ./timeline { Timeline, is_timeline_of, state_at, verdict }
 
 // A second is never up unless some probe's latest result is a fresh pass.
@@ -207,6 +207,62 @@ pub proof fn silence_declares_nothing(
   more_failures_stay_down(probes, rest, second)
 }
 
+spec fn passes_twice(series: Series, first: Int, last: Int) -> Bool {
+  any earlier in series.results {
+    any later in series.results {
+      earlier.outcome == :passed
+        and later.outcome == :passed
+        and first <= earlier.at < later.at <= last
+    }
+  }
+}
+
+// Whether `other` passed twice from one of `own`'s results in the run to another.
+spec fn passes_twice_during(other: Series, own: Series, run: Span) -> Bool {
+  any first in own.results {
+    any last in own.results {
+      run.start <= first.at and last.at < run.end and passes_twice(other, first.at, last.at)
+    }
+  }
+}
+
+// Whether the probe is in a run of failures, during which another passed one of its services twice.
+spec fn is_contradicted_twice(own: [OwnCheck], probe: Str, second: Int) -> Bool {
+  any run: Span {
+    run.start <= second < run.end and is_run(own, run) and any check in own {
+      any other in check.service.checks {
+        other.probe != probe and passes_twice_during(other.series, check.series, run)
+      }
+    }
+  }
+}
+
+// One pass never erases an outage. A failure keeps its vote unless another probe passed a service
+// twice while this one kept failing it.
+pub proof fn one_pass_discounts_nothing(
+  services: [Service],
+  service: Service,
+  probes: [Series],
+  second: Second,
+) {
+  require are_trusted(services, service, probes)
+  claim every i, check in service.checks {
+    if reports(check.series, second, :failed) and not reports(probes[i], second, :failed) {
+      is_contradicted_twice(checks_by(services, check.probe), check.probe, second)
+    }
+  }
+
+  prove every other: Series {
+    every own: Series {
+      every run: Span {
+        if is_witness(other, own, run) { passes_twice_during(other, own, run) }
+      }
+    }
+  } by {
+    witness_passes_twice(other, own, run)
+  }
+}
+
 // Whatever happened in the unknown seconds, the real availability is between the worst and the
 // best.
 pub proof fn availability_holds(
@@ -279,6 +335,22 @@ proof fn discounting_only_removes_failures(
   claim every i, check in service.checks {
     says(probes[i], second, :passed) == says(check.series, second, :passed)
       and if says(probes[i], second, :failed) { says(check.series, second, :failed) }
+  }
+}
+
+proof fn witness_passes_twice(other: Series, own: Series, run: Span) {
+  claim if is_witness(other, own, run) { passes_twice_during(other, own, run) }
+
+  if is_witness(other, own, run) {
+    failures = results_in(own, run.start, run.end)
+    first = failures[0]
+    last = failures[failures.size - 1]
+    prove own.results.has(first) and own.results.has(last)
+    passes = results_in(other, first.at, last.at + 1).filter(each => each.outcome == :passed)
+    prove passes.size >= 2
+    prove other.results.has(passes[0]) and other.results.has(passes[1])
+    prove passes[0].at < passes[1].at
+    prove passes_twice(other, first.at, last.at)
   }
 }
 
