@@ -3,7 +3,7 @@
 ## Open questions about the spec
 - **Where do the intervals come from?** The team lists them in a file. Guessing them from the results would let a probe that rarely reports vouch for long silences.
 - **Can a probe that checks one service be "failing everything"?** Here it can't, since that looks just like an outage. It can only be outvoted.
-- **Must a broken probe be failing every service in the very second?** Its checks take turns, so no. It's "failing everything" from the first failure of a run in which it passes nothing, even while an earlier pass of another service is still fresh. So if api's only probe fails it for an hour, and then fails one hourly check of web that another probe passes, that hour of api is unknown and lists no outage.
+- **Must a broken probe be failing every service in the very second?** Its checks take turns, so no. It's "failing everything" from the first failure of a run in which it passes nothing, even while an earlier pass of another service is still fresh. So if api's only probe fails it for an hour, and in the same run fails two checks of web between which another probe passes it twice, that hour of api is unknown and lists no outage.
 - **Should a slow check keep a probe trusted?** It does. A probe whose daily check passed this morning isn't broken, however long it fails the rest today. Two such probes of three make an outage. The alternative is to leave out checks that didn't run during the failures.
 - **Is a run of failures judged as a whole?** Yes. If two probes of three break for an hour, and then everything is down for longer than that, their witness mostly failed, so the first hour is down too. After a shorter outage it's up.
 - **Is a silent probe part of the majority?** No. Only fresh results vote, so a probe that is left alone decides alone, even one that has been outvoted all month.

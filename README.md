@@ -38,7 +38,7 @@ The exit code is 0 for a report, 1 for a mistake in a file, 2 for a wrong option
 
 ## How it decides
 1. **Freshness.** A result is fresh for its check's interval plus `--grace` (5s by default).
-2. **Broken probes.** Take a whole run in which a probe passed nothing and was never silent. It was *failing everything* if it failed at least two services and had no fresh pass left by the end. A *witness* is another probe that mostly passed one of those services, between this probe's first and last failures of it. It speaks only for the services that make it one. If the run has a witness, its failures are all discounted, with one exception: a failure counts if, in its second, some witness's latest result is a fresh failure and no witness's is a fresh pass. So the probe is believed while its witnesses fail too, but not while they're silent. A discounted failure has no vote, but it still replaces the result before it.
+2. **Broken probes.** Take a whole run in which a probe passed nothing and was never silent. It was *failing everything* if it failed at least two services and had no fresh pass left by the end. A *witness* is another probe that passed one of those services at least twice, and more often than it failed it, between this probe's first and last failures of it, both included. It speaks only for the services that make it one. If the run has a witness, its failures are all discounted, with one exception: a failure counts if, in its second, some witness's latest result is a fresh failure and no witness's is a fresh pass. So the probe is believed while its witnesses fail too, but not while they're silent. A discounted failure has no vote, but it still replaces the result before it.
 3. **The vote.** Each second has two votes: among the probes' latest fresh results, and among their next results, if those are as near and on time. The second is *up* if most pass in both, and *down* if most fail in both. It's also down if a probe fails in that very second, and the latest results of at least two, and of a majority, are failures. Anything else is *unknown*: a tie, a silence, or the time between a pass and a failure. A second that would be up is unknown too if, in either vote, failures outnumber passes once the discounted failures are counted. A tie isn't enough for that, so one broken probe of two leaves it up.
 4. **Outages.** Down seconds that are at most `--flap` apart (5m by default) are one outage. Its shortest length supposes that every unknown second was up, and its longest that every one was down. Only the part in the period counts. The longest runs to the period's edge if it could have flapped across it: that is, if a second outside, at most `--flap` away, wasn't up.
 5. **Availability.** The worst counts only the up seconds, and the best counts the unknown ones too.
@@ -54,7 +54,7 @@ The proofs start from each check's results, once they've been read. They cover t
 - A second is never down unless more probes are failing than passing, going by their latest fresh results. So one failing probe never outvotes a passing majority, whoever is discounted.
 - While every check's latest result is a fresh failure, no new failure is discounted. If two probes report a failure of a service in such a second, or its only probe does, the second is down.
 - A failure that a broken probe reports while all its witnesses are silent never counts toward a down second: every down second would be down without those failures' votes.
-- Whatever happened in the unknown seconds, the real availability is between the worst and the best, and a real outage that overlaps a listed one's shortest span is within its bounds, once it's cut off at the period's edges. This supposes that the up and down seconds are right.
+- One pass never discounts a failure. That takes another probe passing one service twice, while this probe keeps failing it. seconds, the real availability is between the worst and the best, and a real outage that overlaps a listed one's shortest span is within its bounds, once it's cut off at the period's edges. This supposes that the up and down seconds are right.
 
 **That the program follows the steps above:**
 - Sorting a check's results makes none up and loses no second, and a failure wins over a pass in the same second.

@@ -1,7 +1,7 @@
 // Finds when probes were broken, and takes those failures out of the vote.
 import ./broken_rule {
   are_breakdowns, are_trusted, fails_everything, follows_rule, has_witness, is_all_failures,
-  is_broken, is_disbelieved, is_mostly_passing, is_witness, witness_says,
+  is_broken, is_disbelieved, keeps_passing, is_witness, witness_says,
 }
 import ./series { Outcome, Series, results_in, says }
 import ./services { OwnCheck, Service, checks_by, own_checks }
@@ -17,9 +17,9 @@ fn is_failing_everything(own: [OwnCheck], streak: Span) -> Bool {
     and own.count(check => not check.series.during(streak).is_empty()) >= 2
 }
 
-// Whether `other` mostly passed a service between this probe's first and last failures of it.
+// Whether `other` kept passing a service between this probe's first and last failures of it.
 // An earlier pass that's still fresh isn't enough, or the quickest probes would be blamed for
-// every real outage. Nor is one pass among failures, which may be a moment's recovery.
+// every real outage. Nor is a single pass, or a minority, which may be a moment's recovery.
 fn contradicts(other: Series, own: Series, streak: Span) -> Bool {
   claim result == is_witness(other, own, streak)
   claim if result {
@@ -28,17 +28,18 @@ fn contradicts(other: Series, own: Series, streak: Span) -> Bool {
 
   failures = own.during(streak)
   first = failures.first() else return false
-  mostly_passed(other, Span { start: first.at, end: failures[failures.size - 1].at + 1 })
+  kept_passing(other, Span { start: first.at, end: failures[failures.size - 1].at + 1 })
 }
 
-fn mostly_passed(series: Series, window: Span) -> Bool {
-  claim result == is_mostly_passing(results_in(series, window.start, window.end))
+fn kept_passing(series: Series, window: Span) -> Bool {
+  claim result == keeps_passing(results_in(series, window.start, window.end))
   claim if result {
     any each in series.results { each.outcome == :passed and window.has(each.at) }
   }
 
   results = series.during(window)
-  results.count(each => each.outcome is :passed) * 2 > results.size
+  passes = results.count(each => each.outcome is :passed)
+  passes >= 2 and passes * 2 > results.size
 }
 
 spec fn any_says(witnesses: [read Series], second: Int, outcome: Outcome) -> Bool {

@@ -113,9 +113,19 @@ test "failing probes are broken even before their witness first reports" {
 }
 
 test "a discounted failure doesn't bring back the pass before it" {
-  both = service("", [(4, "+.x.+"), (4, "+.x.+"), (1, "+++x+")])
-  expect broken_in([both, both]) == "a 2..3, b 2..3"
+  both = service("", [(5, "+.xx.+"), (5, "+.xx.+"), (1, "++++x+")])
+  expect broken_in([both, both]) == "a 2..4, b 2..4"
 
   // Every probe's latest result is a failure, though most are about to pass.
-  expect timeline.state_at(trusted(both, find([both, both])), 3) == :unknown
+  expect timeline.state_at(trusted(both, find([both, both])), 4) == :unknown
+}
+
+test "a witness's two passes may be in the seconds of the first and last failures" {
+  both = service("", [(1, "+xxxx+"), (1, ".+..+.")])
+  expect broken_in([both, both]) == "a 1..5"
+}
+
+test "a witness needs two passes of one service during the failures, and more passes than not" {
+  both = service("", [(1, "+xxxx+"), (1, each("..+...", "++...+", "+...++", ".+xx+."))])
+  expect broken_in([both, both]) == ""
 }

@@ -10,16 +10,16 @@ pub spec fn fails_everything(own: [OwnCheck], streak: Span) -> Bool {
     and own.count(check => results_in(check.series, streak.start, streak.end).size > 0) >= 2
 }
 
-pub spec fn is_mostly_passing(results: [Result]) -> Bool {
+pub spec fn keeps_passing(results: [Result]) -> Bool {
   passes = results.count(each => each.outcome == :passed)
-  passes > results.size - passes
+  passes >= 2 and passes > results.size - passes
 }
 
-// Whether `other` mostly passed between the first and last of `own`'s failures in the streak.
+// Whether `other` kept passing between the first and last of `own`'s failures in the streak.
 pub spec fn is_witness(other: Series, own: Series, streak: Span) -> Bool {
   failures = results_in(own, streak.start, streak.end)
   if failures.is_empty() { return false }
-  is_mostly_passing(results_in(other, failures[0].at, failures[failures.size - 1].at + 1))
+  keeps_passing(results_in(other, failures[0].at, failures[failures.size - 1].at + 1))
 }
 
 pub spec fn has_witness(own: [OwnCheck], probe: Str, streak: Span) -> Bool {

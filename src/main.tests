@@ -225,10 +225,10 @@ test "a probe can be broken in the last second that a time can name" with scenar
   with_tool(() => {
     scenarios.write_file("pair", "{checks}tokyo,api,1m\n")
     rows = ["paris,api,fail", "paris,web,fail", "tokyo,api,pass"].map(
-      row => "9999-12-31T23:59:59Z,{row}\n"
+      row => "9999-12-31T23:59:58Z,{row}\n9999-12-31T23:59:59Z,{row}\n"
     )
     expect run_command("pair - --month 9999-12", input: header + rows.join("")).stdout
-      .contains("paris failed everything from 9999-12-31 23:59:59 to 9999-12-31 23:59:59")
+      .contains("paris failed everything from 9999-12-31 23:59:58 to 9999-12-31 23:59:59")
   })
 }
 

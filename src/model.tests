@@ -74,7 +74,8 @@ fn Model.is_discounted(self, row: Row) -> Bool {
     for other in 0..probe_count {
       theirs =
         during.filter(each => each.probe == other and times[0] <= each.at <= times[times.size - 1])
-      if theirs.count(each => each.passed) <= theirs.count(each => not each.passed) { continue }
+      passes = theirs.count(each => each.passed)
+      if passes < 2 or passes <= theirs.count(each => not each.passed) { continue }
       has_witness = true
       if @latest(other, service, row.at) is some(latest) {
         if latest.passed { witness_passes = true } else { witness_fails = true }
