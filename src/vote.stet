@@ -12,9 +12,12 @@ fn majority(readings: [Reading], ballot: fn(Reading) -> Outcome?) -> Outcome? {
   passes = readings.count(each => ballot(each) == :passed)
   failures = readings.count(each => ballot(each) == :failed)
   if failures > passes { return :failed }
+  if failures == passes { return none }
 
+  // Half of all the probes can't be outnumbered, which usually saves a count.
+  if passes * 2 >= readings.size { return :passed }
   discounted = readings.count(each => ballot(each) == :discounted)
-  if passes > failures and passes >= failures + discounted { :passed } else { none }
+  if passes >= failures + discounted { :passed } else { none }
 }
 
 // Whether a probe fails in this very second, and another's latest result backs it up. Probes take
@@ -40,10 +43,19 @@ pub fn decide(readings: [Reading]) -> State {
   // could by being the first to report.
   claim if failures <= 1 and next_passes >= next_failures { result != :down }
 
+  proof one_ballot_each(readings, each => each.latest)
+  proof one_ballot_each(readings, each => each.next)
   match (majority(readings, each => each.latest), majority(readings, each => each.next)) {
     (some(:passed), some(:passed)) => :up
     (some(:failed), some(:failed)) => :down
     (some(:failed), _) if is_failure_seconded(readings) => :down
     else => :unknown
   }
+}
+
+proof fn one_ballot_each(readings: [Reading], ballot: fn(Reading) -> Outcome?) {
+  claim readings.count(each => ballot(each) == :passed)
+      + readings.count(each => ballot(each) == :failed)
+      + readings.count(each => ballot(each) == :discounted)
+    <= readings.size
 }
