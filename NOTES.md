@@ -1,13 +1,7 @@
 # Notes
 
 ## Open questions about the spec
-- **Where do the intervals come from?** The team lists them in a file. Guessing them from the results would let a probe that rarely reports vouch for long silences.
-- **Can a probe that checks one service be "failing everything"?** Here it can't, since that looks just like an outage. It can only be outvoted.
-- **Must a broken probe be failing every service in the very second?** Its checks take turns, so no. It's "failing everything" from the first failure of a run in which it passes nothing, even while an earlier pass of another service is still fresh. So if api's only probe fails it for an hour, and in the same run fails two checks of web between which another probe passes it twice, that hour of api is unknown and lists no outage.
-- **Should a slow check keep a probe trusted?** It does. A probe whose daily check passed this morning isn't broken, however long it fails the rest today. Two such probes of three make an outage. The alternative is to leave out checks that didn't run during the failures.
-- **Is a run of failures judged as a whole?** Yes. If two probes of three break for an hour, and then everything is down for longer than that, their witness mostly failed, so the first hour is down too. After a shorter outage it's up.
-- **Is a silent probe part of the majority?** No. Only fresh results vote, so a probe that is left alone decides alone, even one that has been outvoted all month.
-- **Are the recoveries inside a flapping episode downtime?** They count toward the episode's length, but not against availability. Some contracts count them.
+None.
 
 ## Rules that must always hold
 1. Up, down and unknown seconds add up to the reporting period.
@@ -29,3 +23,10 @@
 - An outage is cut off at the period's edges, and says so if its bounds reach one. They do if it may have flapped across the edge, so each period that it touches lists its own part.
 - A broken probe's span is printed whole, if it overlaps the period. A run of failures is printed as several spans if the probe was believed for part of it.
 - Two outages that unknown seconds could join are listed separately, with the same outer bounds and a note. So the longest lengths can add up to more than the worst downtime.
+- Intervals come from the checks file, and are never guessed from the results.
+- A probe that checks one service is never broken. It can only be outvoted.
+- A probe is "failing everything" from the first failure of its run, even while an earlier pass of another service is still fresh. So if api's only probe fails it for an hour, and has a witness for web in the same run, that hour of api is unknown and lists no outage, unless the witness fails too.
+- A slow check keeps a probe trusted. One whose daily check passed this morning isn't broken, however long it fails the rest today, so two such probes of three make an outage.
+- A run of failures is judged as a whole. If two probes of three break for an hour, and then everything is down for longer than that, they have no witness, so the first hour is down too. After a shorter outage it's unknown.
+- Only fresh results vote, so a probe that's left alone decides alone, unless its failures are discounted. That includes one that has been outvoted all month.
+- The recoveries inside a flapping outage count toward its length, but not against availability.

@@ -1,4 +1,4 @@
-// Finds when probes were broken, and takes those failures out of the vote.
+// Finds when probes were broken, and discounts those failures.
 import ./broken_rule {
   are_breakdowns, are_trusted, fails_everything, follows_rule, has_witness, is_all_failures,
   is_broken, is_disbelieved, keeps_passing, is_witness, witness_says,
@@ -253,7 +253,7 @@ pub fn find(services: [Service]) -> Breakdowns {
   breakdowns
 }
 
-// Returns what each of the service's probes reported while it wasn't broken.
+// Returns what each of the service's probes reported, with a broken one's failures discounted.
 pub fn trusted(service: Service, breakdowns: Breakdowns) -> List<Series> {
   claim every services: List<Service> {
     if services.has(service) and follows_rule(services, breakdowns) {

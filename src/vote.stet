@@ -1,4 +1,4 @@
-// The vote among a service's trusted probes, for one second.
+// The vote among a service's probes, for one second.
 //
 // A change happens somewhere between two checks, so there are two votes: one among the probes'
 // latest results and one among their next. A second is unknown unless they agree.
