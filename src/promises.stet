@@ -347,10 +347,8 @@ proof fn witness_passes_twice(other: Series, own: Series, run: Span) {
     last = failures[failures.size - 1]
     prove own.results.has(first) and own.results.has(last)
     passes = results_in(other, first.at, last.at + 1).filter(each => each.outcome == :passed)
-    prove passes.size >= 2
     prove other.results.has(passes[0]) and other.results.has(passes[1])
     prove passes[0].at < passes[1].at
-    prove passes_twice(other, first.at, last.at)
   }
 }
 

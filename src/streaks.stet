@@ -47,6 +47,7 @@ pub fn find(own: [OwnCheck]) -> List<Span> {
 
   events = events_of(own)
 
+  // The events are fresh just when the results are, so both have the same runs.
   prove every since: Int {
     every second: Int {
       has_fresh_event(events, since, second) == is_heard(own, since, second)
@@ -137,13 +138,14 @@ fn streaks_in(events: [Event]) -> List<Span> {
       i == 0 or passed_at == events[i - 1].at
     }
 
-    // A run that has begun is part of the open streak, and one that has ended is in some streak.
+    // A run that has begun is part of the open streak.
     invariant every run: Span {
       if is_run_of(events, run) and i > 0 and run.has(events[i - 1].at) {
         open_until is not none and streaks[streaks.size - 1].start <= run.start
       }
     }
 
+    // One that has ended is in some streak.
     invariant every run: Span {
       if is_run_of(events, run) and i > 0 and run.end <= events[i - 1].at + 1 {
         any streak in streaks { streak.covers(run) }
