@@ -1,7 +1,7 @@
 # Notes
 
 ## Open questions about the spec
-None.
+- Should `*` in the targets file give every service a target? The ticket only describes it for maintenance, so there it's an ordinary name, and a mistake unless the checks list it.
 
 ## Rules that must always hold
 1. Up, down and unknown seconds add up to the reporting period.
@@ -13,6 +13,9 @@ None.
 7. While every check's latest result is a fresh failure, no new failure is discounted, and a second in which two probes report a failure of a service, or its only probe does, is down.
 8. A failure that a broken probe reports while all its witnesses are silent never counts toward a down second.
 9. A second is never up while more of the probes' latest fresh results are failures than passes, whoever is discounted.
+10. Whatever happened in the unknown seconds, a service called `met` reached its target over the counted seconds, and one called `missed` didn't. It's `undecided` only if either could be true.
+11. A second is excused only inside one of that service's windows, only once, and never beyond the allowance.
+12. Excused time never counts as up: it and the counted up, down and unknown seconds add up to the period.
 
 ## Other rules
 - A result's time is rounded down to the second. If a probe both passes and fails a service in one second, the failure counts. Repeated rows count once.
@@ -30,3 +33,6 @@ None.
 - A run of failures is judged as a whole. If two probes of three break for an hour, and then everything is down for longer than that, they have no witness, so the first hour is down too. After a shorter outage it's unknown.
 - Only fresh results vote, so a probe that's left alone decides alone, unless its failures are discounted. That includes one that has been outvoted all month.
 - The recoveries inside a flapping outage count toward its length, but not against availability.
+- A target has no sign or exponent, and no space before its `%`. A point needs a digit on each side, and a sixth place is a mistake even if it's 0.
+- Every window is checked for mistakes, even one that's outside the period or whose service has no target.
+- A service that's named `*` can have a target, but no window of its own.
