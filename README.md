@@ -60,7 +60,8 @@ The proofs start from each check's results, once they've been read. They cover t
 - A second is never down unless more probes are failing than passing, going by their latest fresh results. So one failing probe never outvotes a passing majority, whoever is discounted.
 - While every check's latest result is a fresh failure, no new failure is discounted. If two probes report a failure of a service in such a second, or its only probe does, the second is down.
 - A failure that a broken probe reports while all its witnesses are silent never counts toward a down second: every down second would be down without those failures' votes.
-- One pass never discounts a failure. That takes another probe passing one service twice, while this probe keeps failing it. seconds, the real availability is between the worst and the best, and a real outage that overlaps a listed one's shortest span is within its bounds, once it's cut off at the period's edges. This supposes that the up and down seconds are right.
+- One pass never discounts a failure. That takes another probe passing one service twice, while this probe keeps failing it.
+- Whatever happened in the unknown seconds, the real availability is between the worst and the best, and a real outage that overlaps a listed one's shortest span is within its bounds, once it's cut off at the period's edges. This supposes that the up and down seconds are right.
 
 **That the program follows the steps above:**
 - Sorting a check's results makes none up and loses no second, and a failure wins over a pass in the same second.
