@@ -3,7 +3,7 @@ import ./timeline { Totals }
 
 // Five places are enough to show one second of a month.
 pub type Percent = Decimal(5)
-const hundred_percent = 10_000_000  // In a Percent's units.
+pub const hundred_percent = 10_000_000  // In a Percent's units.
 
 pub data Availability { worst: Percent, best: Percent }
 

@@ -1,6 +1,7 @@
 // A service's state at every second of the reporting period.
 import ./series { Outcome, Reading, Series, reports, says, says_next }
 import ./span { Length, Second, Span }
+import ./span_set { SpanSet }
 import ./vote { State }
 
 pub data Stretch { span: Span, state: State }
@@ -204,6 +205,15 @@ pub fn Timeline.new(probes: [Series], period: Span) -> Timeline {
   }
 
   Timeline { period, stretches }
+}
+
+pub fn Timeline.seconds(self, state: State) -> SpanSet {
+  var found = SpanSet.new()
+  for stretch in @stretches {
+    if stretch.state == state { found.add(stretch.span) }
+  }
+
+  found
 }
 
 pub data Totals { up: Length, down: Length, unknown: Length }

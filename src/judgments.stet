@@ -1,0 +1,49 @@
+// Judges a service against its target, over the seconds that aren't excused.
+import ./availability { Availability, hundred_percent }
+import ./contracts { Contract, Target }
+import ./span { Length }
+import ./timeline { Timeline, Totals }
+
+pub type Verdict = excused | met | missed | undecided
+
+pub data Judgment {
+  target: Target,
+  verdict: Verdict,
+  counted: Totals,
+  availability: Availability?,  // none if no second is counted
+  excused: Length,
+  budget: Length,
+}
+
+pub fn Judgment.new(line: Timeline, contract: Contract) -> Judgment {
+  excused = contract.excused(line.period)
+  counted = Totals {
+    up: line.seconds(:up).without(excused).count_in(line.period),
+    down: line.seconds(:down).without(excused).count_in(line.period),
+    unknown: line.seconds(:unknown).without(excused).count_in(line.period),
+  }
+
+  whole = counted.up + counted.down + counted.unknown
+  Judgment {
+    target: contract.target,
+    verdict: decide(counted, contract.target),
+    counted,
+    availability: if whole == 0 { none } else { Availability(counted) },
+    excused: excused.count_in(line.period),
+    budget: budget_for(whole, contract.target),
+  }
+}
+
+// Returns the most seconds of `whole` that could be down with the target still reached.
+fn budget_for(whole: Length, target: Target) -> Length {
+  whole.mul_div(hundred_percent - target.units, hundred_percent, :floor)
+    else panic("a budget is at most the whole")
+}
+
+fn decide(counted: Totals, target: Target) -> Verdict {
+  whole = counted.up + counted.down + counted.unknown
+  if whole == 0 { return :excused }
+  budget = budget_for(whole, target)
+  if counted.down + counted.unknown <= budget { return :met }
+  if counted.down > budget { :missed } else { :undecided }
+}
