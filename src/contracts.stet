@@ -1,9 +1,9 @@
 // What a service has promised, and which of its seconds planned maintenance excuses.
+import ./availability { Percent }
 import ./span { Length, Span }
 import ./span_set { SpanSet }
 
-// A percentage.
-pub type Target = Decimal(5) where 0 <= it <= 100
+pub type Target = Percent where 0 <= it <= 100
 
 pub data Contract {
   target: Target,

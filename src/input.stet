@@ -1,21 +1,26 @@
-// Gathers the rows of the checks file and the results files.
+// Gathers the rows of the checks, results and targets files.
 import time
+import ./availability { Percent }
+import ./contracts { Contract, Target }
 import ./series { Outcome, Result, Series }
 import ./services { Check, Service }
-import ./sheet { Sheet }
+import ./sheet { Columns, Mistake, Sheet }
 import ./span { Length }
 
-pub const check_columns: List<Text> = ["probe", "service", "interval"]
-pub const result_columns: List<Text> = ["time", "probe", "service", "result"]
+pub const check_columns = Columns { required: ["probe", "service", "interval"] }
+pub const result_columns = Columns { required: ["time", "probe", "service", "result"] }
+pub const target_columns = Columns { required: ["service", "target"], optional: ["allowance"] }
 
 data Log { interval: Length, results: List<Result> = [] }
 
 // The logs are kept by service, and then by probe.
-pub type Input { logs: Map<Text, Map<Text, Log>> }
+pub type Input { logs: Map<Text, Map<Text, Log>>, contracts: Map<Text, Contract> }
 
-pub fn Input.new() -> Input { Input { logs: Map() } }
+pub fn Input.new() -> Input { Input { logs: Map(), contracts: Map() } }
 
 pub fn Input.is_empty(self) -> Bool { @logs.is_empty() }
+
+pub fn Input.has_targets(self) -> Bool { not @contracts.is_empty() }
 
 pub fn Input.add_check(edit self, row: Sheet) {
   probe = name_in(row, "probe")
@@ -39,10 +44,20 @@ pub fn Input.add_result(edit self, row: Sheet) {
 
   probe = row.cell("probe")
   service = row.cell("service")
-  edit probes = @logs.get(service) else fail row.mistake("no check is listed for \"{service}\"")
+  edit probes = @logs.get(service) else fail unlisted(row, service)
   edit log =
     probes.get(probe) else fail row.mistake("\"{probe}\" isn't listed as checking {service}")
   log.results.push(Result { at: moment.seconds(), outcome })
+}
+
+pub fn Input.add_target(edit self, row: Sheet) {
+  service = row.cell("service")
+  if not @logs.has(service) { fail unlisted(row, service) }
+  if @contracts.has(service) { fail row.mistake("{service} already has a target") }
+  target = parse_target(row.cell("target"))
+    else fail row.mistake("the target has to be like 99.9, from 0 to 100 with at most five places")
+
+  @contracts[service] = Contract { target, allowance: allowance_in(row) }
 }
 
 // Returns the services in the order that the checks file first names them.
@@ -54,10 +69,15 @@ pub fn Input.into_services(take self, grace: Length) -> List<Service> {
       checks.push(Check { probe, series: Series.new(log.interval, grace, log.results) })
     }
 
-    services.push(Service { name, checks })
+    contract = @contracts.swap_remove(name)
+    services.push(Service { name, checks, contract })
   }
 
   services
+}
+
+fn unlisted(row: Sheet, service: Str) -> Mistake {
+  row.mistake("no check is listed for \"{service}\"")
 }
 
 // Names are printed in the report, so they mustn't be able to forge a line of it.
@@ -70,8 +90,29 @@ fn name_in(row: Sheet, column: Str) -> Str {
   name
 }
 
+fn allowance_in(row: Sheet) -> Length? {
+  text = try row.optional_cell("allowance")
+  parse_length(text)
+    else fail row.mistake("the allowance has to be whole seconds, such as 0s or 4h, or empty")
+}
+
+// `read` alone would also take a sign, an exponent, a bare point or a sixth place that's 0.
+fn parse_target(text: Str) -> Target? {
+  number = text.trim_suffix("%")
+  (whole, fraction) = number.cut('.')
+  if not is_digits(whole) { return none }
+  if fraction is some(places) and not (is_digits(places) and places.size <= 5) { return none }
+  Target.of(try Percent.read(number))
+}
+
+fn is_digits(text: Str) -> Bool {
+  not text.is_empty() and text.bytes.all(byte => byte.is_digit())
+}
+
+fn parse_length(text: Str) -> Length? { span.whole_seconds(try time.parse_duration(text)) }
+
 fn parse_interval(text: Str) -> Length? {
-  seconds = try span.whole_seconds(try time.parse_duration(text))
+  seconds = try parse_length(text)
   if seconds == 0 { none } else { seconds }
 }
 

@@ -1,6 +1,4 @@
-import ./sheet { Mistake }
-
-fn each_row(text: Str, columns: List<Text>, handle: fn(Sheet) fails Mistake) {
+fn each_row(text: Str, columns: Columns, handle: fn(Sheet) fails Mistake) {
   var rows = Sheet.new(columns)
   for line in text.lines() {
     if rows.add_line(line) { handle(rows) }
@@ -101,4 +99,48 @@ test "mistakes in the results" {
   expect mistake_in(checks, "2026-12-01T00:00:00Z,b,api,pass")
     == `2: "b" isn't listed as checking api`
   expect mistake_in(checks, "2026-12-01T00:00:00Z,a,api").starts_with("2: ")
+}
+
+// Returns the contracts of api and web.
+fn load_contracts(targets: Str) -> List<Contract?> {
+  var input = Input.new()
+  each_row("probe,service,interval\na,api,1m\na,web,1m", check_columns, row => input.add_check(row))
+  each_row(targets, target_columns, row => input.add_target(row))
+  input.into_services(5).map(service => service.contract)
+}
+
+fn mistake_in_targets(rows: Str) -> Text {
+  _ = load_contracts("service,target,allowance\n{rows}") catch e { return "{e.line}: {e.message}" }
+  "none"
+}
+
+test "a target goes to its own service, with any allowance" {
+  expect load_contracts("allowance,target,service\n 4m ,99.9%,web")
+    == [none, Contract { target: 99.9, allowance: 240 }]
+  expect load_contracts("service,target,allowance\nweb,0,0s\napi,100, ")
+    == [Contract { target: 100 }, Contract { target: 0, allowance: 0 }]
+  expect load_contracts("service,target\napi,99.99999") == [Contract { target: 99.99999 }, none]
+}
+
+test "every target reads back as it's printed" (target: Target) {
+  expect parse_target("{target}{each("", "%")}") == target
+}
+
+test "a target is a plain decimal from 0 to 100, with at most five places" {
+  not_plain = ["", "%", "+99", "-0", "1e2", "9.9e1", ".5", "99.", "9.9.9", "99 %", "99%%", "9_9"]
+  out_of_range = ["100.00001", "99999999999999999999", "99.999999", "99.900000"]
+  expect mistake_in_targets("api,{each(not_plain[..] + out_of_range)},")
+    == "2: the target has to be like 99.9, from 0 to 100 with at most five places"
+}
+
+test "other mistakes in the targets" {
+  expect mistake_in_targets("apo,99,") == `2: no check is listed for "apo"`
+  expect mistake_in_targets("*,99,") == `2: no check is listed for "*"`
+  expect mistake_in_targets("api,99,\napi,99,") == "3: api already has a target"
+  expect mistake_in_targets("api,99,{each("-1m", "1.5s", "60", "none", "99999999y")}")
+    == "2: the allowance has to be whole seconds, such as 0s or 4h, or empty"
+  expect load_contracts("service,allowance,target,allowance") fails Mistake {
+    line: 1,
+    message: "two columns are called allowance",
+  }
 }

@@ -5,7 +5,7 @@ import system
 import time
 import ./input { Input }
 import ./report
-import ./sheet { Mistake, Sheet }
+import ./sheet { Columns, Mistake, Sheet }
 import ./span { Length, Second, Span }
 
 type Files = List<cli.FileOrDash> where it.size > 0
@@ -71,7 +71,7 @@ fn length_option(name: Str, duration: Duration) -> Length {
 }
 
 // Reads standard input if there's no path.
-fn each_row(path: Path?, name: Str, columns: List<Text>, handle: fn(Sheet) fails Mistake) {
+fn each_row(path: Path?, name: Str, columns: Columns, handle: fn(Sheet) fails Mistake) {
   var rows = Sheet.new(columns)
   {
     io.reader_or_stdin(path).each_line(line => if rows.add_line(line) { handle(rows) })

@@ -1,8 +1,11 @@
 // The evidence: each service, and what each of its probes reported.
+import ./contracts { Contract }
 import ./series { Series }
 
 pub data Check { probe: Text, series: Series }
-pub data Service { name: Text, checks: List<Check> }
+
+// A service with no contract isn't judged.
+pub data Service { name: Text, checks: List<Check>, contract: Contract? = none }
 
 // One of a probe's checks, with the service that it checks.
 pub data OwnCheck { service: read Service, series: read Series }

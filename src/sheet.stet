@@ -3,10 +3,12 @@ import csv
 
 pub data Mistake { line: Int, message: Text }
 
-pub type Sheet { reader: csv.LineReader, columns: List<Text> }
+// A header may only have these once each. Any others are ignored.
+pub data Columns { required: List<Text>, optional: List<Text> = [] }
 
-// `columns` are those that the header must have, once each. Any others are ignored.
-pub fn Sheet.new(take columns: List<Text>) -> Sheet {
+pub type Sheet { reader: csv.LineReader, columns: Columns }
+
+pub fn Sheet.new(take columns: Columns) -> Sheet {
   header_rules = csv.HeaderRules { duplicate_names: :first }
   Sheet { reader: csv.named_line_reader_with(csv.Options { header_rules }), columns }
 }
@@ -31,6 +33,12 @@ pub fn Sheet.cell(self, column: Str) -> Str {
   (@reader.get(column) else panic("the header has every column that's asked for")).trim()
 }
 
+// Returns none if the cell is blank, or the file has no such column.
+pub fn Sheet.optional_cell(self, column: Str) -> Str? {
+  cell = (try @reader.get(column)).trim()
+  if cell.is_empty() { none } else { cell }
+}
+
 // Describes a mistake in the current row.
 pub fn Sheet.mistake(self, message: Str) -> Mistake { Mistake { line: @reader.line, message } }
 
@@ -41,12 +49,12 @@ fn Sheet.check_syntax(self, outcome: csv.LineResult) {
 }
 
 fn Sheet.check_header(self) {
-  if not @columns.all(column => @reader.names.has(column)) {
-    message = "expected a header with the columns {@columns.join(",")}"
+  if not @columns.required.all(column => @reader.names.has(column)) {
+    message = "expected a header with the columns {@columns.required.join(",")}"
     fail Mistake { line: max(@reader.line, 1), message }
   }
 
-  for column in @columns {
+  for column in @columns.required + @columns.optional {
     if @reader.names.count(name => name == column) > 1 {
       fail @mistake("two columns are called {column}")
     }
