@@ -2,14 +2,22 @@
 import ./availability { Availability }
 import ./broken { Breakdowns }
 import ./broken_rule { are_trusted, follows_rule }
+import ./contracts { Contract }
 import ./edges { is_padded }
+import ./judgments { Judgment }
 import ./outages { Outage, are_outages_of }
 import ./series { Series }
 import ./services { Service }
 import ./span { Length, Span }
 import ./timeline { Timeline, Totals, is_timeline_of, seconds_in }
 
-pub data Figures { name: Text, totals: Totals, availability: Availability, outages: List<Outage> }
+pub data Figures {
+  name: Text,
+  totals: Totals,
+  availability: Availability,
+  outages: List<Outage>,
+  judgment: Judgment?,  // none if the service has no target
+}
 
 // Whether these are the figures for the period, if `probes` are the trusted results.
 pub spec fn are_figures_of(
@@ -32,7 +40,13 @@ pub spec fn are_figures_of(
     }
 }
 
-fn Figures.new(name: Str, probes: [Series], period: Span, flap_window: Length) -> Figures {
+fn Figures.new(
+  name: Str,
+  probes: [Series],
+  period: Span,
+  flap_window: Length,
+  contract: Contract?,
+) -> Figures {
   claim result.name == name and are_figures_of(result, probes, period, flap_window)
 
   line = Timeline.new(probes, period)
@@ -42,6 +56,7 @@ fn Figures.new(name: Str, probes: [Series], period: Span, flap_window: Length) -
     totals,
     availability: Availability(totals),
     outages: outages.find(line, edges.pad(probes, period, flap_window), flap_window),
+    judgment: contract.map(terms => Judgment(line, terms)),
   }
 }
 
@@ -70,7 +85,13 @@ pub fn Analysis.new(services: [Service], period: Span, flap_window: Length) -> A
 
   breakdowns = broken.find(services)
   figures = services.map(service => {
-    Figures(service.name, broken.trusted(service, breakdowns), period, flap_window)
+    Figures(
+      service.name,
+      broken.trusted(service, breakdowns),
+      period,
+      flap_window,
+      service.contract,
+    )
   })
 
   Analysis { period, breakdowns, figures }

@@ -19,6 +19,7 @@ data Options {
   to: Moment?,             // and its end
   grace: Duration = 5s,    // how late a result may be
   flap: Duration = 5m,     // the longest recovery that doesn't end an outage
+  targets: cli.File?,      // CSV with the columns service,target and optionally allowance
 }
 
 Options is cli.Cli {
@@ -28,7 +29,8 @@ Options is cli.Cli {
   from as "--from TIME",
   to as "--to TIME",
   grace as "--grace LENGTH",
-  flap as "--flap LENGTH"
+  flap as "--flap LENGTH",
+  targets as "--targets FILE"
 }
 
 type Failure = bad_usage(Text) | bad_input(Text) | unreadable(Text)
@@ -102,6 +104,11 @@ fn run(options: Options) -> Text {
   checks_name = options.checks.text()
   each_row(options.checks.path(), checks_name, input.check_columns, row => gathered.add_check(row))
   if gathered.is_empty() { fail Failure.bad_input("{checks_name}: it lists no checks") }
+  if options.targets is some(file) {
+    each_row(file.path(), file.text(), input.target_columns, row => gathered.add_target(row))
+    if not gathered.has_targets() { fail Failure.bad_input("{file.text()}: it lists no targets") }
+  }
+
   for file in options.results {
     each_row(file.path(), file.text(), input.result_columns, row => gathered.add_result(row))
   }

@@ -493,3 +493,33 @@ test "one disputed failure of web doesn't erase an outage of api" with scenarios
     """
   expect_report(drawn, expected)
 }
+
+// ## Targets and maintenance
+
+test "without maintenance, a service with a target is judged on the whole period" with scenarios {
+  section = """
+    Against targets:
+    Service  Verdict     Target      Worst       Best  Up (s)  Down (s)  Unknown (s)  Excused (s)  Budget (s)
+    api       missed  99.00000%  40.33333%  80.66667%     121        58          121            0           3
+
+    """
+  with_tool(() => {
+    scenarios.write_file("targets", "service,target,allowance\napi,99,1h\n")
+    plain = run_command("checks results {five_minutes}").stdout
+    expect run_command("checks results {five_minutes} --targets targets")
+      == CommandResult { stdout: plain.replace("Broken probes", "{section}\nBroken probes") }
+  })
+}
+
+test "mistakes in the targets print no report" with scenarios {
+  with_tool(() => {
+    command = "checks results {five_minutes} --targets targets"
+    expect run_command(command) == refusal(2, `"targets": no such file or folder`)
+
+    scenarios.write_file("targets", "service,target\n")
+    expect run_command(command) == refusal(1, "targets: it lists no targets")
+
+    scenarios.write_file("targets", "service,target\napi,99\napi,98\n")
+    expect run_command(command) == refusal(1, "targets:3: api already has a target")
+  })
+}

@@ -3,6 +3,7 @@ import time
 import unicode
 import ./analysis { Analysis, Figures, is_analysis_of }
 import ./broken { Breakdowns }
+import ./judgments { Judgment }
 import ./outages { Outage }
 import ./services { Service }
 import ./span { Length, Second, Span }
@@ -22,7 +23,8 @@ fn word(found: Analysis) -> Text {
   Analysis { period, breakdowns, figures } = found
   heading = period_line(period)
   summary = summary_table(figures)
-  "{heading}\n{summary}\n{breakdown_list(breakdowns, period)}{outage_lists(figures, period)}"
+  targets = target_section(figures)
+  "{heading}\n{summary}\n{targets}{breakdown_list(breakdowns, period)}{outage_lists(figures, period)}"
 }
 
 fn period_line(period: Span) -> Text {
@@ -76,6 +78,54 @@ fn summary_row(figures: Figures) -> List<Text> {
     "{totals.up}",
     "{totals.down}",
     "{totals.unknown}",
+  ]
+}
+
+const target_headings: List<Text> = [
+  "Service", "Verdict", "Target", "Worst", "Best", "Up (s)", "Down (s)", "Unknown (s)",
+  "Excused (s)", "Budget (s)",
+]
+
+const target_alignments: List<unicode.Align> = [
+  :left,
+  :right,
+  :right,
+  :right,
+  :right,
+  :right,
+  :right,
+  :right,
+  :right,
+  :right,
+]
+
+fn target_section(figures: [Figures]) -> Text {
+  if figures.all(each => each.judgment is none) { return "" }
+  "Against targets:\n{target_table(figures)}\n"
+}
+
+fn target_table(figures: [Figures]) -> Text {
+  var rows: List<List<Text>> = [target_headings]
+  for each in figures {
+    if each.judgment is some(judgment) { rows.push(target_row(each.name, judgment)) }
+  }
+
+  unicode.format_table(rows, target_alignments)
+}
+
+fn target_row(name: Str, judgment: Judgment) -> List<Text> {
+  Judgment { verdict, target, availability, counted, excused, budget, .. } = judgment
+  [
+    name,
+    verdict.name,
+    "{target}%",
+    if availability is some(shares) { "{shares.worst}%" } else { "-" },
+    if availability is some(shares) { "{shares.best}%" } else { "-" },
+    "{counted.up}",
+    "{counted.down}",
+    "{counted.unknown}",
+    "{excused}",
+    "{budget}",
   ]
 }
 
