@@ -1,22 +1,27 @@
-// Gathers the rows of the checks, results and targets files.
+// Gathers the rows of the checks, results, targets and maintenance files.
 import time
 import ./availability { Percent }
 import ./contracts { Contract, Target }
 import ./series { Outcome, Result, Series }
 import ./services { Check, Service }
 import ./sheet { Columns, Mistake, Sheet }
-import ./span { Length }
+import ./span { Length, Second, Span }
 
 pub const check_columns = Columns { required: ["probe", "service", "interval"] }
 pub const result_columns = Columns { required: ["time", "probe", "service", "result"] }
 pub const target_columns = Columns { required: ["service", "target"], optional: ["allowance"] }
+pub const window_columns = Columns { required: ["service", "from", "to"] }
 
 data Log { interval: Length, results: List<Result> = [] }
 
 // The logs are kept by service, and then by probe.
-pub type Input { logs: Map<Text, Map<Text, Log>>, contracts: Map<Text, Contract> }
+pub type Input {
+  logs: Map<Text, Map<Text, Log>>,
+  contracts: Map<Text, Contract>,
+  common_windows: List<Span>,
+}
 
-pub fn Input.new() -> Input { Input { logs: Map(), contracts: Map() } }
+pub fn Input.new() -> Input { Input { logs: Map(), contracts: Map(), common_windows: [] } }
 
 pub fn Input.is_empty(self) -> Bool { @logs.is_empty() }
 
@@ -37,8 +42,7 @@ pub fn Input.add_check(edit self, row: Sheet) {
 }
 
 pub fn Input.add_result(edit self, row: Sheet) {
-  moment = time.parse(row.cell("time"))
-    else fail row.mistake("the time has to be like 2026-12-01T08:30:00Z, with Z or an offset")
+  at = second_in(row, "time")
   outcome =
     parse_outcome(row.cell("result")) else fail row.mistake("the result has to be pass or fail")
 
@@ -47,7 +51,7 @@ pub fn Input.add_result(edit self, row: Sheet) {
   edit probes = @logs.get(service) else fail unlisted(row, service)
   edit log =
     probes.get(probe) else fail row.mistake("\"{probe}\" isn't listed as checking {service}")
-  log.results.push(Result { at: moment.seconds(), outcome })
+  log.results.push(Result { at, outcome })
 }
 
 pub fn Input.add_target(edit self, row: Sheet) {
@@ -60,8 +64,27 @@ pub fn Input.add_target(edit self, row: Sheet) {
   @contracts[service] = Contract { target, allowance: allowance_in(row) }
 }
 
+// The targets have to be added first, since a service without one keeps no windows.
+pub fn Input.add_window(edit self, row: Sheet) {
+  start = second_in(row, "from")
+  end = second_in(row, "to")
+  if start >= end {
+    fail row.mistake("from has to be in an earlier second than to")
+  }
+
+  service = row.cell("service")
+  if service == "*" {
+    @common_windows.push(Span { start, end })
+  } else if edit @contracts.get(service) is some(contract) {
+    contract.own_windows.push(Span { start, end })
+  } else if not @logs.has(service) {
+    fail unlisted(row, service)
+  }
+}
+
 // Returns the services in the order that the checks file first names them.
 pub fn Input.into_services(take self, grace: Length) -> List<Service> {
+  common_windows = Frozen.of(@common_windows)
   var services = List<Service>()
   for name, probes in take @logs {
     var checks = List<Check>()
@@ -69,7 +92,7 @@ pub fn Input.into_services(take self, grace: Length) -> List<Service> {
       checks.push(Check { probe, series: Series.new(log.interval, grace, log.results) })
     }
 
-    contract = @contracts.swap_remove(name)
+    contract = @contracts.swap_remove(name).map(terms => Contract { ..terms, common_windows })
     services.push(Service { name, checks, contract })
   }
 
@@ -88,6 +111,12 @@ fn name_in(row: Sheet, column: Str) -> Str {
   }
 
   name
+}
+
+fn second_in(row: Sheet, column: Str) -> Second {
+  moment = time.parse(row.cell(column))
+    else fail row.mistake("the time has to be like 2026-12-01T08:30:00Z, with Z or an offset")
+  moment.seconds()
 }
 
 fn allowance_in(row: Sheet) -> Length? {

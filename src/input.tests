@@ -102,10 +102,11 @@ test "mistakes in the results" {
 }
 
 // Returns the contracts of api and web.
-fn load_contracts(targets: Str) -> List<Contract?> {
+fn load_contracts(targets: Str, windows: Str = "") -> List<Contract?> {
   var input = Input.new()
   each_row("probe,service,interval\na,api,1m\na,web,1m", check_columns, row => input.add_check(row))
   each_row(targets, target_columns, row => input.add_target(row))
+  each_row("service,from,to\n{windows}", window_columns, row => input.add_window(row))
   input.into_services(5).map(service => service.contract)
 }
 
@@ -142,5 +143,35 @@ test "other mistakes in the targets" {
   expect load_contracts("service,allowance,target,allowance") fails Mistake {
     line: 1,
     message: "two columns are called allowance",
+  }
+}
+
+test "a window goes to its own service, or to all, with its times taken to the second in UTC" {
+  windows = """
+    web,1970-01-01T01:00:01.9+01:00,1970-01-01T00:00:02.9Z
+    *,1970-01-01T00:00:05Z,1970-01-01T00:00:09Z
+    """
+  common_windows: Frozen<List<Span>> = Frozen.of([Span { start: 5, end: 9 }])
+  expect load_contracts("service,target\napi,99\nweb,98", windows) == [
+    Contract { target: 99, common_windows },
+    Contract { target: 98, own_windows: [Span { start: 1, end: 2 }], common_windows },
+  ]
+}
+
+// Only api has a target.
+fn mistake_in_windows(rows: Str) -> Text {
+  _ = load_contracts("service,target\napi,99", rows) catch e { return "{e.line}: {e.message}" }
+  "none"
+}
+
+test "mistakes in the windows, whether or not the service has a target" {
+  service = each("api", "web", "*")
+  minute = "2026-12-01T09:00"
+  expect mistake_in_windows("apo,{minute}:00Z,{minute}:01Z") == `2: no check is listed for "apo"`
+  expect mistake_in_windows("{service},{minute}:01.1Z,{minute}:{each("00", "01.1", "01.9")}Z")
+    == "2: from has to be in an earlier second than to"
+  for times in ["{minute}:00,{minute}:01Z", "{minute}:00Z,"] {
+    expect mistake_in_windows("{service},{times}")
+      == "2: the time has to be like 2026-12-01T08:30:00Z, with Z or an offset"
   }
 }

@@ -20,6 +20,7 @@ data Options {
   grace: Duration = 5s,    // how late a result may be
   flap: Duration = 5m,     // the longest recovery that doesn't end an outage
   targets: cli.File?,      // CSV with the columns service,target and optionally allowance
+  maintenance: cli.File?,  // CSV with the columns service,from,to
 }
 
 Options is cli.Cli {
@@ -30,7 +31,8 @@ Options is cli.Cli {
   to as "--to TIME",
   grace as "--grace LENGTH",
   flap as "--flap LENGTH",
-  targets as "--targets FILE"
+  targets as "--targets FILE",
+  maintenance as "--maintenance FILE"
 }
 
 type Failure = bad_usage(Text) | bad_input(Text) | unreadable(Text)
@@ -99,6 +101,9 @@ fn run(options: Options) -> Text {
   period = reporting_period(options)
   grace = length_option("--grace", options.grace)
   flap_window = length_option("--flap", options.flap)
+  if options.maintenance is not none and options.targets is none {
+    fail Failure.bad_usage("--maintenance needs --targets")
+  }
 
   var gathered = Input.new()
   checks_name = options.checks.text()
@@ -107,6 +112,10 @@ fn run(options: Options) -> Text {
   if options.targets is some(file) {
     each_row(file.path(), file.text(), input.target_columns, row => gathered.add_target(row))
     if not gathered.has_targets() { fail Failure.bad_input("{file.text()}: it lists no targets") }
+  }
+
+  if options.maintenance is some(file) {
+    each_row(file.path(), file.text(), input.window_columns, row => gathered.add_window(row))
   }
 
   for file in options.results {

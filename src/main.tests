@@ -235,8 +235,8 @@ test "a probe can be broken in the last second that a time can name" with scenar
 // ## Whole reports around broken probes
 
 // Each check has a drawing, a probe, a service and an interval. The period runs from the drawings'
-// first minute, which is 09:00, to their last.
-fn expect_report(drawn: [(Str, Str, Str, Str)], expected: Str) {
+// first minute, which is 09:00, to their last. Each of `files` goes to the option of its name.
+fn expect_report(drawn: [(Str, Str, Str, Str)], expected: Str, files: [(Str, Str)] = []) {
   var listed = "probe,service,interval\n", rows = copy header
   for (drawing, probe, service, interval) in drawn {
     listed.add("{probe},{service},{interval}\n")
@@ -247,7 +247,10 @@ fn expect_report(drawn: [(Str, Str, Str, Str)], expected: Str) {
   times = "--from 2026-12-01T09:00:00Z --to 2026-12-01T09:{last_minute.zero_pad(2)}:00Z"
   with_tool(() => {
     scenarios.write_file("listed", listed)
-    expect run_command("listed - {times}", input: rows) == CommandResult { stdout: expected }
+    for (name, text) in files { scenarios.write_file(name, text) }
+    options = files.map(((name, _)) => " --{name} {name}").join("")
+    expect run_command("listed - {times}{options}", input: rows)
+      == CommandResult { stdout: expected }
   })
 }
 
@@ -521,5 +524,73 @@ test "mistakes in the targets print no report" with scenarios {
 
     scenarios.write_file("targets", "service,target\napi,99\napi,98\n")
     expect run_command(command) == refusal(1, "targets:3: api already has a target")
+  })
+}
+
+test "maintenance can excuse the whole period, and hides no broken probe" with scenarios {
+  drawn = [
+    ("+xxxx+", "paris", "api", "60s"),
+    ("+xxxx+", "paris", "web", "60s"),
+    ("++++++", "tokyo", "api", "60s"),
+    ("++++++", "tokyo", "web", "60s"),
+    ("......", "ohio", "db", "60s"),
+  ]
+  targets = "service,target\napi,99.9\ndb,99.9\n"
+  maintenance = """
+    service,from,to
+    db,2026-12-01T09:00:00Z,2026-12-01T09:05:00Z
+    *,2026-12-01T09:01:00Z,2026-12-01T09:04:30Z
+    """
+  expected = """
+    Period: 2026-12-01 09:00:00 to 2026-12-01 09:05:00 UTC (300 s)
+
+    Service       Worst        Best  Up (s)  Down (s)  Unknown (s)
+    api      100.00000%  100.00000%     300         0            0
+    web      100.00000%  100.00000%     300         0            0
+    db         0.00000%  100.00000%       0         0          300
+
+    Against targets:
+    Service  Verdict     Target       Worst        Best  Up (s)  Down (s)  Unknown (s)  Excused (s)  Budget (s)
+    api          met  99.90000%  100.00000%  100.00000%      90         0            0          210           0
+    db       excused  99.90000%           -           -       0         0            0          300           0
+
+    Broken probes:
+      paris failed everything from 2026-12-01 09:01:00 to 2026-12-01 09:04:00
+
+    Outages: none
+
+    """
+  expect_report(drawn, expected, [("targets", targets), ("maintenance", maintenance)])
+}
+
+test "maintenance needs targets and listed services, but no rows" with scenarios {
+  windows = """
+    service,from,to
+    api,2026-12-01T09:00:00Z,2026-12-01T09:01:00Z
+    apo,2026-12-01T11:00:00Z,2026-12-01T12:00:00Z
+    """
+  with_tool(() => {
+    scenarios.write_file("targets", "service,target\napi,99.9\n")
+    judged = "checks results {five_minutes} --targets targets"
+    command = "{judged} --maintenance maintenance.csv"
+    expect run_command(command) == refusal(2, `"maintenance.csv": no such file or folder`)
+
+    scenarios.write_file("maintenance.csv", windows)
+    expect run_command(command) == refusal(1, `maintenance.csv:3: no check is listed for "apo"`)
+
+    scenarios.write_file("maintenance.csv", "service,from,to\n")
+    expect run_command(command) == CommandResult { stdout: run_command(judged).stdout }
+    expect run_command("checks results {five_minutes} --maintenance maintenance.csv")
+      == refusal(2, "--maintenance needs --targets")
+  })
+}
+
+test "a window for * is for every service, even if one is called that" with scenarios {
+  with_tool(() => {
+    scenarios.write_file("starred", "{checks}paris,*,1m\n")
+    scenarios.write_file("targets", "service,target\napi,99\n*,99\n")
+    scenarios.write_file("plan", "service,from,to\n*,2026-12-01T00:00:00Z,2026-12-02T00:00:00Z")
+    run = run_command("starred results {five_minutes} --targets targets --maintenance plan")
+    expect run.stdout.contains("\napi      excused ") and run.stdout.contains("\n*        excused ")
   })
 }
