@@ -2,6 +2,7 @@
 import ./availability { Availability, hundred_percent }
 import ./contracts { Contract, Target }
 import ./span { Length }
+import ./span_set { SpanSet }
 import ./timeline { Timeline, Totals }
 
 pub type Verdict = excused | met | missed | undecided
@@ -13,13 +14,16 @@ pub data Judgment {
   availability: Availability?,  // none if no second is counted
   excused: Length,
   budget: Length,
+  excused_down: SpanSet,
 }
 
 pub fn Judgment.new(line: Timeline, contract: Contract) -> Judgment {
   excused = contract.excused(line.period)
+  down = line.seconds(:down)
+  counted_down = down.without(excused)
   counted = Totals {
     up: line.seconds(:up).without(excused).count_in(line.period),
-    down: line.seconds(:down).without(excused).count_in(line.period),
+    down: counted_down.count_in(line.period),
     unknown: line.seconds(:unknown).without(excused).count_in(line.period),
   }
 
@@ -31,6 +35,7 @@ pub fn Judgment.new(line: Timeline, contract: Contract) -> Judgment {
     availability: if whole == 0 { none } else { Availability(counted) },
     excused: excused.count_in(line.period),
     budget: budget_for(whole, contract.target),
+    excused_down: down.without(counted_down),
   }
 }
 

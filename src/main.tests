@@ -594,3 +594,145 @@ test "a window for * is for every service, even if one is called that" with scen
     expect run.stdout.contains("\napi      excused ") and run.stdout.contains("\n*        excused ")
   })
 }
+
+test "maintenance excuses an outage of its own service alone" with scenarios {
+  drawn = [
+    ("+++xxx+++++", "paris", "api", "60s"),
+    ("+++xxx+++++", "tokyo", "api", "60s"),
+    ("+++xxx+++++", "paris", "web", "60s"),
+    ("+++xxx+++++", "tokyo", "web", "60s"),
+  ]
+  targets = "service,target\napi,99.9\nweb,99.9%\n"
+  maintenance = """
+    service,from,to
+    api,2026-12-01T09:02:00Z,2026-12-01T09:06:00Z
+    """
+  expected = """
+    Period: 2026-12-01 09:00:00 to 2026-12-01 09:10:00 UTC (600 s)
+
+    Service      Worst       Best  Up (s)  Down (s)  Unknown (s)
+    api      60.16666%  79.83334%     361       121          118
+    web      60.16666%  79.83334%     361       121          118
+
+    Against targets:
+    Service  Verdict     Target       Worst        Best  Up (s)  Down (s)  Unknown (s)  Excused (s)  Budget (s)
+    api          met  99.90000%  100.00000%  100.00000%     360         0            0          240           0
+    web       missed  99.90000%   60.16666%   79.83334%     361       121          118            0           0
+
+    Broken probes: none
+
+    Outages of api:
+      #1 lasted 2m1s to 10m0s, with 2m1s counted as down
+        began 2026-12-01 09:00:00 to 2026-12-01 09:03:00
+        ended 2026-12-01 09:05:01 to 2026-12-01 09:10:00
+        may have begun before the period
+        may have gone on after the period
+        2m1s of its down time is excused
+
+    Outages of web:
+      #1 lasted 2m1s to 10m0s, with 2m1s counted as down
+        began 2026-12-01 09:00:00 to 2026-12-01 09:03:00
+        ended 2026-12-01 09:05:01 to 2026-12-01 09:10:00
+        may have begun before the period
+        may have gone on after the period
+
+    """
+  expect_report(drawn, expected, [("targets", targets), ("maintenance", maintenance)])
+}
+
+test "windows may overlap, have offsets or lie outside the period" with scenarios {
+  drawn = [
+    ("xxxxxx+++++", "paris", "api", "60s"),
+    ("xxxxxx+++++", "tokyo", "api", "60s"),
+    ("+++++++++++", "paris", "web", "60s"),
+    ("+++++++++++", "tokyo", "web", "60s"),
+  ]
+  targets = "service,target,allowance\napi,90,\nweb,100,\n"
+  maintenance = """
+    service,from,to
+    api,2026-12-01T10:01:00+01:00,2026-12-01T10:03:00+01:00
+    *,2026-12-01T08:50:00Z,2026-12-01T09:02:00Z
+    api,2026-12-01T09:01:30Z,2026-12-01T09:02:30Z
+    web,2026-12-01T09:09:30Z,2026-12-01T09:30:00Z
+    api,2026-12-01T09:10:00Z,2026-12-01T09:20:00Z
+    """
+  expected = """
+    Period: 2026-12-01 09:00:00 to 2026-12-01 09:10:00 UTC (600 s)
+
+    Service       Worst        Best  Up (s)  Down (s)  Unknown (s)
+    api       40.00000%   49.83334%     240       301           59
+    web      100.00000%  100.00000%     600         0            0
+
+    Against targets:
+    Service  Verdict      Target       Worst        Best  Up (s)  Down (s)  Unknown (s)  Excused (s)  Budget (s)
+    api       missed   90.00000%   57.14285%   71.19048%     240       121           59          180          42
+    web          met  100.00000%  100.00000%  100.00000%     450         0            0          150           0
+
+    Broken probes: none
+
+    Outages of api:
+      #1 lasted 5m1s to 10m0s, with 5m1s counted as down
+        began 2026-12-01 09:00:00 to 2026-12-01 09:00:00
+        ended 2026-12-01 09:05:01 to 2026-12-01 09:10:00
+        may have begun before the period
+        may have gone on after the period
+        3m0s of its down time is excused
+
+    """
+  expect_report(drawn, expected, [("targets", targets), ("maintenance", maintenance)])
+}
+
+test "each allowance is spent on the period's earliest seconds" with scenarios {
+  drawn = [
+    ("++++++xxx++", "paris", "api", "60s"),
+    ("++++++xxx++", "tokyo", "api", "60s"),
+    ("++++++xxx++", "paris", "web", "60s"),
+    ("++++++xxx++", "tokyo", "web", "60s"),
+    ("++++++xxx++", "paris", "db", "60s"),
+    ("++++++xxx++", "tokyo", "db", "60s"),
+  ]
+  targets = "service,target,allowance\napi,95,4m\nweb,95,0s\ndb,95,1h\n"
+  maintenance = """
+    service,from,to
+    *,2026-12-01T09:05:00Z,2026-12-01T09:09:00Z
+    *,2026-12-01T08:00:00Z,2026-12-01T09:02:00Z
+    """
+  expected = """
+    Period: 2026-12-01 09:00:00 to 2026-12-01 09:10:00 UTC (600 s)
+
+    Service      Worst       Best  Up (s)  Down (s)  Unknown (s)
+    api      60.16666%  79.83334%     361       121          118
+    web      60.16666%  79.83334%     361       121          118
+    db       60.16666%  79.83334%     361       121          118
+
+    Against targets:
+    Service  Verdict     Target       Worst        Best  Up (s)  Down (s)  Unknown (s)  Excused (s)  Budget (s)
+    api       missed  95.00000%   66.66666%   83.05556%     240        61           59          240          18
+    web       missed  95.00000%   60.16666%   79.83334%     361       121          118            0          30
+    db           met  95.00000%  100.00000%  100.00000%     240         0            0          360          12
+
+    Broken probes: none
+
+    Outages of api:
+      #1 lasted 2m1s to 4m59s, with 2m1s counted as down
+        began 2026-12-01 09:05:01 to 2026-12-01 09:06:00
+        ended 2026-12-01 09:08:01 to 2026-12-01 09:10:00
+        may have gone on after the period
+        1m0s of its down time is excused
+
+    Outages of web:
+      #1 lasted 2m1s to 4m59s, with 2m1s counted as down
+        began 2026-12-01 09:05:01 to 2026-12-01 09:06:00
+        ended 2026-12-01 09:08:01 to 2026-12-01 09:10:00
+        may have gone on after the period
+
+    Outages of db:
+      #1 lasted 2m1s to 4m59s, with 2m1s counted as down
+        began 2026-12-01 09:05:01 to 2026-12-01 09:06:00
+        ended 2026-12-01 09:08:01 to 2026-12-01 09:10:00
+        may have gone on after the period
+        2m1s of its down time is excused
+
+    """
+  expect_report(drawn, expected, [("targets", targets), ("maintenance", maintenance)])
+}

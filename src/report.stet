@@ -142,21 +142,20 @@ fn breakdown_list(breakdowns: Breakdowns, period: Span) -> Text {
 
 fn outage_lists(figures: [Figures], period: Span) -> Text {
   claim every each in figures {
-    if not each.outages.is_empty() {
-      result.contains(outage_list(each.name, each.outages, period))
-    }
+    if not each.outages.is_empty() { result.contains(outage_list(each, period)) }
   }
 
   if figures.all(each => each.outages.is_empty()) { return "\nOutages: none\n" }
   var text = ""
   for each in figures {
-    if not each.outages.is_empty() { text.add("\n{outage_list(each.name, each.outages, period)}") }
+    if not each.outages.is_empty() { text.add("\n{outage_list(each, period)}") }
   }
 
   text
 }
 
-fn outage_list(name: Str, found: [Outage], period: Span) -> Text {
+fn outage_list(figures: Figures, period: Span) -> Text {
+  Figures { name, outages: found, judgment, .. } = figures
   var text = "Outages of {name}:\n"
   for at, outage in found {
     Outage { shortest, longest, down, has_flapped } = outage
@@ -174,6 +173,9 @@ fn outage_list(name: Str, found: [Outage], period: Span) -> Text {
 
     if longest.start == period.start { text.add("    may have begun before the period\n") }
     if longest.end == period.end { text.add("    may have gone on after the period\n") }
+    if judgment?.excused_down.count_in(shortest) is some(excused) and excused > 0 {
+      text.add("    {length_text(excused)} of its down time is excused\n")
+    }
   }
 
   text
