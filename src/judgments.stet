@@ -15,16 +15,18 @@ pub data Judgment {
   excused: Length,
   budget: Length,
   excused_down: SpanSet,
+  counted_unknown: SpanSet,
 }
 
 pub fn Judgment.new(line: Timeline, contract: Contract) -> Judgment {
   excused = contract.excused(line.period)
   down = line.seconds(:down)
   counted_down = down.without(excused)
+  counted_unknown = line.seconds(:unknown).without(excused)
   counted = Totals {
     up: line.seconds(:up).without(excused).count_in(line.period),
     down: counted_down.count_in(line.period),
-    unknown: line.seconds(:unknown).without(excused).count_in(line.period),
+    unknown: counted_unknown.count_in(line.period),
   }
 
   whole = counted.up + counted.down + counted.unknown
@@ -36,8 +38,12 @@ pub fn Judgment.new(line: Timeline, contract: Contract) -> Judgment {
     excused: excused.count_in(line.period),
     budget: budget_for(whole, contract.target),
     excused_down: down.without(counted_down),
+    counted_unknown,
   }
 }
+
+// Returns how many of an undecided service's unknown seconds must have been up to meet the target.
+pub fn Judgment.shortfall(self) -> Int { @counted.down + @counted.unknown - @budget }
 
 // Returns the most seconds of `whole` that could be down with the target still reached.
 fn budget_for(whole: Length, target: Target) -> Length {

@@ -736,3 +736,110 @@ test "each allowance is spent on the period's earliest seconds" with scenarios {
     """
   expect_report(drawn, expected, [("targets", targets), ("maintenance", maintenance)])
 }
+
+test "an undecided service lists its five longest unknown stretches" with scenarios {
+  drawn = [("+.+.+....+.+..+.+++++", "paris", "api", "60s")]
+  targets = "service,target\napi,99\n"
+  maintenance = """
+    service,from,to
+    api,2026-12-01T09:06:30Z,2026-12-01T09:07:00Z
+    """
+  expected = """
+    Period: 2026-12-01 09:00:00 to 2026-12-01 09:20:00 UTC (1200 s)
+
+    Service      Worst        Best  Up (s)  Down (s)  Unknown (s)
+    api      20.50000%  100.00000%     246         0          954
+
+    Against targets:
+    Service    Verdict     Target      Worst        Best  Up (s)  Down (s)  Unknown (s)  Excused (s)  Budget (s)
+    api      undecided  99.00000%  21.02564%  100.00000%     246         0          924           30          11
+
+    api is undecided: it's met if at least 913 of its 924 unknown seconds were up
+      unknown from 2026-12-01 09:11:01 to 2026-12-01 09:14:00 (2m59s)
+      unknown from 2026-12-01 09:04:01 to 2026-12-01 09:06:30 (2m29s)
+      unknown from 2026-12-01 09:07:00 to 2026-12-01 09:09:00 (2m0s)
+      unknown from 2026-12-01 09:00:01 to 2026-12-01 09:02:00 (1m59s)
+      unknown from 2026-12-01 09:02:01 to 2026-12-01 09:04:00 (1m59s)
+      and 2 more
+
+    Broken probes: none
+
+    Outages: none
+
+    """
+  expect_report(drawn, expected, [("targets", targets), ("maintenance", maintenance)])
+}
+
+test "verdicts use exact shares, in the first table's order" with scenarios {
+  drawn = [
+    ("+++xx++++++", "paris", "api", "60s"),
+    ("+++xx++++++", "tokyo", "web", "60s"),
+    ("+++xx++++++", "ohio", "db", "60s"),
+    ("+++xx++++++", "lima", "mail", "60s"),
+    ("+++xx++++++", "oslo", "dns", "60s"),
+  ]
+  targets = "service,target\nmail,89.83334\ndb,89.83333\nweb,70.16667\napi,70.16666\n"
+  maintenance = """
+    service,from,to
+    dns,2026-12-01T09:02:00Z,2026-12-01T09:06:00Z
+    """
+  expected = """
+    Period: 2026-12-01 09:00:00 to 2026-12-01 09:10:00 UTC (600 s)
+
+    Service      Worst       Best  Up (s)  Down (s)  Unknown (s)
+    api      70.16666%  89.83334%     421        61          118
+    web      70.16666%  89.83334%     421        61          118
+    db       70.16666%  89.83334%     421        61          118
+    mail     70.16666%  89.83334%     421        61          118
+    dns      70.16666%  89.83334%     421        61          118
+
+    Against targets:
+    Service    Verdict     Target      Worst       Best  Up (s)  Down (s)  Unknown (s)  Excused (s)  Budget (s)
+    api            met  70.16666%  70.16666%  89.83334%     421        61          118            0         179
+    web      undecided  70.16667%  70.16666%  89.83334%     421        61          118            0         178
+    db       undecided  89.83333%  70.16666%  89.83334%     421        61          118            0          61
+    mail        missed  89.83334%  70.16666%  89.83334%     421        61          118            0          60
+
+    web is undecided: it's met if at least 1 of its 118 unknown seconds were up
+      unknown from 2026-12-01 09:02:01 to 2026-12-01 09:03:00 (59s)
+      unknown from 2026-12-01 09:04:01 to 2026-12-01 09:05:00 (59s)
+
+    db is undecided: it's met if at least 118 of its 118 unknown seconds were up
+      unknown from 2026-12-01 09:02:01 to 2026-12-01 09:03:00 (59s)
+      unknown from 2026-12-01 09:04:01 to 2026-12-01 09:05:00 (59s)
+
+    Broken probes: none
+
+    Outages of api:
+      #1 lasted 1m1s to 5m0s, with 1m1s counted as down
+        began 2026-12-01 09:00:00 to 2026-12-01 09:03:00
+        ended 2026-12-01 09:04:01 to 2026-12-01 09:05:00
+        may have begun before the period
+
+    Outages of web:
+      #1 lasted 1m1s to 5m0s, with 1m1s counted as down
+        began 2026-12-01 09:00:00 to 2026-12-01 09:03:00
+        ended 2026-12-01 09:04:01 to 2026-12-01 09:05:00
+        may have begun before the period
+
+    Outages of db:
+      #1 lasted 1m1s to 5m0s, with 1m1s counted as down
+        began 2026-12-01 09:00:00 to 2026-12-01 09:03:00
+        ended 2026-12-01 09:04:01 to 2026-12-01 09:05:00
+        may have begun before the period
+
+    Outages of mail:
+      #1 lasted 1m1s to 5m0s, with 1m1s counted as down
+        began 2026-12-01 09:00:00 to 2026-12-01 09:03:00
+        ended 2026-12-01 09:04:01 to 2026-12-01 09:05:00
+        may have begun before the period
+
+    Outages of dns:
+      #1 lasted 1m1s to 5m0s, with 1m1s counted as down
+        began 2026-12-01 09:00:00 to 2026-12-01 09:03:00
+        ended 2026-12-01 09:04:01 to 2026-12-01 09:05:00
+        may have begun before the period
+
+    """
+  expect_report(drawn, expected, [("targets", targets), ("maintenance", maintenance)])
+}

@@ -101,7 +101,14 @@ const target_alignments: List<unicode.Align> = [
 
 fn target_section(figures: [Figures]) -> Text {
   if figures.all(each => each.judgment is none) { return "" }
-  "Against targets:\n{target_table(figures)}\n"
+  var text = "Against targets:\n{target_table(figures)}\n"
+  for each in figures {
+    if each.judgment is some(judgment) and judgment.verdict is :undecided {
+      text.add("{undecided_block(each.name, judgment)}\n")
+    }
+  }
+
+  text
 }
 
 fn target_table(figures: [Figures]) -> Text {
@@ -127,6 +134,21 @@ fn target_row(name: Str, judgment: Judgment) -> List<Text> {
     "{excused}",
     "{budget}",
   ]
+}
+
+const stretches_listed = 5
+
+fn undecided_block(name: Str, judgment: Judgment) -> Text {
+  needed = "at least {judgment.shortfall()} of its {judgment.counted.unknown} unknown seconds"
+  var text = "{name} is undecided: it's met if {needed} were up\n"
+  stretches = judgment.counted_unknown.spans.sorted_by(each => (-each.length(), each.start))
+  for each in stretches.first_items(stretches_listed) {
+    text.add("  unknown from {time_range(each.start, each.end)} ({length_text(each.length())})\n")
+  }
+
+  unlisted = stretches.size - stretches_listed
+  if unlisted > 0 { text.add("  and {unlisted} more\n") }
+  text
 }
 
 fn breakdown_list(breakdowns: Breakdowns, period: Span) -> Text {
