@@ -201,6 +201,11 @@ test "an outage that flaps across an edge of the period says so on both sides" w
   })
 }
 
+// Returns the lines as the model has them, with single spaces and no blank ones.
+fn plain_lines(text: Str) -> List<Text> {
+  text.lines().filter(line => not line.is_blank()).map(line => line.words().list().join(" "))
+}
+
 type Few = Int where 0 <= it <= 3
 
 test "the whole report matches the model" (seed: u64, grace: Few, flap: Few, trimmed: (Few, Few))
@@ -214,10 +219,7 @@ test "the whole report matches the model" (seed: u64, grace: Few, flap: Few, tri
     scenarios.write_file("some", header + lines[..lines.size / 2].join(""))
     rest = header + lines[lines.size / 2..].join("")
     run = run_command("listed some - {times} --grace {grace}s --flap {flap}s", input: rest)
-    printed = run.stdout.lines()
-      .filter(line => not line.is_blank())
-      .map(line => line.words().list().join(" "))
-    expect printed == world.with_grace(grace).report(period, flap)
+    expect plain_lines(run.stdout) == world.with_grace(grace).report(period, flap)
   })
 }
 
@@ -842,4 +844,32 @@ test "verdicts use exact shares, in the first table's order" with scenarios {
 
     """
   expect_report(drawn, expected, [("targets", targets), ("maintenance", maintenance)])
+}
+
+test "the whole report matches the model, with targets and maintenance" with scenarios {
+  set_time_limit(120s)
+  with_tool(() => {
+    var reports = ""
+    for number in 0..300 {
+      seed = u64(number)
+      world = model.random_model(seed)
+      plan = model.random_plan(seed)
+      scenarios.write_file("listed", world.checks_file())
+      scenarios.write_file("targets", plan.targets_file())
+      scenarios.write_file("plan", plan.maintenance_file())
+
+      period = Span { start: number % 4, end: model.seconds - number % 5 }
+      flap = number % 3
+      times = "--from {Moment.from_seconds(period.start)} --to {Moment.from_seconds(period.end)}"
+      options = "{times} --grace 0s --flap {flap}s --targets targets --maintenance plan"
+      run = run_command("listed - {options}", input: header + world.result_lines(seed).join(""))
+      expect (seed, plain_lines(run.stdout)) == (seed, world.report(period, flap, plan))
+      reports.add(run.stdout)
+    }
+
+    // Each verdict gets a fair trial, and so does the note.
+    for words in ["  met  ", "  missed  ", "  undecided  ", "  excused  ", "time is excused"] {
+      expect reports.count(words) >= 10
+    }
+  })
 }

@@ -242,8 +242,8 @@ fn Model.broken_lines(self, probe: Int, period: Span) -> List<Text> {
 }
 
 // `all_states` has `flap_window` more seconds on each side than the period, which begins at
-// `start`.
-fn outage_lines(all_states: [State], start: Int, flap_window: Int) -> List<Text> {
+// `start`. `excused` covers just the period.
+fn outage_lines(all_states: [State], excused: [Bool], start: Int, flap_window: Int) -> List<Text> {
   states = all_states[flap_window..all_states.size - flap_window]
   var lines = List<Text>(), number = 0, previous: Span? = none
   for at, state in states {
@@ -271,6 +271,12 @@ fn outage_lines(all_states: [State], start: Int, flap_window: Int) -> List<Text>
     if previous == most { lines.push("may be the same outage as #{number - 1}") }
     if most.start == 0 { lines.push("may have begun before the period") }
     if most.end == states.size { lines.push("may have gone on after the period") }
+    var excused_down = 0
+    for second in least.start..least.end {
+      if states[second] == :down and excused[second] { excused_down += 1 }
+    }
+
+    if excused_down > 0 { lines.push("{excused_down}s of its down time is excused") }
     previous = most
   }
 
@@ -278,7 +284,7 @@ fn outage_lines(all_states: [State], start: Int, flap_window: Int) -> List<Text>
 }
 
 // Returns the report's lines, with single spaces and no blank ones.
-pub fn Model.report(self, period: Span, flap_window: Int) -> List<Text> {
+pub fn Model.report(self, period: Span, flap_window: Int, plan: Plan = Plan {}) -> List<Text> {
   length = period.end - period.start
   trusted = @trusted()
   var summary: List<Text> = [
@@ -286,6 +292,7 @@ pub fn Model.report(self, period: Span, flap_window: Int) -> List<Text> {
     "Service Worst Best Up (s) Down (s) Unknown (s)",
   ]
   var broken_probes = List<Text>(), listed = List<Text>()
+  var judged = List<Text>(), blocks = List<Text>()
   for service in 0..service_count {
     states = List.filled_by(length, elapsed => trusted.state(service, period.start + elapsed))
     up = states.count(each => each == :up)
@@ -293,19 +300,156 @@ pub fn Model.report(self, period: Span, flap_window: Int) -> List<Text> {
     worst = percent(up * 10_000_000 / length)
     best = percent(((length - down) * 10_000_000).ceil_div(length))
     summary.push("s{service} {worst} {best} {up} {down} {length - up - down}")
+    excused = plan.excused(service, period)
+    if plan.terms_of(service) is some(terms) {
+      lines = terms.lines(states, excused, period.start)
+      judged.push(lines[0])
+      blocks.extend(lines[1..])
+    }
+
     if down > 0 {
       all_states = List.filled_by(
         length + 2 * flap_window,
         at => trusted.state(service, period.start - flap_window + at),
       )
-      listed += ["Outages of s{service}:"] + outage_lines(all_states, period.start, flap_window)
+      listed += ["Outages of s{service}:"]
+        + outage_lines(all_states, excused, period.start, flap_window)
     }
+  }
+
+  if not judged.is_empty() {
+    summary.push("Against targets:")
+    summary.push(
+      "Service Verdict Target Worst Best Up (s) Down (s) Unknown (s) Excused (s) Budget (s)"
+    )
+    summary += judged + blocks
   }
 
   for probe in 0..probe_count { broken_probes += @broken_lines(probe, period) }
   summary.push(if broken_probes.is_empty() { "Broken probes: none" } else { "Broken probes:" })
   if listed.is_empty() { listed.push("Outages: none") }
   summary + broken_probes + listed
+}
+
+// ## The model's targets and maintenance
+
+// The target is in units of 0.00001%.
+pub data Terms { service: Int, target: Int, allowance: Int? }
+
+// A window with no service is for all of them.
+pub data Window { service: Int?, from: Int, to: Int }
+
+pub data Plan { terms: List<Terms> = [], windows: List<Window> = [] }
+
+// Each target is at or just above a share that so few seconds can have, where rounding would show.
+pub fn random_plan(seed: u64) -> Plan {
+  var rng = random.new(~seed), plan = Plan {}
+  for service in reverse rng.below(2)..service_count {
+    whole = 1 + rng.below(seconds)
+    target = min(rng.below(whole + 1) * 10_000_000 / whole + rng.below(2), 10_000_000)
+    allowance: Int? = if rng.below(2) == 0 { none } else { rng.below(7) }
+    plan.terms.push(Terms { service, target, allowance })
+  }
+
+  for _ in 0..rng.below(7) {
+    service: Int? = if rng.below(3) == 0 { none } else { rng.below(service_count) }
+    from = rng.below(seconds)
+    to = from + 1 + rng.below(if rng.below(3) == 0 { seconds } else { 3 })
+    plan.windows.push(Window { service, from, to })
+  }
+
+  plan
+}
+
+pub fn Plan.targets_file(self) -> Text {
+  var text = "service,target,allowance\n"
+  for each in @terms {
+    allowance = each.allowance.map(limit => "{limit}s") else ""
+    text.add("s{each.service},{percent(each.target)},{allowance}\n")
+  }
+
+  text
+}
+
+pub fn Plan.maintenance_file(self) -> Text {
+  var text = "service,from,to\n"
+  for each in @windows {
+    name = each.service.map(service => "s{service}") else "*"
+    text.add(
+      "{name},{Moment.from_seconds(each.from) + 900ms},{Moment.from_seconds(each.to) + 600ms}\n"
+    )
+  }
+
+  text
+}
+
+fn Plan.terms_of(self, service: Int) -> Terms? {
+  @terms.first_where(each => each.service == service)
+}
+
+// Says of each second of the period whether it's excused.
+fn Plan.excused(self, service: Int, period: Span) -> List<Bool> {
+  var excused = List<Bool>()
+  for at in period.start..period.end {
+    is_planned =
+      @windows.any(each => (each.service else service) == service and each.from <= at < each.to)
+    spent = excused.count(each => each)
+    excused.push(is_planned and @terms_of(service) is some(terms) and terms.allowance != spent)
+  }
+
+  excused
+}
+
+// Returns the service's row in the second table, and then any block.
+fn Terms.lines(self, states: [State], excused: [Bool], start: Int) -> List<Text> {
+  counted: List<State?> =
+    List.filled_by(states.size, at => if excused[at] { none } else { some(states[at]) })
+  up = counted.count(each => each == :up)
+  down = counted.count(each => each == :down)
+  unknown = counted.count(each => each == :unknown)
+  whole = up + down + unknown
+  if whole == 0 {
+    return ["s{@service} excused {percent(@target)} - - 0 0 0 {states.size} 0"]
+  }
+
+  var needed = 0
+  while needed * 10_000_000 < @target * whole { needed += 1 }
+  verdict = if up >= needed {
+    "met"
+  } else if up + unknown < needed {
+    "missed"
+  } else {
+    "undecided"
+  }
+
+  worst = percent(up * 10_000_000 / whole)
+  best = percent(((up + unknown) * 10_000_000).ceil_div(whole))
+  counts = "{up} {down} {unknown} {states.size - whole} {whole - needed}"
+  var lines: List<Text> = ["s{@service} {verdict} {percent(@target)} {worst} {best} {counts}"]
+  if verdict != "undecided" { return lines }
+
+  condition = "at least {needed - up} of its {unknown} unknown seconds were up"
+  lines.push("s{@service} is undecided: it's met if {condition}")
+  lines + stretch_lines(counted.map(each => each == :unknown), start)
+}
+
+fn stretch_lines(is_unknown: [Bool], start: Int) -> List<Text> {
+  var lines = List<Text>(), found = 0
+  for length in reverse 1..is_unknown.size + 1 {
+    for at, each in is_unknown {
+      if not each or episode_around(is_unknown, at, 0) != (Span { start: at, end: at + length }) {
+        continue
+      }
+
+      found += 1
+      if found <= 5 {
+        lines.push("unknown from {times(start + at, start + at + length)} ({length}s)")
+      }
+    }
+  }
+
+  if found > 5 { lines.push("and {found - 5} more") }
+  lines
 }
 
 // ## What really happened

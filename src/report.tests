@@ -1,3 +1,4 @@
+import ./contracts { Contract }
 import ./services { Check }
 import ./sketch { sketch }
 
@@ -49,4 +50,10 @@ test "an outage says when it flapped, may be another, or reaches an edge of the 
         may have gone on after the period
 
     """)
+}
+
+test "five unknown stretches are all listed, and a sixth is counted" {
+  api = Service { ..service("api", [".+.+.+.+.+.."]), contract: Contract { target: 100 } }
+  expect write([api], Span { start: 0, end: 10 }, 0).contains("00:00:09 (1s)\n\nBroken probes")
+  expect write([api], Span { start: 0, end: 12 }, 0).contains("00:00:07 (1s)\n  and 1 more\n\n")
 }
