@@ -1,7 +1,7 @@
 // What a service has promised, and which of its seconds planned maintenance excuses.
 import ./availability { Percent }
-import ./span { Length, Span }
-import ./span_set { SpanSet }
+import ./span { Length, Span, is_within }
+import ./span_set { SpanSet, count_run }
 
 pub type Target = Percent where 0 <= it <= 100
 
@@ -12,22 +12,84 @@ pub data Contract {
   common_windows: Frozen<List<Span>> = Frozen.of([]),  // those for `*`, which all contracts share
 }
 
+pub spec fn Contract.is_planned(self, second: Int) -> Bool {
+  is_within(@own_windows, second) or is_within(@common_windows, second)
+}
+
+// The rule for one second, as README.md words it.
+pub spec fn Contract.excuses(self, period: Span, second: Int) -> Bool {
+  period.start <= second < period.end
+    and @is_planned(second)
+    and if @allowance is some(limit) {
+      range_list(period.start, second).count(earlier => @is_planned(earlier)) < limit
+    }
+}
+
 // Returns the period's seconds that are in any window, earliest first, up to the allowance.
 pub fn Contract.excused(self, period: Span) -> SpanSet {
+  claim every second: Int { result.has(second) == @excuses(period, second) }
+
   windows = (@own_windows + @common_windows).sorted_by(window => window.start)
+  prove every second: Int { is_within(windows, second) == @is_planned(second) }
+  prove every second: Int {
+    covered(windows, period.start, second)
+      == range_list(period.start, second).count(earlier => @is_planned(earlier))
+  }
+
   earliest_seconds(windows, period, @allowance else period.length())
 }
 
+spec fn covered(windows: [Span], start: Int, end: Int) -> Int {
+  range_list(start, end).count(second => is_within(windows, second))
+}
+
+proof fn covered_grows(windows: [Span], start: Int, middle: Int, end: Int) {
+  claim if middle <= end {
+    covered(windows, start, middle) <= covered(windows, start, end)
+  }
+}
+
 fn earliest_seconds(windows: [Span], period: Span, limit: Length) -> SpanSet {
+  proved require every i in 0..windows.size {
+    every j in 0..i { windows[j].start <= windows[i].start }
+  }
+
+  claim every second: Int {
+    result.has(second)
+      == (period.start <= second < period.end
+        and is_within(windows, second)
+        and covered(windows, period.start, second) < limit)
+  }
+
   var taken = SpanSet.new(), reached = period.start, left = limit
-  for window in windows {
+  for at, window in windows {
+    invariant period.start <= reached <= period.end
+      and left == limit - covered(windows, period.start, reached)
+    invariant every second: Int {
+      taken.has(second) == (period.start <= second < reached and is_within(windows, second))
+    }
+
+    invariant left == 0
+      or every done in windows[..at] { min(done.end, period.end) <= max(done.start, reached) }
+
     start = max(window.start, reached)
     end = min(min(window.end, period.end), start + left)
     if start < end {
+      proof count_run(period.start, reached, start, second => is_within(windows, second), false)
+      proof count_run(period.start, start, end, second => is_within(windows, second), true)
       taken.add(Span { start, end })
       left -= end - start
       reached = end
     }
+  }
+
+  prove every second in period.start..period.end {
+    if is_within(windows, second) {
+      (second < reached) == (covered(windows, period.start, second) < limit)
+    }
+  } by {
+    covered_grows(windows, period.start, second + 1, reached)
+    covered_grows(windows, period.start, reached, second)
   }
 
   taken
