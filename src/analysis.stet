@@ -4,12 +4,12 @@ import ./broken { Breakdowns }
 import ./broken_rule { are_trusted, follows_rule }
 import ./contracts { Contract }
 import ./edges { is_padded }
-import ./judgments { Judgment }
+import ./judgments { Judgment, is_judgment_of }
 import ./outages { Outage, are_outages_of }
 import ./series { Series }
 import ./services { Service }
 import ./span { Length, Span }
-import ./timeline { Timeline, Totals, is_timeline_of, seconds_in }
+import ./timeline { Timeline, Totals, is_timeline_of, seconds_in, verdict }
 
 pub data Figures {
   name: Text,
@@ -40,6 +40,18 @@ pub spec fn are_figures_of(
     }
 }
 
+// Whether there's a judgment just if there's a contract, and it's the one that `probes` lead to.
+pub spec fn is_judged(
+  judgment: Judgment?,
+  contract: Contract?,
+  probes: [Series],
+  period: Span,
+) -> Bool {
+  terms = contract else return judgment is none
+  judgment is some(found)
+    and is_judgment_of(found, terms, period, (at, state) => verdict(probes, at) == state)
+}
+
 fn Figures.new(
   name: Str,
   probes: [Series],
@@ -48,6 +60,7 @@ fn Figures.new(
   contract: Contract?,
 ) -> Figures {
   claim result.name == name and are_figures_of(result, probes, period, flap_window)
+  claim is_judged(result.judgment, contract, probes, period)
 
   line = Timeline.new(probes, period)
   totals = line.totals()
@@ -76,6 +89,7 @@ pub spec fn is_analysis_of(
       analysis.figures[i].name == service.name and any probes: List<Series> {
         are_trusted(services, service, probes)
           and are_figures_of(analysis.figures[i], probes, period, flap_window)
+          and is_judged(analysis.figures[i].judgment, service.contract, probes, period)
       }
     }
 }

@@ -208,6 +208,8 @@ pub fn Timeline.new(probes: [Series], period: Span) -> Timeline {
 }
 
 pub fn Timeline.seconds(self, state: State) -> SpanSet {
+  claim every second: Int { result.has(second) == @is_at(second, state) }
+
   var found = SpanSet.new()
   for stretch in @stretches {
     if stretch.state == state { found.add(stretch.span) }
