@@ -1,8 +1,10 @@
 // What must never happen, said from the side of whoever reads the report. Little of it depends on
 // the details of the vote or of finding broken probes, so it should outlast a change to those.
-import ./analysis { Figures, are_figures_of }
+import ./analysis { Figures, are_figures_of, is_judged }
 import ./broken_rule { are_trusted, fails_everything, has_witness, is_broken, is_witness }
+import ./contracts { Contract }
 import ./edges { is_padded }
+import ./judgments { Judgment }
 import ./outages { are_outages_of, bounds_hold, is_outage }
 import ./series { Series, reports, results_in, says, says_next }
 import ./services { OwnCheck, Service, checks_by }
@@ -323,6 +325,106 @@ pub proof fn outage_bounds_hold(
   } by {
     bounds_hold(figures.outages, line, padded, flap_window, was_down, real)
   }
+}
+
+// Whether `was_up` could be what really happened.
+spec fn fits_evidence(was_up: fn(Int) -> Bool, probes: [Series], period: Span) -> Bool {
+  every second in period.start..period.end {
+    verdict(probes, second) == :unknown or was_up(second) == (verdict(probes, second) == :up)
+  }
+}
+
+spec fn reaches_target(was_up: fn(Int) -> Bool, contract: Contract, period: Span) -> Bool {
+  seconds = range_list(period.start, period.end)
+  counted = seconds.count(second => not contract.excuses(period, second))
+  up = seconds.count(second => was_up(second) and not contract.excuses(period, second))
+  up * 10_000_000 >= contract.target.units * counted
+}
+
+// Whatever happened in the unknown seconds, a service that's called met reached its target over the
+// counted seconds, and one that's called missed didn't.
+pub proof fn verdict_holds(
+  judgment: Judgment,
+  contract: Contract,
+  probes: [Series],
+  period: Span,
+  was_up: fn(Int) -> Bool,
+) {
+  require is_judged(judgment, contract, probes, period), fits_evidence(was_up, probes, period)
+  claim if judgment.verdict == :met { reaches_target(was_up, contract, period) }
+  claim if judgment.verdict == :missed { not reaches_target(was_up, contract, period) }
+
+  excused_time_is_never_up(judgment, contract, probes, period)
+  up = range_list(period.start, period.end)
+    .count(second => was_up(second) and not contract.excuses(period, second))
+  prove judgment.counted.up <= up <= judgment.counted.up + judgment.counted.unknown
+}
+
+// A service is only undecided if it reached its target with every unknown second up, and didn't
+// with every one down.
+pub proof fn undecided_could_be_either(
+  judgment: Judgment,
+  contract: Contract,
+  probes: [Series],
+  period: Span,
+) {
+  require is_judged(judgment, contract, probes, period), judgment.verdict == :undecided
+  claim reaches_target(second => verdict(probes, second) != :down, contract, period)
+  claim not reaches_target(second => verdict(probes, second) == :up, contract, period)
+
+  excused_time_is_never_up(judgment, contract, probes, period)
+  prove judgment.counted.up + judgment.counted.unknown
+    == range_list(period.start, period.end)
+      .count(second => verdict(probes, second) != :down and not contract.excuses(period, second))
+}
+
+// No more is excused than the period's seconds that are in the service's windows, each counted
+// once, or than its allowance. A second outside the windows is never excused.
+pub proof fn excuses_are_limited(
+  judgment: Judgment,
+  contract: Contract,
+  probes: [Series],
+  period: Span,
+) {
+  require is_judged(judgment, contract, probes, period)
+  claim every second: Second {
+    if contract.excuses(period, second) {
+      contract.own_windows.any(window => window.has(second))
+        or contract.common_windows.any(window => window.has(second))
+    }
+  }
+
+  claim judgment.excused
+    <= range_list(period.start, period.end).count(second => contract.is_planned(second))
+  claim if contract.allowance is some(limit) { judgment.excused <= limit }
+
+  allowance_is_kept(contract, period, period.end)
+}
+
+// Excused time and the counted seconds add up to the period, and excusing adds no up second.
+pub proof fn excused_time_is_never_up(
+  judgment: Judgment,
+  contract: Contract,
+  probes: [Series],
+  period: Span,
+) {
+  require is_judged(judgment, contract, probes, period)
+
+  spec seconds = range_list(period.start, period.end)
+  spec counted = judgment.counted.up + judgment.counted.down + judgment.counted.unknown
+  claim counted == seconds.count(second => not contract.excuses(period, second))
+  claim counted + judgment.excused == period.end - period.start
+  claim judgment.counted.up <= seconds.count(second => verdict(probes, second) == :up)
+}
+
+proof fn allowance_is_kept(contract: Contract, period: Span, end: Int) {
+  spec excused = range_list(period.start, end).count(second => contract.excuses(period, second))
+  claim excused <= range_list(period.start, end).count(second => contract.is_planned(second))
+  claim if contract.allowance is some(limit) { excused <= limit }
+
+  decreases end - period.start
+
+  if period.start < end { allowance_is_kept(contract, period, end - 1) }
 }
 
 proof fn discounting_only_removes_failures(
