@@ -18,13 +18,17 @@ pub fn write(services: [Service], period: Span, flap_window: Length) -> Text {
 
 fn word(found: Analysis) -> Text {
   claim result.contains(summary_table(found.figures))
+  claim result.contains(target_section(found.figures))
   claim result.ends_with(outage_lists(found.figures, found.period))
 
   Analysis { period, breakdowns, figures } = found
   heading = period_line(period)
   summary = summary_table(figures)
   targets = target_section(figures)
-  "{heading}\n{summary}\n{targets}{breakdown_list(breakdowns, period)}{outage_lists(figures, period)}"
+  broken_probes = breakdown_list(breakdowns, period)
+  text = "{heading}\n{summary}\n{targets}{broken_probes}{outage_lists(figures, period)}"
+  prove appears_at(text, targets, heading.size + summary.size + 2)
+  text
 }
 
 fn period_line(period: Span) -> Text {
@@ -81,6 +85,30 @@ fn summary_row(figures: Figures) -> List<Text> {
   ]
 }
 
+spec fn is_target_row_of(headings: [Text], row: [Text], figures: Figures) -> Bool {
+  judgment = figures.judgment else return false
+  has_cell(headings, row, "Service", figures.name)
+    and has_cell(headings, row, "Verdict", judgment.verdict.name)
+    and has_cell(headings, row, "Target", "{judgment.target}%")
+    and has_cell(headings, row, "Up (s)", signed_decimal(judgment.counted.up))
+    and has_cell(headings, row, "Down (s)", signed_decimal(judgment.counted.down))
+    and has_cell(headings, row, "Unknown (s)", signed_decimal(judgment.counted.unknown))
+    and has_cell(headings, row, "Excused (s)", signed_decimal(judgment.excused))
+    and has_cell(headings, row, "Budget (s)", signed_decimal(judgment.budget))
+    and if judgment.availability is some(shares) {
+      has_cell(headings, row, "Worst", "{shares.worst}%")
+        and has_cell(headings, row, "Best", "{shares.best}%")
+    } else {
+      has_cell(headings, row, "Worst", "-") and has_cell(headings, row, "Best", "-")
+    }
+}
+
+spec fn are_target_rows_of(rows: [List<Text>], figures: [Figures]) -> Bool {
+  judged = figures.filter(each => each.judgment is not none)
+  rows.size == judged.size + 1
+    and every i, each in judged { is_target_row_of(rows[0], rows[i + 1], each) }
+}
+
 const target_headings: List<Text> = [
   "Service", "Verdict", "Target", "Worst", "Best", "Up (s)", "Down (s)", "Unknown (s)",
   "Excused (s)", "Budget (s)",
@@ -100,6 +128,12 @@ const target_alignments: List<unicode.Align> = [
 ]
 
 fn target_section(figures: [Figures]) -> Text {
+  claim if figures.all(each => each.judgment is none) {
+    result.is_empty()
+  } else {
+    result.contains(target_table(figures))
+  }
+
   if figures.all(each => each.judgment is none) { return "" }
   var text = "Against targets:\n{target_table(figures)}\n"
   for each in figures {
@@ -112,12 +146,22 @@ fn target_section(figures: [Figures]) -> Text {
 }
 
 fn target_table(figures: [Figures]) -> Text {
+  claim any rows: List<List<Text>> {
+    are_target_rows_of(rows, figures) and result == unicode.format_table(rows, target_alignments)
+  }
+
+  unicode.format_table(target_rows(figures), target_alignments)
+}
+
+fn target_rows(figures: [Figures]) -> List<List<Text>> {
+  claim are_target_rows_of(result, figures)
+
   var rows: List<List<Text>> = [target_headings]
   for each in figures {
     if each.judgment is some(judgment) { rows.push(target_row(each.name, judgment)) }
   }
 
-  unicode.format_table(rows, target_alignments)
+  rows
 }
 
 fn target_row(name: Str, judgment: Judgment) -> List<Text> {
