@@ -1,6 +1,6 @@
 # outages
 
-Turns health checks from several locations into outages, each with a shortest and a longest length, and gives the best and worst availability that the evidence allows.
+Turns health checks from several locations into outages, each with a shortest and a longest length, and gives the best and worst availability that the evidence allows. It can also judge each service against a target, allowing for planned maintenance.
 
     stet build -o tmp/outages
     tmp/outages example/checks.csv example/results.csv --from 2026-12-01T09:00:00Z --to 2026-12-01T09:30:00Z
@@ -25,12 +25,14 @@ Outages of api:
 For a monthly figure, write `--month 2026-12` in place of `--from` and `--to`. That's a month in UTC. For another zone, give the two times with their offsets.
 
 ## Input
-Both files are CSV with a header. Columns and rows may be in any order, and other columns are ignored.
+All the files are CSV with a header. Columns and rows may be in any order, and other columns are ignored.
 
 | File | Columns | A row |
 |-|-|-|
 | The checks | `probe,service,interval` | `paris,api,1m` |
 | The results: one or more files, or `-` for standard input | `time,probe,service,result` | `2026-12-01T09:00:00Z,paris,api,pass` (or `fail`) |
+| `--targets FILE`, optional | `service,target`, and optionally `allowance` | `api,99.9%,4h` |
+| `--maintenance FILE`, optional, and only with `--targets` | `service,from,to` | `api,2026-12-01T09:00:00Z,2026-12-01T11:00:00Z` |
 
 Include an hour or so of results from before and after the period. Without them its first and last seconds are unknown, and so is whether an outage near an edge went on beyond it.
 
@@ -43,6 +45,60 @@ The exit code is 0 for a report, 1 for a mistake in a file, 2 for a wrong option
 4. **Outages.** Down seconds that are at most `--flap` apart (5m by default) are one outage. Its shortest length supposes that every unknown second was up, and its longest that every one was down. Only the part in the period counts. The longest runs to the period's edge if it could have flapped across it: that is, if a second outside, at most `--flap` away, wasn't up.
 5. **Availability.** The worst counts only the up seconds, and the best counts the unknown ones too.
 
+## Targets and planned maintenance
+    tmp/outages example/checks.csv example/results.csv --from 2026-12-01T09:00:00Z --to 2026-12-01T09:30:00Z \
+      --targets example/targets.csv --maintenance example/maintenance.csv
+
+```text
+Period: 2026-12-01 09:00:00 to 2026-12-01 09:30:00 UTC (1800 s)
+
+Service      Worst        Best  Up (s)  Down (s)  Unknown (s)
+api      65.66666%   86.44445%    1182       244          374
+web      73.38888%  100.00000%    1321         0          479
+
+Against targets:
+Service    Verdict     Target      Worst        Best  Up (s)  Down (s)  Unknown (s)  Excused (s)  Budget (s)
+api         missed  99.90000%  86.36363%   92.27273%    1140       102           78          480           1
+web      undecided  95.00000%  71.48809%  100.00000%    1201         0          479          120          84
+
+web is undecided: it's met if at least 395 of its 479 unknown seconds were up
+  unknown from 2026-12-01 09:08:51 to 2026-12-01 09:16:50 (7m59s)
+
+Broken probes:
+  paris failed everything from 2026-12-01 09:22:00 to 2026-12-01 09:27:00
+
+Outages of api:
+  #1 lasted 8m41s to 10m59s, with 4m4s counted as down
+    began 2026-12-01 09:04:01 to 2026-12-01 09:05:40
+    ended 2026-12-01 09:14:21 to 2026-12-01 09:15:00
+    flapped, and the lengths include its recoveries
+    2m22s of its down time is excused
+```
+
+Here api has an 11-minute window but an allowance of 8 minutes, so the end of its outage still counts. Whether web met its target depends on one unknown stretch.
+
+- **A target** is a plain decimal from 0 to 100, with at most five places and an optional `%`. A service with no target isn't judged, and has nothing excused.
+- **An allowance** is written like an interval, or `0s`. If it's empty or absent, there's no limit. Any period, however short or long, has the whole allowance once.
+- **A window** includes `from` but not `to`, both rounded down to the second. Windows may overlap, or lie outside the period, and the file may have none. The service `*` always means every service.
+- **Excused time.** A service's seconds that lie in the period and in any of its windows are *excused*, whether up, down or unknown, earliest first, until its allowance is spent. The period's other seconds are *counted*.
+
+The verdict uses exact shares of the counted seconds, never the rounded ones that are printed:
+
+| Verdict | When |
+|-|-|
+| `excused` | No second is counted. Worst and Best then show `-`. |
+| `met` | The worst share reaches the target. |
+| `missed` | The best share is below it. |
+| `undecided` | Otherwise. |
+
+In the second table, Worst, Best, Up, Down and Unknown cover only the counted seconds. Budget is the most whole counted seconds that could be down with the target still reached.
+
+Each undecided service then gets a block, which says how many of its counted unknown seconds must have been up to meet the target. It lists the five longest unbroken stretches of them, longest first and earliest on a tie, and counts the rest. Excused time splits a stretch.
+
+An outage with excused down seconds says so in its last note. Nothing else in the report changes: maintenance alters no vote, broken probe or outage bound.
+
+These are mistakes in a file: a service that the checks don't list, a second target for a service, a bad target, allowance or time, a window whose rounded `from` isn't before its `to`, and a targets file with no rows.
+
 ## Limits
 The results can't always tell a broken probe from an outage:
 - A real outage that silences the witnesses is only unknown. So is an outage of everything that one location escapes, if most locations fail. If no more than half do, it's up.
@@ -52,7 +108,7 @@ The results can't always tell a broken probe from an outage:
 The bounds take the trusted probes at their word. They can't allow for an outage, or a recovery, that fits between two checks, and an outage that lies wholly in unknown seconds lowers the worst figure without being listed.
 
 ## What's proved
-The proofs start from each check's results, once they've been read. They cover the runs that finish, so they don't rule out a crash.
+The proofs start from each check's results, and each service's target, allowance and windows, once they've been read. They cover the runs that finish, so they don't rule out a crash.
 
 **What can't happen** (src/promises.stet):
 - A second is never up unless some probe's latest result is a fresh pass.
@@ -62,6 +118,9 @@ The proofs start from each check's results, once they've been read. They cover t
 - A failure that a broken probe reports while all its witnesses are silent never counts toward a down second: every down second would be down without those failures' votes.
 - One pass never discounts a failure. That takes another probe passing one service twice, while this probe keeps failing it.
 - Whatever happened in the unknown seconds, the real availability is between the worst and the best, and a real outage that overlaps a listed one's shortest span is within its bounds, once it's cut off at the period's edges. This supposes that the up and down seconds are right.
+- Whatever happened in the unknown seconds, a service called `met` reached its target over the counted seconds, and one called `missed` didn't. This also supposes that the up and down seconds are right. It's `undecided` only if either could be true.
+- A second is excused only inside one of that service's windows, only once, and never beyond the allowance.
+- Excused time never counts as up: it and the counted up, down and unknown seconds add up to the period.
 
 **That the program follows the steps above:**
 - Sorting a check's results makes none up and loses no second, and a failure wins over a pass in the same second.
@@ -70,15 +129,16 @@ The proofs start from each check's results, once they've been read. They cover t
 - A service's up, down and unknown totals count those seconds, from its own trusted results over the period, and add up to the period.
 - Every down second is in exactly one outage, and no two outages' shortest spans are within `--flap` of each other. The shortest and longest spans are exactly those of step 4, at the period's edges too, and an outage has flapped just if its shortest span has an up second.
 - The worst and best percentages are the exact shares, rounded outward in the last place. The worst is 100% only if every second was up.
-- The period and the flap window are those that the options give, and so is the grace that's passed on with the results.
-- Once the report is made, the exit code is only 0 if exactly that was printed. It has a table that's made from a row for each service, with each figure under its own heading, and a list for each service that has outages.
+- A service is judged just if it has a target. Its excused seconds, counted totals, shares, verdict and budget are exactly as described above, and so is the number of unknown seconds that an undecided service needs.
+ window are those that the options give, and so is the grace that's passed on with the results.
+- Once the report is made, the exit code is only 0 if exactly that was printed. It has a table that's made from a row for each service, with each figure under its own heading, and a list for each service that has outages. If any service has a target, it has a second such table, with a row for each of those in the same order.
 
 ## What's only tested
-- Reading the files and the command line, and filing each result under its check, with that check's interval and the grace.
-- The wording: how times and lengths are written, which bound goes where in an outage's lines, its notes, the list of broken probes, and lining up the table.
-- Each outage's own count of down seconds. Only their sum is proved.
+- Reading the files and the command line, and filing each result under its check, with that check's interval and the grace, and each target, allowance and window under its service.
+- The wording: how times and lengths are written, which bound goes where in an outage's lines, its notes, the list of broken probes, an undecided service's block and which stretches it lists, and lining up the tables.
+- Each outage's own count of down seconds. Only their sum is proved. Its count of excused ones is only tested too.
 - That the up and down seconds are what really happened, in made-up worlds where no outage fits between two checks, no probe goes silent and one service is always up. In an outage of everything, a broken probe is believed, and can make seconds down that weren't.
 
 The first three are tested by example, and by comparing the whole printed report with a slow model's, on generated files.
 
-A month of 100 services with three probes each (13 million results) took 6 seconds and 350 MB. As many results from 10 services with 30 probes each took 10 seconds.
+A month of 100 services with three probes each (13 million results) took 6 seconds and 350 MB. As many results from 10 services with 30 probes each took 10 seconds. Judging 100 services, with a maintenance window in every minute of the month, added about 0.2 seconds.
