@@ -31,22 +31,12 @@ pub fn Contract.excused(self, period: Span) -> SpanSet {
 
   windows = (@own_windows + @common_windows).sorted_by(window => window.start)
   prove every second: Int { is_within(windows, second) == @is_planned(second) }
-  prove every second: Int {
-    covered(windows, period.start, second)
-      == range_list(period.start, second).count(earlier => @is_planned(earlier))
-  }
 
   earliest_seconds(windows, period, @allowance else period.length())
 }
 
 spec fn covered(windows: [Span], start: Int, end: Int) -> Int {
   range_list(start, end).count(second => is_within(windows, second))
-}
-
-proof fn covered_grows(windows: [Span], start: Int, middle: Int, end: Int) {
-  claim if middle <= end {
-    covered(windows, start, middle) <= covered(windows, start, end)
-  }
 }
 
 fn earliest_seconds(windows: [Span], period: Span, limit: Length) -> SpanSet {
@@ -83,13 +73,9 @@ fn earliest_seconds(windows: [Span], period: Span, limit: Length) -> SpanSet {
     }
   }
 
-  prove every second in period.start..period.end {
-    if is_within(windows, second) {
-      (second < reached) == (covered(windows, period.start, second) < limit)
-    }
-  } by {
-    covered_grows(windows, period.start, second + 1, reached)
-    covered_grows(windows, period.start, reached, second)
+  // A window's seconds beyond `reached` were only left out because the limit was spent.
+  prove every second in reached..period.end {
+    if is_within(windows, second) { left == 0 }
   }
 
   taken

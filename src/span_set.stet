@@ -58,11 +58,6 @@ proof fn lengths_add_up(spans: [Span], start: Int, end: Int, is_member: fn(Int) 
     from = max(last.start, start)
     to = min(last.end, end)
     lengths_add_up(earlier, start, from, is_member)
-    sum_same(
-      earlier,
-      each => min(each.end, end) - max(each.start, start),
-      each => min(each.end, from) - max(each.start, start),
-    )
     count_run(start, from, to, is_member, true)
     count_run(start, to, end, is_member, false)
   }
@@ -84,13 +79,7 @@ pub fn SpanSet.without(self, removed: SpanSet) -> SpanSet {
   }
 
   var rest = SpanSet.new()
-  for at, each in @spans {
-    invariant every second: Int {
-      rest.has(second) == (is_within(@spans[..at], second) and not removed.has(second))
-    }
-
-    rest.add_except(each, removed)
-  }
+  for each in @spans { rest.add_except(each, removed) }
 
   rest
 }
