@@ -1,7 +1,7 @@
 # Notes
 
 ## Open questions about the spec
-- Should `*` in the targets file give every service a target? The ticket only describes it for maintenance, so there it's an ordinary name, and a mistake unless the checks list it.
+- Which of an outage's two lengths has to be under `--brief`? The ticket says "lasted", and its cases fit either. It's the longest, since by the shortest, an outage of "1s to 2h" would be folded and called "under 3m0s", against rule 5. So a stray failure is only folded if LENGTH is about twice its check's interval, or more.
 
 ## Rules that must always hold
 1. Up, down and unknown seconds add up to the reporting period.
@@ -16,6 +16,9 @@
 10. Whatever happened in the unknown seconds, a service called `met` reached its target over the counted seconds, and one called `missed` didn't. It's `undecided` only if either could be true.
 11. A second is excused only inside one of that service's windows, only once, and never beyond the allowance.
 12. Excused time never counts as up: it and the counted up, down and unknown seconds add up to the period.
+13. `--brief` changes no figure in either table, and no verdict.
+14. The down time of a service's listed outages and of its brief ones adds up to its Down in the first table.
+15. An outage is never brief if it may have lasted `--brief` or longer, begun before the period or gone on after it.
 
 ## Other rules
 - A result's time is rounded down to the second. If a probe both passes and fails a service in one second, the failure counts. Repeated rows count once.
@@ -25,7 +28,7 @@
 - A listed service with no results is unknown for the whole period.
 - An outage is cut off at the period's edges, and says so if its bounds reach one. They do if it may have flapped across the edge, so each period that it touches lists its own part.
 - A broken probe's span is printed whole, if it overlaps the period. A run of failures is printed as several spans if the probe was believed for part of it.
-- Two outages that unknown seconds could join are listed separately, with the same outer bounds and a note. So the longest lengths can add up to more than the worst downtime.
+- Two outages that unknown seconds could join are listed separately, with the same outer bounds and a note. So the longest lengths can add up to more than the worst downtime. If one is brief, so is the other, and they count as two.
 - Intervals come from the checks file, and are never guessed from the results.
 - A probe that checks one service is never broken. It can only be outvoted.
 - A probe is "failing everything" from the first failure of its run, even while an earlier pass of another service is still fresh. So if api's only probe fails it for an hour, and has a witness for web in the same run, that hour of api is unknown and lists no outage, unless the witness fails too.
@@ -35,4 +38,4 @@
 - The recoveries inside a flapping outage count toward its length, but not against availability.
 - A target has no sign or exponent, and no space before its `%`. A point needs a digit on each side, and a sixth place is a mistake even if it's 0.
 - Every window is checked for mistakes, even one that's outside the period or whose service has no target.
-- A service that's named `*` can have a target, but no window of its own.
+- In the targets file `*` is an ordinary name, and a mistake unless the checks list it. A service that's named `*` can have a target, but no window of its own.
