@@ -130,7 +130,7 @@ The proofs start from each check's results, and each service's target, allowance
 - Every down second is in exactly one outage, and no two outages' shortest spans are within `--flap` of each other. The shortest and longest spans are exactly those of step 4, at the period's edges too, and an outage has flapped just if its shortest span has an up second.
 - The worst and best percentages are the exact shares, rounded outward in the last place. The worst is 100% only if every second was up.
 - A service is judged just if it has a target. Its excused seconds, counted totals, shares, verdict and budget are exactly as described above, and so is the number of unknown seconds that an undecided service needs.
- window are those that the options give, and so is the grace that's passed on with the results.
+- The period and the flap window are those that the options give, and so is the grace that's passed on with the results.
 - Once the report is made, the exit code is only 0 if exactly that was printed. It has a table that's made from a row for each service, with each figure under its own heading, and a list for each service that has outages. If any service has a target, it has a second such table, with a row for each of those in the same order.
 
 ## What's only tested
