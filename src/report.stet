@@ -221,27 +221,30 @@ fn outage_lists(figures: [Figures], period: Span) -> Text {
 }
 
 fn outage_list(figures: Figures, period: Span) -> Text {
-  Figures { name, outages: found, judgment, .. } = figures
-  var text = "Outages of {name}:\n"
-  for at, outage in found {
-    Outage { shortest, longest, down, has_flapped } = outage
-    lengths = "{length_text(shortest.length())} to {length_text(longest.length())}"
-    text.add("  #{at + 1} lasted {lengths}, with {length_text(down)} counted as down\n")
-    text.add("    began {time_range(longest.start, shortest.start)}\n")
-    text.add("    ended {time_range(shortest.end, longest.end)}\n")
-    if has_flapped {
-      text.add("    flapped, and the lengths include its recoveries\n")
-    }
+  var text = "Outages of {figures.name}:\n"
+  for at in 0..figures.outages.size { text.add(outage_entry(figures, at, period)) }
+  text
+}
 
-    if at > 0 and found[at - 1].longest == longest {
-      text.add("    may be the same outage as #{at}\n")
-    }
+fn outage_entry(figures: Figures, at: Size, period: Span) -> Text {
+  Figures { outages: found, judgment, .. } = figures
+  Outage { shortest, longest, down, has_flapped } = found[at]
+  lengths = "{length_text(shortest.length())} to {length_text(longest.length())}"
+  var text = "  #{at + 1} lasted {lengths}, with {length_text(down)} counted as down\n"
+  text.add("    began {time_range(longest.start, shortest.start)}\n")
+  text.add("    ended {time_range(shortest.end, longest.end)}\n")
+  if has_flapped {
+    text.add("    flapped, and the lengths include its recoveries\n")
+  }
 
-    if longest.start == period.start { text.add("    may have begun before the period\n") }
-    if longest.end == period.end { text.add("    may have gone on after the period\n") }
-    if judgment?.excused_down.count_in(shortest) is some(excused) and excused > 0 {
-      text.add("    {length_text(excused)} of its down time is excused\n")
-    }
+  if at > 0 and found[at - 1].longest == longest {
+    text.add("    may be the same outage as #{at}\n")
+  }
+
+  if longest.start == period.start { text.add("    may have begun before the period\n") }
+  if longest.end == period.end { text.add("    may have gone on after the period\n") }
+  if judgment?.excused_down.count_in(shortest) is some(excused) and excused > 0 {
+    text.add("    {length_text(excused)} of its down time is excused\n")
   }
 
   text
