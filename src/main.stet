@@ -19,6 +19,7 @@ data Options {
   to: Moment?,             // and its end
   grace: Duration = 5s,    // how late a result may be
   flap: Duration = 5m,     // the longest recovery that doesn't end an outage
+  brief: Duration = 0s,    // fold outages that were surely shorter than this into one line
   targets: cli.File?,      // CSV with the columns service,target and optionally allowance
   maintenance: cli.File?,  // CSV with the columns service,from,to
 }
@@ -31,6 +32,7 @@ Options is cli.Cli {
   to as "--to TIME",
   grace as "--grace LENGTH",
   flap as "--flap LENGTH",
+  brief as "--brief LENGTH",
   targets as "--targets FILE",
   maintenance as "--maintenance FILE"
 }
@@ -90,10 +92,11 @@ fn each_row(path: Path?, name: Str, columns: Columns, handle: fn(Sheet) fails Mi
 
 fn run(options: Options) -> Text {
   claim before Input.into_services(_, grace) { grace * 1_000_000 == options.grace.micros() }
-  claim before report.write(services, period, flap_window) {
+  claim before report.write(services, period, flap_window, brief_limit) {
     (last Input.into_services returned gathered and gathered == services)
       and is_asked_for(options, period)
       and flap_window * 1_000_000 == options.flap.micros()
+      and brief_limit * 1_000_000 == options.brief.micros()
   }
 
   claim if succeeds { last report.write returned text and text == result }
@@ -101,6 +104,7 @@ fn run(options: Options) -> Text {
   period = reporting_period(options)
   grace = length_option("--grace", options.grace)
   flap_window = length_option("--flap", options.flap)
+  brief_limit = length_option("--brief", options.brief)
   if options.maintenance is not none and options.targets is none {
     fail Failure.bad_usage("--maintenance needs --targets")
   }
@@ -122,7 +126,7 @@ fn run(options: Options) -> Text {
     each_row(file.path(), file.text(), input.result_columns, row => gathered.add_result(row))
   }
 
-  report.write(gathered.into_services(grace), period, flap_window)
+  report.write(gathered.into_services(grace), period, flap_window, brief_limit)
 }
 
 fn complain(exit_code: u8, message: Str) -> u8 {

@@ -112,6 +112,12 @@ fn episodes(timeline: Timeline, case: Case, flap_window: Length) -> List<Episode
 pub data Outage { shortest: Span, longest: Span, down: Length, has_flapped: Bool }
   where longest.covers(shortest)
 
+// Goes by the longest length, so that an outage that may have been long is never folded away. One
+// that reaches an edge of the period may have been longer still.
+pub fn Outage.is_brief(self, period: Span, limit: Length) -> Bool {
+  @longest.length() < limit and period.start < @longest.start and @longest.end < period.end
+}
+
 // Every down second is in an outage, and is counted once.
 spec fn hold_every_down_second(found: [Outage], timeline: Timeline) -> Bool {
   found.sum(outage => outage.down) == total(timeline.stretches, :down)

@@ -8,25 +8,31 @@ import ./outages { Outage }
 import ./services { Service }
 import ./span { Length, Second, Span }
 
-pub fn write(services: [Service], period: Span, flap_window: Length) -> Text {
+pub fn write(
+  services: [Service],
+  period: Span,
+  flap_window: Length,
+  brief_limit: Length = 0,
+) -> Text {
   claim any found: Analysis {
-    is_analysis_of(found, services, period, flap_window) and result == word(found)
+    is_analysis_of(found, services, period, flap_window) and result == word(found, brief_limit)
   }
 
-  word(Analysis(services, period, flap_window))
+  word(Analysis(services, period, flap_window), brief_limit)
 }
 
-fn word(found: Analysis) -> Text {
+fn word(found: Analysis, brief_limit: Length) -> Text {
   claim result.contains(summary_table(found.figures))
   claim result.contains(target_section(found.figures))
-  claim result.ends_with(outage_lists(found.figures, found.period))
+  claim result.ends_with(outage_lists(found.figures, found.period, brief_limit))
 
   Analysis { period, breakdowns, figures } = found
   heading = period_line(period)
   summary = summary_table(figures)
   targets = target_section(figures)
   broken_probes = breakdown_list(breakdowns, period)
-  text = "{heading}\n{summary}\n{targets}{broken_probes}{outage_lists(figures, period)}"
+  lists = outage_lists(figures, period, brief_limit)
+  text = "{heading}\n{summary}\n{targets}{broken_probes}{lists}"
   prove appears_at(text, targets, heading.size + summary.size + 2)
   text
 }
@@ -206,23 +212,28 @@ fn breakdown_list(breakdowns: Breakdowns, period: Span) -> Text {
   if lines.is_empty() { "Broken probes: none\n" } else { "Broken probes:\n{lines}" }
 }
 
-fn outage_lists(figures: [Figures], period: Span) -> Text {
+fn outage_lists(figures: [Figures], period: Span, brief_limit: Length) -> Text {
   claim every each in figures {
-    if not each.outages.is_empty() { result.contains(outage_list(each, period)) }
+    if not each.outages.is_empty() { result.contains(outage_list(each, period, brief_limit)) }
   }
 
   if figures.all(each => each.outages.is_empty()) { return "\nOutages: none\n" }
   var text = ""
   for each in figures {
-    if not each.outages.is_empty() { text.add("\n{outage_list(each, period)}") }
+    if not each.outages.is_empty() { text.add("\n{outage_list(each, period, brief_limit)}") }
   }
 
   text
 }
 
-fn outage_list(figures: Figures, period: Span) -> Text {
+fn outage_list(figures: Figures, period: Span, brief_limit: Length) -> Text {
   var text = "Outages of {figures.name}:\n"
-  for at in 0..figures.outages.size { text.add(outage_entry(figures, at, period)) }
+  for at, outage in figures.outages {
+    if not outage.is_brief(period, brief_limit) { text.add(outage_entry(figures, at, period)) }
+  }
+
+  brief = figures.outages.filter(outage => outage.is_brief(period, brief_limit))
+  if not brief.is_empty() { text.add(brief_summary(brief, brief_limit)) }
   text
 }
 
@@ -248,6 +259,12 @@ fn outage_entry(figures: Figures, at: Size, period: Span) -> Text {
   }
 
   text
+}
+
+fn brief_summary(brief: [Outage], limit: Length) -> Text {
+  how_many = "{brief.size}, each under {length_text(limit)}"
+  down = brief.sum(outage => outage.down)
+  "  brief outages: {how_many}, with {length_text(down)} counted as down in all\n"
 }
 
 fn length_text(seconds: Length) -> Text { time.format_duration(Duration.from_seconds(seconds)) }

@@ -57,3 +57,19 @@ test "five unknown stretches are all listed, and a sixth is counted" {
   expect write([api], Span { start: 0, end: 10 }, 0).contains("00:00:09 (1s)\n\nBroken probes")
   expect write([api], Span { start: 0, end: 12 }, 0).contains("00:00:07 (1s)\n  and 1 more\n\n")
 }
+
+test "an outage is only brief if its longest length is under the limit" {
+  api = service("api", ["+..x..+"])
+  period = Span { start: 0, end: 7 }
+  expect write([api], period, 0, brief_limit: 5).contains("#1 lasted 1s to 5s")
+  expect write([api], period, 0, brief_limit: 6)
+    .ends_with("api:\n  brief outages: 1, each under 6s, with 1s counted as down in all\n")
+}
+
+test "outages that may be the same are folded together, so no note names a missing entry" {
+  api = service("api", ["+x...xxx+"])
+  period = Span { start: 0, end: 9 }
+  expect write([api], period, 0, brief_limit: each(1..=7)) == write([api], period, 0)
+  expect write([api], period, 0, brief_limit: 8)
+    .ends_with("api:\n  brief outages: 2, each under 8s, with 4s counted as down in all\n")
+}
