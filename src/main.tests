@@ -1042,3 +1042,29 @@ test "--brief is read as --flap is, and is in the help" with scenarios {
     expect run_command("--help").stdout.contains("--brief LENGTH      fold outages")
   })
 }
+
+test "brief outages count against a target, and say how much is excused" with scenarios {
+  drawn = [("+++x++xx++x++", "paris", "api", "60s"), ("+++x++xx++x++", "tokyo", "api", "60s")]
+  files = [
+    ("targets", "service,target\napi,99.9\n"),
+    ("maintenance", "service,from,to\napi,2026-12-01T09:02:00Z,2026-12-01T09:06:30Z\n"),
+  ]
+  expected = """
+    Period: 2026-12-01 09:00:00 to 2026-12-01 09:12:00 UTC (720 s)
+
+    Service      Worst       Best  Up (s)  Down (s)  Unknown (s)
+    api      42.08333%  91.25000%     303        63          354
+
+    Against targets:
+    Service  Verdict     Target      Worst       Best  Up (s)  Down (s)  Unknown (s)  Excused (s)  Budget (s)
+    api       missed  99.90000%  53.55555%  92.88889%     241        32          177          270           0
+
+    Broken probes: none
+
+    Outages of api:
+      brief outages: 3, each under 4m0s, with 1m3s counted as down in all
+        31s of that down time is excused
+
+    """
+  expect_report(drawn, expected, files, options: "--brief 4m --flap 30s")
+}

@@ -233,7 +233,10 @@ fn outage_list(figures: Figures, period: Span, brief_limit: Length) -> Text {
   }
 
   brief = figures.outages.filter(outage => outage.is_brief(period, brief_limit))
-  if not brief.is_empty() { text.add(brief_summary(brief, brief_limit)) }
+  if not brief.is_empty() {
+    text.add(brief_summary(brief, brief_limit, figures.judgment))
+  }
+
   text
 }
 
@@ -254,17 +257,28 @@ fn outage_entry(figures: Figures, at: Size, period: Span) -> Text {
 
   if longest.start == period.start { text.add("    may have begun before the period\n") }
   if longest.end == period.end { text.add("    may have gone on after the period\n") }
-  if judgment?.excused_down.count_in(shortest) is some(excused) and excused > 0 {
+  excused = excused_down(found[at], judgment)
+  if excused > 0 {
     text.add("    {length_text(excused)} of its down time is excused\n")
   }
 
   text
 }
 
-fn brief_summary(brief: [Outage], limit: Length) -> Text {
+fn brief_summary(brief: [Outage], limit: Length, judgment: Judgment?) -> Text {
   how_many = "{brief.size}, each under {length_text(limit)}"
   down = brief.sum(outage => outage.down)
-  "  brief outages: {how_many}, with {length_text(down)} counted as down in all\n"
+  var text = "  brief outages: {how_many}, with {length_text(down)} counted as down in all\n"
+  excused = brief.sum(outage => excused_down(outage, judgment))
+  if excused > 0 {
+    text.add("    {length_text(excused)} of that down time is excused\n")
+  }
+
+  text
+}
+
+fn excused_down(outage: Outage, judgment: Judgment?) -> Length {
+  if judgment is some(judged) { judged.excused_down.count_in(outage.shortest) } else { 0 }
 }
 
 fn length_text(seconds: Length) -> Text { time.format_duration(Duration.from_seconds(seconds)) }
