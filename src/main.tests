@@ -1068,3 +1068,49 @@ test "brief outages count against a target, and say how much is excused" with sc
     """
   expect_report(drawn, expected, files, options: "--brief 4m --flap 30s")
 }
+
+// Adds up the seconds that a service's list counts as down, in a report on less than a minute.
+fn listed_down(text: Str, service: Str) -> Int {
+  list = text.cut_text("Outages of {service}:\n").1 else return 0
+  list.cut_text("\n\n").0
+    .lines()
+    .filter_map(line => line.cut_text(", with ").1)
+    .sum(rest => rest.cut('s').0.to_int() else panic("a length is in seconds"))
+}
+
+test "--brief matches the model, changes only the lists and loses no down time" with scenarios {
+  set_time_limit(120s)
+  with_tool(() => {
+    var reports = ""
+    for number in 0..300 {
+      seed = u64(number)
+      world = if number < 150 { model.random_model(seed) } else { model.model_with_blips(seed) }
+      plan = model.random_plan(seed)
+      scenarios.write_file("listed", world.checks_file())
+      scenarios.write_file("rows", header + world.result_lines(seed).join(""))
+      scenarios.write_file("targets", plan.targets_file())
+      scenarios.write_file("plan", plan.maintenance_file())
+
+      period = Span { start: number % 2, end: model.seconds }
+      (flap, brief) = (number % 3, 1 + number % 13)
+      times = "--from {Moment.from_seconds(period.start)} --to {Moment.from_seconds(period.end)}"
+      command = "listed rows {times} --grace 0s --flap {flap}s --targets targets --maintenance plan"
+      folded = run_command("{command} --brief {brief}s").stdout
+      expect (seed, plain_lines(folded)) == (seed, world.report(period, flap, plan, brief))
+      expect folded.cut_text("\nOutages").0 == run_command(command).stdout.cut_text("\nOutages").0
+
+      first_table = plain_lines(folded.cut_text("Against targets").0)
+      for row in first_table[2..] {
+        [service, _, _, _, down, _] = row.words().list() else panic("a row has six cells")
+        expect down.to_int() == listed_down(folded, service)
+      }
+
+      reports.add(folded)
+    }
+
+    // One brief outage gets a fair trial, and so do several, and the note.
+    for words in ["brief outages: 1", "brief outages: 2", "of that down time"] {
+      expect reports.count(words) >= 10
+    }
+  })
+}

@@ -150,6 +150,20 @@ pub fn random_model(seed: u64) -> Model {
   Model { rows, intervals: List.filled_by(probe_count * service_count, _ => 1 + rng.below(5)) }
 }
 
+// Each service has one probe, which reports in most seconds and has stray failures. That gives
+// several short outages clear of the period's edges, which random_model seldom does.
+pub fn model_with_blips(seed: u64) -> Model {
+  var rng = random.new(seed), rows = List<Row>()
+  for at in 0..seconds {
+    for service in 0..service_count {
+      if rng.below(8) == 0 { continue }
+      rows.push(Row { probe: service, service, at, passed: rng.below(4) > 0 })
+    }
+  }
+
+  Model { rows, intervals: List.filled(probe_count * service_count, 1) }
+}
+
 fn Model.evidence(self, service: Int) -> Service {
   checks = List.filled_by(probe_count, probe => {
     results = @rows.reversed()
@@ -243,9 +257,16 @@ fn Model.broken_lines(self, probe: Int, period: Span) -> List<Text> {
 
 // `all_states` has `flap_window` more seconds on each side than the period, which begins at
 // `start`. `excused` covers just the period.
-fn outage_lines(all_states: [State], excused: [Bool], start: Int, flap_window: Int) -> List<Text> {
+fn outage_lines(
+  all_states: [State],
+  excused: [Bool],
+  start: Int,
+  flap_window: Int,
+  brief_limit: Int,
+) -> List<Text> {
   states = all_states[flap_window..all_states.size - flap_window]
   var lines = List<Text>(), number = 0, previous: Span? = none
+  var brief_count = 0, brief_down = 0, brief_excused = 0
   for at, state in states {
     if state != :down { continue }
     least = episode_around(states.map(each => each == :down), at, flap_window)
@@ -257,6 +278,7 @@ fn outage_lines(all_states: [State], excused: [Bool], start: Int, flap_window: I
 
     if least.start != at { continue }
     number += 1
+    entry_start = lines.size
     inside = states[least.start..least.end]
     down = inside.count(each => each == :down)
     lines.push(
@@ -278,13 +300,33 @@ fn outage_lines(all_states: [State], excused: [Bool], start: Int, flap_window: I
 
     if excused_down > 0 { lines.push("{excused_down}s of its down time is excused") }
     previous = most
+
+    has_edge_note = lines[entry_start..].any(line => line.ends_with("the period"))
+    if most.end - most.start < brief_limit and not has_edge_note {
+      lines.truncate(entry_start)
+      brief_count += 1
+      brief_down += down
+      brief_excused += excused_down
+    }
   }
 
+  if brief_count > 0 {
+    in_all = "with {brief_down}s counted as down in all"
+    lines.push("brief outages: {brief_count}, each under {brief_limit}s, {in_all}")
+  }
+
+  if brief_excused > 0 { lines.push("{brief_excused}s of that down time is excused") }
   lines
 }
 
 // Returns the report's lines, with single spaces and no blank ones.
-pub fn Model.report(self, period: Span, flap_window: Int, plan: Plan = Plan {}) -> List<Text> {
+pub fn Model.report(
+  self,
+  period: Span,
+  flap_window: Int,
+  plan: Plan = Plan {},
+  brief_limit: Int = 0,
+) -> List<Text> {
   length = period.end - period.start
   trusted = @trusted()
   var summary: List<Text> = [
@@ -313,7 +355,7 @@ pub fn Model.report(self, period: Span, flap_window: Int, plan: Plan = Plan {}) 
         at => trusted.state(service, period.start - flap_window + at),
       )
       listed += ["Outages of s{service}:"]
-        + outage_lines(all_states, excused, period.start, flap_window)
+        + outage_lines(all_states, excused, period.start, flap_window, brief_limit)
     }
   }
 
