@@ -28,3 +28,12 @@ test "$(grep -Ec '^s[0-9] +undecided .* 1383831 +223200 +624969 +446400 +446400$
 test "$(grep -c 'at least 401769 of its 624969 unknown seconds' out)" = 10
 test "$(grep -cx '  and 89276 more' out)" = 10
 test "$(grep -cx '    6s of its down time is excused' out)" = 446400
+
+"$PROGRAM" checks.csv results.csv --month 2026-12 --flap 0s --brief 30s \
+  --targets targets.csv --maintenance maintenance.csv > folded
+
+# Each outage lasted 11s to 29s, so they're all brief.
+test "$(grep -c ' lasted ' folded)" = 0
+test "$(grep -cx '  brief outages: 44640, each under 30s, with 136h24m0s counted as down in all' folded)" = 10
+test "$(grep -cx '    74h24m0s of that down time is excused' folded)" = 10
+test "$(sed '/^Outages/,$d' folded)" = "$(sed '/^Outages/,$d' out)"
