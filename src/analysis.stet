@@ -32,6 +32,7 @@ pub spec fn are_figures_of(
     and figures.totals.up + figures.totals.down + figures.totals.unknown
       == period.end - period.start
     and figures.availability.is_rounded_from(figures.totals)
+    and figures.outages.sum(outage => outage.down) == figures.totals.down
     and any line: Timeline {
       is_timeline_of(line, probes, period) and any padded: Span {
         is_padded(padded, probes, period, flap_window)

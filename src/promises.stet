@@ -5,7 +5,7 @@ import ./broken_rule { are_trusted, fails_everything, has_witness, is_broken, is
 import ./contracts { Contract }
 import ./edges { is_padded }
 import ./judgments { Judgment }
-import ./outages { are_outages_of, bounds_hold, is_outage }
+import ./outages { Outage, are_outages_of, bounds_hold, is_outage }
 import ./series { Series, reports, results_in, says, says_next }
 import ./services { OwnCheck, Service, checks_by }
 import ./span { Length, Second, Span }
@@ -327,6 +327,49 @@ pub proof fn outage_bounds_hold(
   }
 }
 
+// Whatever happened in the unknown seconds, a real outage that meets a brief one was under the
+// limit, and lay wholly inside the period. So no long outage is folded away.
+pub proof fn brief_outages_were_brief(
+  figures: Figures,
+  probes: [Series],
+  period: Span,
+  flap_window: Length,
+  limit: Length,
+  was_down: fn(Int) -> Bool,
+  real: Span,
+) {
+  require are_figures_of(figures, probes, period, flap_window)
+  require every second: Int {
+    verdict(probes, second) == :unknown or was_down(second) == (verdict(probes, second) == :down)
+  }
+
+  require is_outage(real, flap_window, was_down)
+  claim every outage in figures.outages {
+    if outage.is_brief(period, limit) and real.overlaps(outage.shortest) {
+      real.end - real.start < limit and period.start < real.start and real.end < period.end
+    }
+  }
+
+  outage_bounds_hold(figures, probes, period, flap_window, was_down, real)
+}
+
+// The down time of the listed outages and of the brief ones adds up to the service's.
+pub proof fn folding_loses_no_down_time(
+  figures: Figures,
+  probes: [Series],
+  period: Span,
+  flap_window: Length,
+  limit: Length,
+) {
+  require are_figures_of(figures, probes, period, flap_window)
+
+  spec listed = figures.outages.filter(outage => not outage.is_brief(period, limit))
+  spec brief = figures.outages.filter(outage => outage.is_brief(period, limit))
+  claim listed.sum(outage => outage.down) + brief.sum(outage => outage.down) == figures.totals.down
+
+  down_time_splits(figures.outages, period, limit)
+}
+
 // Whether `was_up` could be what really happened.
 spec fn fits_evidence(was_up: fn(Int) -> Bool, probes: [Series], period: Span) -> Bool {
   every second in period.start..period.end {
@@ -415,6 +458,15 @@ pub proof fn excused_time_is_never_up(
   claim counted == seconds.count(second => not contract.excuses(period, second))
   claim counted + judgment.excused == period.end - period.start
   claim judgment.counted.up <= seconds.count(second => verdict(probes, second) == :up)
+}
+
+proof fn down_time_splits(found: [Outage], period: Span, limit: Length) {
+  claim found.filter(outage => not outage.is_brief(period, limit)).sum(outage => outage.down)
+      + found.filter(outage => outage.is_brief(period, limit)).sum(outage => outage.down)
+    == found.sum(outage => outage.down)
+  decreases found.size
+
+  if not found.is_empty() { down_time_splits(found[..found.size - 1], period, limit) }
 }
 
 proof fn allowance_is_kept(contract: Contract, period: Span, end: Int) {

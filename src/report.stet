@@ -219,7 +219,11 @@ fn outage_lists(figures: [Figures], period: Span, brief_limit: Length) -> Text {
 
   if figures.all(each => each.outages.is_empty()) { return "\nOutages: none\n" }
   var text = ""
-  for each in figures {
+  for at, each in figures {
+    invariant every done in figures[..at] {
+      if not done.outages.is_empty() { text.contains(outage_list(done, period, brief_limit)) }
+    }
+
     if not each.outages.is_empty() { text.add("\n{outage_list(each, period, brief_limit)}") }
   }
 
@@ -227,6 +231,13 @@ fn outage_lists(figures: [Figures], period: Span, brief_limit: Length) -> Text {
 }
 
 fn outage_list(figures: Figures, period: Span, brief_limit: Length) -> Text {
+  claim every at, outage in figures.outages {
+    outage.is_brief(period, brief_limit) or result.contains(outage_entry(figures, at, period))
+  }
+
+  spec folded = figures.outages.filter(outage => outage.is_brief(period, brief_limit))
+  claim folded.is_empty() or result.ends_with(brief_summary(folded, brief_limit, figures.judgment))
+
   var text = "Outages of {figures.name}:\n"
   for at, outage in figures.outages {
     if not outage.is_brief(period, brief_limit) { text.add(outage_entry(figures, at, period)) }
