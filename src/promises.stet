@@ -5,7 +5,7 @@ import ./broken_rule { are_trusted, fails_everything, has_witness, is_broken, is
 import ./contracts { Contract }
 import ./edges { is_padded }
 import ./judgments { Judgment }
-import ./outages { Outage, are_outages_of, bounds_hold, is_outage }
+import ./outages { are_outages_of, bounds_hold, is_outage }
 import ./series { Series, reports, results_in, says, says_next }
 import ./services { OwnCheck, Service, checks_by }
 import ./span { Length, Second, Span }
@@ -366,8 +366,6 @@ pub proof fn folding_loses_no_down_time(
   spec listed = figures.outages.filter(outage => not outage.is_brief(period, limit))
   spec brief = figures.outages.filter(outage => outage.is_brief(period, limit))
   claim listed.sum(outage => outage.down) + brief.sum(outage => outage.down) == figures.totals.down
-
-  down_time_splits(figures.outages, period, limit)
 }
 
 // Whether `was_up` could be what really happened.
@@ -458,15 +456,6 @@ pub proof fn excused_time_is_never_up(
   claim counted == seconds.count(second => not contract.excuses(period, second))
   claim counted + judgment.excused == period.end - period.start
   claim judgment.counted.up <= seconds.count(second => verdict(probes, second) == :up)
-}
-
-proof fn down_time_splits(found: [Outage], period: Span, limit: Length) {
-  claim found.filter(outage => not outage.is_brief(period, limit)).sum(outage => outage.down)
-      + found.filter(outage => outage.is_brief(period, limit)).sum(outage => outage.down)
-    == found.sum(outage => outage.down)
-  decreases found.size
-
-  if not found.is_empty() { down_time_splits(found[..found.size - 1], period, limit) }
 }
 
 proof fn allowance_is_kept(contract: Contract, period: Span, end: Int) {
