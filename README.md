@@ -45,6 +45,25 @@ The exit code is 0 for a report, 1 for a mistake in a file, 2 for a wrong option
 4. **Outages.** Down seconds that are at most `--flap` apart (5m by default) are one outage. Its shortest length supposes that every unknown second was up, and its longest that every one was down. Only the part in the period counts. The longest runs to the period's edge if it could have flapped across it: that is, if a second outside, at most `--flap` away, wasn't up.
 5. **Availability.** The worst counts only the up seconds, and the best counts the unknown ones too.
 
+## Brief outages
+Stray failures can fill a list with blips. With `--brief 3m`, an outage that lasted under three minutes is *brief*, and gets no entry. The service's list ends with one line for them all:
+
+```text
+Outages of api:
+  #2 lasted 4m1s to 5m59s, with 4m1s counted as down
+    began 2026-12-01 09:14:01 to 2026-12-01 09:15:00
+    ended 2026-12-01 09:19:01 to 2026-12-01 09:20:00
+  brief outages: 2, each under 3m0s, with 2s counted as down in all
+```
+
+- **The longest length decides,** recoveries included, and it has to be strictly under the limit. One failure between two passes of a 1m check lasted "1s to 1m59s", so to fold those, give at least twice the interval.
+- An outage that may have begun before the period, or gone on after it, is never brief.
+- The other outages keep the numbers that they have without the option.
+- If any of the brief outages' down time is excused, a note below the line says how much.
+- Nothing outside the lists changes. Brief outages still count against availability and targets.
+
+The limit is in whole seconds, and is written as `--flap`'s is. The default, `0s`, folds nothing.
+
 ## Targets and planned maintenance
     tmp/outages example/checks.csv example/results.csv --from 2026-12-01T09:00:00Z --to 2026-12-01T09:30:00Z \
       --targets example/targets.csv --maintenance example/maintenance.csv
@@ -121,6 +140,8 @@ The proofs start from each check's results, and each service's target, allowance
 - Whatever happened in the unknown seconds, a service called `met` reached its target over the counted seconds, and one called `missed` didn't. This also supposes that the up and down seconds are right. It's `undecided` only if either could be true.
 - A second is excused only inside one of that service's windows, only once, and never beyond the allowance.
 - Excused time never counts as up: it and the counted up, down and unknown seconds add up to the period.
+- Whatever happened in the unknown seconds, a real outage that overlaps a brief one's shortest span lasted under `--brief`, and lay wholly inside the period. This too supposes that the up and down seconds are right.
+- The down time of a service's brief outages and of its other ones adds up to its Down in the first table.
 
 **That the program follows the steps above:**
 - Sorting a check's results makes none up and loses no second, and a failure wins over a pass in the same second.
@@ -130,15 +151,17 @@ The proofs start from each check's results, and each service's target, allowance
 - Every down second is in exactly one outage, and no two outages' shortest spans are within `--flap` of each other. The shortest and longest spans are exactly those of step 4, at the period's edges too, and an outage has flapped just if its shortest span has an up second.
 - The worst and best percentages are the exact shares, rounded outward in the last place. The worst is 100% only if every second was up.
 - A service is judged just if it has a target. Its excused seconds, counted totals, shares, verdict and budget are exactly as described above, and so is the number of unknown seconds that an undecided service needs.
-- The period and the flap window are those that the options give, and so is the grace that's passed on with the results.
+- The period and the flap window are those that the options give, and so are the limit for brief outages and the grace that's passed on with the results.
 - Once the report is made, the exit code is only 0 if exactly that was printed. It has a table that's made from a row for each service, with each figure under its own heading, and a list for each service that has outages. If any service has a target, it has a second such table, with a row for each of those in the same order.
+- All of that holds whatever `--brief` is, so it changes no figure in either table, and no verdict. A service's list has an entry for every outage that isn't brief, and ends with a summary that's made from just the brief ones, if there are any.
 
 ## What's only tested
 - Reading the files and the command line, and filing each result under its check, with that check's interval and the grace, and each target, allowance and window under its service.
-- The wording: how times and lengths are written, which bound goes where in an outage's lines, its notes, the list of broken probes, an undecided service's block and which stretches it lists, and lining up the tables.
+- The wording: how times and lengths are written, which bound goes where in an outage's lines, its notes, the figures in the line and the note for brief outages, the list of broken probes, an undecided service's block and which stretches it lists, and lining up the tables.
 - Each outage's own count of down seconds. Only their sum is proved. Its count of excused ones is only tested too.
+- That every outage that should be brief is, and that it then has no entry of its own.
 - That the up and down seconds are what really happened, in made-up worlds where no outage fits between two checks, no probe goes silent and one service is always up. In an outage of everything, a broken probe is believed, and can make seconds down that weren't.
 
-The first three are tested by example, and by comparing the whole printed report with a slow model's, on generated files.
+The first four are tested by example, and by comparing the whole printed report with a slow model's, on generated files.
 
 A month of 100 services with three probes each (13 million results) took 6 seconds and 350 MB. As many results from 10 services with 30 probes each took 10 seconds. Judging 100 services, with a maintenance window in every minute of the month, added about 0.2 seconds.
