@@ -122,12 +122,12 @@ These are mistakes in a file: a service that the checks don't list, a second tar
 The results can't always tell a broken probe from an outage:
 - A real outage that silences the witnesses is only unknown. So is an outage of everything that one location escapes, if most locations fail. If no more than half do, it's up.
 - A probe that breaks too briefly for another to pass twice is believed.
-- A broken probe is believed during a real outage that its witnesses see, and can put that outage's printed end later than the real one.
+- A broken probe is believed during a real outage that its witnesses see, and can put that outage's printed end later than the real one. It's believed about its other services too, so a healthy one that no other probe checks gets an outage.
 
 The bounds take the trusted probes at their word. They can't allow for an outage, or a recovery, that fits between two checks, and an outage that lies wholly in unknown seconds lowers the worst figure without being listed.
 
 ## What's proved
-The proofs start from each check's results, and each service's target, allowance and windows, once they've been read. They cover the runs that finish, so they don't rule out a crash.
+The proofs start from each check's results, and each service's target, allowance and windows, once they've been read. So they can't catch input that's ignored: an allowance under a misspelled heading sets no limit. They cover the runs that finish, so they don't rule out a crash.
 
 **What can't happen** (src/promises.stet):
 - A second is never up unless some probe's latest result is a fresh pass.
@@ -136,31 +136,36 @@ The proofs start from each check's results, and each service's target, allowance
 - While every check's latest result is a fresh failure, no new failure is discounted. If two probes report a failure of a service in such a second, or its only probe does, the second is down.
 - A failure that a broken probe reports while all its witnesses are silent never counts toward a down second: every down second would be down without those failures' votes.
 - One pass never discounts a failure. That takes another probe passing one service twice, while this probe keeps failing it.
-- Whatever happened in the unknown seconds, the real availability is between the worst and the best, and a real outage that overlaps a listed one's shortest span is within its bounds, once it's cut off at the period's edges. This supposes that the up and down seconds are right.
-- Whatever happened in the unknown seconds, a service called `met` reached its target over the counted seconds, and one called `missed` didn't. This also supposes that the up and down seconds are right. It's `undecided` only if either could be true.
 - A second is excused only inside one of that service's windows, only once, and never beyond the allowance.
 - Excused time never counts as up: it and the counted up, down and unknown seconds add up to the period.
-- Whatever happened in the unknown seconds, a real outage that overlaps a brief one's shortest span lasted under `--brief`, and lay wholly inside the period. This too supposes that the up and down seconds are right.
 - The down time of a service's brief outages and of its other ones adds up to its Down in the first table.
 
+**Whatever happened in the unknown seconds** (src/promises.stet). These all suppose that the up and down seconds are right, which they may not be (see "Limits"):
+- The real availability is between the worst and the best.
+- A real outage that overlaps a listed one's shortest span is within its bounds, once it's cut off at the period's edges.
+- A real outage that overlaps a brief one's shortest span lasted under `--brief`, and lay wholly inside the period.
+- A service called `met` reached its target over the counted seconds, and one called `missed` didn't. It's `undecided` only if either could be true.
+
 **That the program follows the steps above:**
-- Sorting a check's results makes none up and loses no second, and a failure wins over a pass in the same second.
+- Sorting a check's results makes none up, and keeps one for each second that had any. A failure wins over a pass in the same second.
 - The failures that are discounted are exactly those that step 2 describes (src/broken_rule.stet), and no other result is changed. A probe's broken span runs from a failure to a failure, with no pass in it.
 - Each second has exactly the state that step 3 gives it, from the latest and the next results.
 - A service's up, down and unknown totals count those seconds, from its own trusted results over the period, and add up to the period.
 - Every down second is in exactly one outage, and no two outages' shortest spans are within `--flap` of each other. The shortest and longest spans are exactly those of step 4, at the period's edges too, and an outage has flapped just if its shortest span has an up second.
 - The worst and best percentages are the exact shares, rounded outward in the last place. The worst is 100% only if every second was up.
 - A service is judged just if it has a target. Its excused seconds, counted totals, shares, verdict and budget are exactly as described above, and so is the number of unknown seconds that an undecided service needs.
-- The period and the flap window are those that the options give, and so are the limit for brief outages and the grace that's passed on with the results.
-- Once the report is made, the exit code is only 0 if exactly that was printed. It has a table that's made from a row for each service, with each figure under its own heading, and a list for each service that has outages. If any service has a target, it has a second such table, with a row for each of those in the same order.
-- All of that holds whatever `--brief` is, so it changes no figure in either table, and no verdict. A service's list has an entry for every outage that isn't brief, and ends with a summary that's made from just the brief ones, if there are any.
+- The period and the flap window are those that the options give, and so are the limit for brief outages and the grace. Giving that grace to each check is only tested.
+- Once the report is made, the exit code is 0 only if exactly that report was printed.
+- The first table has a row for each service, and the second for each service with a target, in the same order. Each figure is under its own heading.
+- A service with outages has a list, with an entry for each one that isn't brief, and then a summary of any that are. What an entry or the summary says is only tested.
+- All of that holds whatever `--brief` is, so it changes no figure in either table, and no verdict.
 
 ## What's only tested
 - Reading the files and the command line, and filing each result under its check, with that check's interval and the grace, and each target, allowance and window under its service.
 - The wording: how times and lengths are written, which bound goes where in an outage's lines, its notes, the figures in the line and the note for brief outages, the list of broken probes, an undecided service's block and which stretches it lists, and lining up the tables.
 - Each outage's own count of down seconds. Only their sum is proved. Its count of excused ones is only tested too.
 - That every outage that should be brief is, and that it then has no entry of its own.
-- That the up and down seconds are what really happened, in made-up worlds where no outage fits between two checks, no probe goes silent and one service is always up. In an outage of everything, a broken probe is believed, and can make seconds down that weren't.
+- That the up and down seconds are what really happened, but only in simple made-up worlds. Every probe checks the same two services, one of which is always up, and no outage or recovery fits between two checks. No probe goes silent, at least one works, and a broken one is broken throughout.
 
 The first four are tested by example, and by comparing the whole printed report with a slow model's, on generated files.
 
