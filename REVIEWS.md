@@ -62,3 +62,55 @@ I saw each of these. None breaks a written rule, but each could give a customer 
 **`--brief`**
 
 12. As the open question in NOTES.md says, `--brief 3m` doesn't fold a stray failure of a 5m check ("1s to 9m59s"). I'd keep that rule: it's also what keeps a failure that's followed by two silent hours in the list.
+
+## 2027-01-07, at 5c913e4
+One bug, of speed. I found no answer that breaks a written rule. The code hasn't changed since the review above, so its bugs still stand, and I carry on its numbering.
+
+### What I tried
+- 1,500 random worlds, against what really happened in them. They had up to five honest probes, mixed intervals, late and lost results, silences, and outages and recoveries of over ten minutes. The real availability and all 18,844 listed outages were within their bounds, and no probe was called broken.
+- The same worlds with the period cut in two, and with the checks shuffled and the times moved across 1970, 2038 or 2106. The totals always agreed.
+- 29 ways to write an allowance and 15 to write a time, decimal commas, rows with too few or too many cells, and odd text in an ignored column.
+- Empty, repeated and abbreviated options, lengths of 34,000 years, and leap years.
+- A month in 44,640 files, standard input that's slow, closed or named twice, and a signal while it reads, which prints no report.
+- Broken probes that time out, break partway through a round or witness each other, and how much of the month before is given.
+- Large months with a probe broken throughout, or 99% of the time. 10 services with 300 probes each (13 million results) took 26 s, and 50,000 services with a probe each (1.6 million) took 17 s.
+
+### Bug 3: a month takes minutes if a probe is broken while older services are shut down
+Like bug 2 it takes a large fleet, but here no service fails. Three probes check 2,000 services every 15 minutes, and p0 is broken all month. The first 1,000 are shut down after three days, and have no more results.
+
+    awk 'BEGIN {
+      print "probe,service,interval" > "checks.csv"; print "time,probe,service,result"
+      for (s = 0; s < 2000; s++) for (p = 0; p < 3; p++) {
+        printf "p%d,s%d,15m\n", p, s > "checks.csv"
+        for (t = int(rand() * 900); t < (s < 1000 ? 3 : 31) * 86400; t += 900)
+          printf "2026-12-%02dT%02d:%02d:%02dZ,p%d,s%d,%s\n",
+            t / 86400 + 1, t / 3600 % 24, t / 60 % 60, t % 60, p, s, (p == 0) ? "fail" : "pass"
+      }
+    }' > results.csv
+    tmp/main checks.csv results.csv --month 2026-12
+
+**Right:** seconds. These are 10 million results, and README.md gives 6 s for 13 million. With the rows of checks.csv reversed, the same lines are printed in 3.9 s. If p0 works, it takes 3.8 s.
+
+**Seen:** 95 s, and 110 s on a second run. If just the first 200 are shut down it's 32 s, and with 100 of 200 services it's 2 s. Another month was slow with nothing shut down: two probes check 1,000 services every 10 minutes, one is broken throughout, and the other breaks for the last week. Its 9 million results took 50 s.
+
+### For the owner to decide
+I saw each of these, and each follows README.md's steps. As above, probes check api and web every minute, the period is four hours, and api's target is 99.9%.
+
+**Down time that may not have happened.** Each of these makes api `missed`.
+
+13. **A broken probe that's slowed by its own timeouts is never found.** Two probes of three fail everything for an hour, in rounds that come every 66 s, while the third passes. Both services get an outage of "59m25s to 1h1m28s", with 55s down and "Broken probes: none". With rounds every 60 s, both probes are listed as broken, and there's no outage. A larger `--grace` mends it, but nothing in the report or in README.md's Limits points there. I'd look at this one first, since a broken probe's checks often time out.
+14. **"An hour or so" of earlier results can be too little.** One probe of two is broken from 21:00 to 02:00, and the other is silent from 22:00 to 03:00. The period begins at midnight. With the whole day before, there's no outage, and api is `undecided`. With the hour that README.md asks for, there's 1h59m1s down and "Broken probes: none".
+15. A broken probe can back up another. a and b check api and web, and b and c check two other services. a is broken throughout, and b for an hour. api gets 59m1s down, all of it while b is listed as broken, and a is listed just before and after.
+16. A probe that passes a check of itself is never broken. Two such probes of three fail everything else for an hour, and 59m1s is down.
+17. All three probes of api fail at 01:00 and at 02:00. Two are hourly, and the third passes all 59 of its checks between. The whole hour is down, so even the best figure counts it. This is the reverse of 10.
+18. For an hour, api's only probe fails each check and passes a retry in the same second. 59m1s is down.
+
+**Outages that are hard to read**
+
+19. All three probes fail api for an hour, in rounds that come every 70 s. The outage is listed as at least 59m31s long, but only 52s is down. So the best figure is 99.6%, against about 75% had the rounds been on time.
+20. Every fourth result of api's only probe is 6 s late, and one check fails. That outage lasted "1s to 4h0m0s", the whole period, so no `--brief` folds it.
+21. Two probes of three break partway through a round, so that each passes web and fails api in one second, and they stay broken for an hour. Both are listed as broken, but api still gets an outage of "1s to 1h1m59s".
+
+**Input that's dropped without a word**
+
+22. Of two `--targets` options only the last is read, as in 2. In example/, adding a second file that has just web removes api's `missed` from the report.
