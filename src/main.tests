@@ -1114,3 +1114,66 @@ test "--brief matches the model, changes only the lists and loses no down time" 
     }
   })
 }
+
+// ## Headings
+
+// Runs the command on ten minutes from 09:00. From 09:02 to 09:06, paris and tokyo fail `services`.
+fn run_on_outage(services: [Str], files: [(Str, Str)], options: Str) -> CommandResult {
+  var listed = "probe,service,interval\n", rows = copy header
+  for service in services {
+    for probe in ["paris", "tokyo"] {
+      listed.add("{probe},{service},60s\n")
+      rows.add(each_minute(probe, service, "++xxxxx++++", hour: 9))
+    }
+  }
+
+  scenarios.write_file("listed", listed)
+  for (name, text) in files { scenarios.write_file(name, text) }
+  run_command("listed - {ten_minutes} {options}", input: rows)
+}
+
+const ten_minutes = "--from 2026-12-01T09:00:00Z --to 2026-12-01T09:10:00Z"
+const seven_minute_plan = "service,from,to\napi,2026-12-01T09:01:00Z,2026-12-01T09:08:00Z\n"
+
+fn run_with_targets(targets: Str) -> CommandResult {
+  files = [("targets.csv", targets), ("plan.csv", seven_minute_plan)]
+  run_on_outage(["api"], files, "--targets targets.csv --maintenance plan.csv")
+}
+
+test "a space after the heading allowance doesn't lift the limit" with scenarios {
+  expected = """
+    Period: 2026-12-01 09:00:00 to 2026-12-01 09:10:00 UTC (600 s)
+
+    Service      Worst       Best  Up (s)  Down (s)  Unknown (s)
+    api      40.16666%  59.83334%     241       241          118
+
+    Against targets:
+    Service  Verdict     Target      Worst       Best  Up (s)  Down (s)  Unknown (s)  Excused (s)  Budget (s)
+    api       missed  95.00000%  50.00000%  62.29167%     240       181           59          120          24
+
+    Broken probes: none
+
+    Outages of api:
+      #1 lasted 4m1s to 10m0s, with 4m1s counted as down
+        began 2026-12-01 09:00:00 to 2026-12-01 09:02:00
+        ended 2026-12-01 09:06:01 to 2026-12-01 09:10:00
+        may have begun before the period
+        may have gone on after the period
+        1m0s of its down time is excused
+
+    """
+  with_tool(() => {
+    expect run_with_targets("service,target,allowance \napi,95,2m\n")
+      == CommandResult { stdout: expected }
+  })
+}
+
+test "a misspelt heading allowance is a mistake" with scenarios {
+  advice = "add an allowance column, which may be empty, or have no column but service,target"
+  with_tool(() => {
+    for heading in ["allowence", "Allowance", ""] {
+      expect run_with_targets("service,target,{heading}\napi,95,2m\n")
+        == refusal(1, "targets.csv:1: {advice}")
+    }
+  })
+}
