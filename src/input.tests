@@ -175,3 +175,80 @@ test "mistakes in the windows, whether or not the service has a target" {
       == "2: the time has to be like 2026-12-01T08:30:00Z, with Z or an offset"
   }
 }
+
+// ## Headings
+
+type Slip = insert(u8, Char) | drop(u8) | capitalize(u8)
+
+fn mistyped(word: Str, slips: [Slip]) -> Text {
+  var letters = word.char_list()
+  for slip in slips {
+    match slip {
+      :insert(at, char) => letters.insert(Int(at) % (letters.size + 1), char)
+      :drop(at) => if not letters.is_empty() { letters.remove(Int(at) % letters.size) }
+      :capitalize(at) => if edit letters.get(Int(at) % word.size) is some(letter) {
+        letter = letter.upper_ascii()
+      }
+    }
+  }
+
+  letters.map(letter => "{letter}").join("")
+}
+
+test "however its heading is typed, an allowance is kept or the file is refused" (
+  slips: List<Slip>,
+  position: u8,
+  has_owner: Bool,
+) {
+  var names: List<Text> = ["service", "target"], cells: List<Text> = ["api", "99"]
+  if has_owner {
+    names.push("owner")
+    cells.push("shop")
+  }
+
+  heading = mistyped("allowance", slips)
+  at = Int(position) % (names.size + 1)
+  names.insert(at, `"` + heading.replace(`"`, `""`) + `"`)
+  cells.insert(at, "4m")
+
+  targets = "{names.join(",")}\n{cells.join(",")}"
+  if heading.trim() == "allowance" {
+    expect load_contracts(targets) == [Contract { target: 99, allowance: 240 }, none]
+  } else {
+    expect load_contracts(targets) fails Mistake { line: 1, .. }
+  }
+}
+
+type Padding = Int where 0 <= it <= 3
+
+// Takes the paddings in turn, for one side of a heading each.
+fn padded(header: Str, paddings: [Padding; 8]) -> Text {
+  blanks = paddings[..].map(padding => ["", " ", "   ", "\t"][padding])
+  names = header.split(',').list()
+  List.filled_by(names.size, at => "{blanks[2 * at]}{names[at]}{blanks[2 * at + 1]}").join(",")
+}
+
+test "spaces around a heading don't matter in any file" (paddings: [Padding; 8]) {
+  var input = Input.new()
+  checks = "{padded("probe,service,interval", paddings)}\na,api,1m"
+  each_row(checks, check_columns, row => input.add_check(row))
+  targets = "{padded("service,target,allowance", paddings)}\napi,99,4m"
+  each_row(targets, target_columns, row => input.add_target(row))
+  windows = "{padded("service,from,to", paddings)}\napi,1970-01-01T00:00:01Z,1970-01-01T00:00:02Z"
+  each_row(windows, window_columns, row => input.add_window(row))
+  results = "{padded("time,probe,service,result", paddings)}\n1970-01-01T00:00:00Z,a,api,pass"
+  each_row(results, result_columns, row => input.add_result(row))
+
+  [service] = input.into_services(5) else panic("one service")
+  [check] = service.checks else panic("one check")
+  expect check.probe == "a" and service.name == "api" and check.series.fresh_for == 65
+  expect check.series.results == [Result { at: 0, outcome: :passed }]
+  expect service.contract
+    == Contract { target: 99, allowance: 240, own_windows: [Span { start: 1, end: 2 }] }
+
+  // A padded heading is the same column, so it can't be there twice.
+  expect load_contracts("{padded("service,target,allowance,allowance", paddings)}") fails Mistake {
+    line: 1,
+    message: "two columns are called allowance",
+  }
+}
