@@ -19,10 +19,12 @@
 13. `--brief` changes no figure in either table, and no verdict.
 14. The down time of a service's listed outages and of its brief ones adds up to its Down in the first table.
 15. An outage is never brief if it may have lasted `--brief` or longer, begun before the period or gone on after it.
+16. A misspelt or padded `allowance` heading never lifts the limit.
 
 ## Other rules
 - A result's time is rounded down to the second. If a probe both passes and fails a service in one second, the failure counts. Repeated rows count once.
-- A header can't have two of a column that's used.
+- A header can't have two of a column that's used, even if one is padded. A space outside the quotes of a quoted heading is a mistake in the CSV, as it is in any cell.
+- In a targets file that has an `allowance` column, a second one that's misspelt is ignored like any other.
 - A mistake in a row stops the run, and no report is printed. That includes a result for a check that isn't listed.
 - Names are compared exactly, apart from the spaces around them. Services are reported in the order that the checks file first names them.
 - A listed service with no results is unknown for the whole period.

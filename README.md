@@ -25,7 +25,7 @@ Outages of api:
 For a monthly figure, write `--month 2026-12` in place of `--from` and `--to`. That's a month in UTC. For another zone, give the two times with their offsets.
 
 ## Input
-All the files are CSV with a header. Columns and rows may be in any order, and other columns are ignored.
+All the files are CSV with a header. Columns and rows may be in any order. Spaces around a heading don't matter, but letter case does. Other columns are ignored, except in a targets file with no `allowance` column. There any other, even an unnamed one, is a mistake, since it may be a misspelt `allowance`. To keep it, add an `allowance` column, which may be empty.
 
 | File | Columns | A row |
 |-|-|-|
@@ -127,7 +127,7 @@ The results can't always tell a broken probe from an outage:
 The bounds take the trusted probes at their word. They can't allow for an outage, or a recovery, that fits between two checks, and an outage that lies wholly in unknown seconds lowers the worst figure without being listed.
 
 ## What's proved
-The proofs start from each check's results, and each service's target, allowance and windows, once they've been read. So they can't catch input that's ignored: an allowance under a misspelled heading sets no limit. They cover the runs that finish, so they don't rule out a crash.
+The proofs start from each check's results, and each service's target, allowance and windows, once they've been read. So they can't catch a row or a column that's misread. They cover the runs that finish, so they don't rule out a crash.
 
 **What can't happen** (src/promises.stet):
 - A second is never up unless some probe's latest result is a fresh pass.

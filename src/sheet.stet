@@ -3,10 +3,12 @@ import csv
 
 pub data Mistake { line: Int, message: Text }
 
-// A header may only have these once each. Any others are ignored.
+// A header may only have these once each. Any others are ignored, unless an optional one is
+// missing, since one of them may be a misspelling of it.
 pub data Columns { required: List<Text>, optional: List<Text> = [] }
 
-pub type Sheet { reader: csv.LineReader, columns: Columns }
+// The headings are the header's cells, without the spaces around them.
+pub type Sheet { reader: csv.LineReader, columns: Columns, headings: List<Text> = [] }
 
 pub fn Sheet.new(take columns: Columns) -> Sheet {
   header_rules = csv.HeaderRules { duplicate_names: :first }
@@ -15,32 +17,35 @@ pub fn Sheet.new(take columns: Columns) -> Sheet {
 
 // Returns whether this line completes a row.
 pub fn Sheet.add_line(edit self, line: [u8]) -> Bool {
-  had_header = not @reader.names.is_empty()
   outcome = @reader.add_line(line)
   @check_syntax(outcome)
-  if not had_header and not @reader.names.is_empty() { @check_header() }
+  if @headings.is_empty() and not @reader.names.is_empty() { @read_header() }
   outcome is :row
 }
 
 pub fn Sheet.finish(edit self) {
   outcome = @reader.end()
   @check_syntax(outcome)
-  @check_header()
+  if @headings.is_empty() { @read_header() }
 }
 
 // Returns the current row's cell, without the spaces around it.
 pub fn Sheet.cell(self, column: Str) -> Str {
-  (@reader.get(column) else panic("the header has every column that's asked for")).trim()
+  @find_cell(column) else panic("the header has every column that's asked for")
 }
 
 // Returns none if the cell is blank, or the file has no such column.
 pub fn Sheet.optional_cell(self, column: Str) -> Str? {
-  cell = (try @reader.get(column)).trim()
+  cell = try @find_cell(column)
   if cell.is_empty() { none } else { cell }
 }
 
 // Describes a mistake in the current row.
 pub fn Sheet.mistake(self, message: Str) -> Mistake { Mistake { line: @reader.line, message } }
+
+fn Sheet.find_cell(self, column: Str) -> Str? {
+  @reader.row[try @headings.find_where(heading => heading == column)].trim()
+}
 
 fn Sheet.check_syntax(self, outcome: csv.LineResult) {
   if outcome is :invalid(kind) {
@@ -48,15 +53,24 @@ fn Sheet.check_syntax(self, outcome: csv.LineResult) {
   }
 }
 
-fn Sheet.check_header(self) {
-  if not @columns.required.all(column => @reader.names.has(column)) {
-    message = "expected a header with the columns {@columns.required.join(",")}"
+fn Sheet.read_header(edit self) {
+  @headings = @reader.names.map(name => "{name.trim()}")
+  required = @columns.required.join(",")
+  if not @columns.required.all(column => @headings.has(column)) {
+    message = "expected a header with the columns {required}"
     fail Mistake { line: max(@reader.line, 1), message }
   }
 
-  for column in @columns.required + @columns.optional {
-    if @reader.names.count(name => name == column) > 1 {
+  known = @columns.required + @columns.optional
+  for column in known {
+    if @headings.count(heading => heading == column) > 1 {
       fail @mistake("two columns are called {column}")
     }
+  }
+
+  if @columns.optional.first_where(column => not @headings.has(column)) is some(missing)
+      and not @headings.all(heading => known.has(heading)) {
+    advice = "add an {missing} column, which may be empty, or have no column but {required}"
+    fail @mistake(advice)
   }
 }
