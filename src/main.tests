@@ -1177,3 +1177,86 @@ test "a misspelt heading allowance is a mistake" with scenarios {
     }
   })
 }
+
+// ## Repeated options
+
+test "every targets and maintenance file is read, each with its own header" with scenarios {
+  teams = """
+    service,from,to
+    api,2026-12-01T09:01:00Z,2026-12-01T09:04:00Z
+    web,2026-12-01T09:01:00Z,2026-12-01T09:03:00Z
+    """
+  files = [
+    ("gold.csv", "service,owner,target,allowance\nweb,shop,95,\n"),
+    ("silver.csv", "allowance,target,service\n4m,95,api\n"),
+    ("network.csv", " service , from , to\n*,2026-12-01T09:03:00Z,2026-12-01T09:08:00Z\n"),
+    ("teams.csv", teams),
+  ]
+  expected = """
+    Period: 2026-12-01 09:00:00 to 2026-12-01 09:10:00 UTC (600 s)
+
+    Service      Worst       Best  Up (s)  Down (s)  Unknown (s)
+    api      40.16666%  59.83334%     241       241          118
+    web      40.16666%  59.83334%     241       241          118
+
+    Against targets:
+    Service  Verdict     Target       Worst        Best  Up (s)  Down (s)  Unknown (s)  Excused (s)  Budget (s)
+    api       missed  95.00000%   66.66666%   83.05556%     240        61           59          240          18
+    web          met  95.00000%  100.00000%  100.00000%     180         0            0          420           9
+
+    Broken probes: none
+
+    Outages of api:
+      #1 lasted 4m1s to 10m0s, with 4m1s counted as down
+        began 2026-12-01 09:00:00 to 2026-12-01 09:02:00
+        ended 2026-12-01 09:06:01 to 2026-12-01 09:10:00
+        may have begun before the period
+        may have gone on after the period
+        3m0s of its down time is excused
+
+    Outages of web:
+      #1 lasted 4m1s to 10m0s, with 4m1s counted as down
+        began 2026-12-01 09:00:00 to 2026-12-01 09:02:00
+        ended 2026-12-01 09:06:01 to 2026-12-01 09:10:00
+        may have begun before the period
+        may have gone on after the period
+        4m1s of its down time is excused
+
+    """
+  targets = "--targets gold.csv --targets silver.csv"
+  maintenance = "--maintenance network.csv --maintenance teams.csv"
+  with_tool(() => {
+    expect run_on_outage(["api", "web"], files, "{targets} {maintenance}")
+      == CommandResult { stdout: expected }
+  })
+}
+
+test "a mistake in any of several files is reported in that file" with scenarios {
+  files = [
+    ("targets.csv", "service,target\napi,99.9\n"),
+    ("more.csv", "service,target\napi,95\n"),
+    ("empty.csv", "service,target\n"),
+    ("plan.csv", seven_minute_plan),
+  ]
+  (options, expected) = each(
+    (
+      "--targets targets.csv --targets more.csv",
+      refusal(1, "more.csv:2: api already has a target"),
+    ),
+    ("--targets empty.csv --targets targets.csv", refusal(1, "empty.csv: it lists no targets")),
+    ("--targets targets.csv --targets empty.csv", refusal(1, "empty.csv: it lists no targets")),
+    (
+      "--targets targets.csv --maintenance gone.csv --maintenance plan.csv",
+      refusal(2, `"gone.csv": no such file or folder`),
+    ),
+  )
+  with_tool(() => { expect run_on_outage(["api"], files, options) == expected })
+}
+
+test "other repeated options take their last value" with scenarios {
+  with_tool(() => {
+    last = "{five_minutes} --grace 0s --flap 0s --brief 1h"
+    expect run_command("checks results {ten_minutes} --grace 1m --flap 1h --brief 0s {last}")
+      == CommandResult { stdout: run_command("checks results {last}").stdout }
+  })
+}
