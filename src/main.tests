@@ -1,4 +1,5 @@
 // These tests run the real main on a simulated machine.
+import random
 import server/scenarios { CommandResult, run_command, start_command }
 import ./model
 
@@ -1258,5 +1259,49 @@ test "other repeated options take their last value" with scenarios {
     last = "{five_minutes} --grace 0s --flap 0s --brief 1h"
     expect run_command("checks results {ten_minutes} --grace 1m --flap 1h --brief 0s {last}")
       == CommandResult { stdout: run_command("checks results {last}").stdout }
+  })
+}
+
+// Deals a file's rows out to as many as `count` files, each with the header and at least one row.
+// A file that has no rows stays whole.
+fn deal(text: Str, count: Int) -> List<Text> {
+  lines = text.lines()
+  var files = List.filled((lines.size - 1).clamp(1, count), "{lines[0]}\n")
+  for at, row in lines[1..] { files[at % files.size].add("{row}\n") }
+  files
+}
+
+test "however the rows are dealt out to files, a report leaves out none that's named" (
+  seed: u64,
+  extra_files: (Few, Few, Few),
+) with scenarios {
+  set_time_limit(120s)
+  world = model.random_model(seed)
+  plan = model.random_plan(seed)
+  kinds = [
+    ("", deal(header + world.result_lines(seed).join(""), 1 + extra_files.0)),
+    ("--targets", deal(plan.targets_file(), 1 + extra_files.1)),
+    ("--maintenance", deal(plan.maintenance_file(), 1 + extra_files.2)),
+  ]
+  period = Span { start: 0, end: model.seconds }
+  times = "--from {Moment.from_seconds(period.start)} --to {Moment.from_seconds(period.end)}"
+  with_tool(() => {
+    scenarios.write_file("listed", world.checks_file())
+    var arguments = List<Text>(), rng = random.new(seed)
+    for (option, files) in kinds {
+      for text in files {
+        name = "{arguments.size}.csv"
+        scenarios.write_file(name, text)
+        arguments.push("{option} ./{name}")
+      }
+    }
+
+    rng.shuffle(edit arguments)
+    command = "listed {arguments.join(" ")} {times} --grace 0s --flap 0s"
+    expect plain_lines(run_command(command).stdout) == world.report(period, 0, plan)
+    for number in 0..arguments.size {
+      expect run_command(command.replace("./{number}.csv", "gone"))
+        == refusal(2, `"gone": no such file or folder`)
+    }
   })
 }
