@@ -20,6 +20,7 @@
 14. The down time of a service's listed outages and of its brief ones adds up to its Down in the first table.
 15. An outage is never brief if it may have lasted `--brief` or longer, begun before the period or gone on after it.
 16. A misspelt or padded `allowance` heading never lifts the limit.
+17. A report never leaves out a file that the command line names.
 
 ## Other rules
 - A result's time is rounded down to the second. If a probe both passes and fails a service in one second, the failure counts. Repeated rows count once.
@@ -40,4 +41,5 @@
 - The recoveries inside a flapping outage count toward its length, but not against availability.
 - A target has no sign or exponent, and no space before its `%`. A point needs a digit on each side, and a sixth place is a mistake even if it's 0.
 - Every window is checked for mistakes, even one that's outside the period or whose service has no target.
+- A targets file that's named twice is a mistake, since its services get second targets. A maintenance file that's named twice changes nothing.
 - In the targets file `*` is an ordinary name, and a mistake unless the checks list it. A service that's named `*` can have a target, but no window of its own.

@@ -31,8 +31,10 @@ All the files are CSV with a header. Columns and rows may be in any order. Space
 |-|-|-|
 | The checks | `probe,service,interval` | `paris,api,1m` |
 | The results: one or more files, or `-` for standard input | `time,probe,service,result` | `2026-12-01T09:00:00Z,paris,api,pass` (or `fail`) |
-| `--targets FILE`, optional | `service,target`, and optionally `allowance` | `api,99.9%,4h` |
-| `--maintenance FILE`, optional, and only with `--targets` | `service,from,to` | `api,2026-12-01T09:00:00Z,2026-12-01T11:00:00Z` |
+| `--targets FILE`, optional, and can be repeated | `service,target`, and optionally `allowance` | `api,99.9%,4h` |
+| `--maintenance FILE`, likewise, and only with `--targets` | `service,from,to` | `api,2026-12-01T09:00:00Z,2026-12-01T11:00:00Z` |
+
+Every file that's named is read, each with its own header, and the rows of each kind count as if they were in one file. Any other option that's repeated takes its last value.
 
 Include an hour or so of results from before and after the period. Without them its first and last seconds are unknown, and so is whether an outage near an edge went on beyond it.
 
@@ -116,7 +118,7 @@ Each undecided service then gets a block, which says how many of its counted unk
 
 An outage with excused down seconds says so in its last note. Nothing else in the report changes: maintenance alters no vote, broken probe or outage bound.
 
-These are mistakes in a file: a service that the checks don't list, a second target for a service, a bad target, allowance or time, a window whose rounded `from` isn't before its `to`, and a targets file with no rows.
+These are mistakes in a file: a service that the checks don't list, a second target for a service (reported in the later file, if they're in two), a bad target, allowance or time, a window whose rounded `from` isn't before its `to`, and a targets file with no rows, even if another has some.
 
 ## Limits
 The results can't always tell a broken probe from an outage:
@@ -155,6 +157,7 @@ The proofs start from each check's results, and each service's target, allowance
 - The worst and best percentages are the exact shares, rounded outward in the last place. The worst is 100% only if every second was up.
 - A service is judged just if it has a target. Its excused seconds, counted totals, shares, verdict and budget are exactly as described above, and so is the number of unknown seconds that an undecided service needs.
 - The period and the flap window are those that the options give, and so are the limit for brief outages and the grace. Giving that grace to each check is only tested.
+- No report is made until every file in the parsed options has been read without a mistake. That the options hold every file on the command line, and that each row then counts, is only tested.
 - Once the report is made, the exit code is 0 only if exactly that report was printed.
 - The first table has a row for each service, and the second for each service with a target, in the same order. Each figure is under its own heading.
 - A service with outages has a list, with an entry for each one that isn't brief, and then a summary of any that are. What an entry or the summary says is only tested.

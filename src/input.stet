@@ -25,7 +25,7 @@ pub fn Input.new() -> Input { Input { logs: Map(), contracts: Map(), common_wind
 
 pub fn Input.is_empty(self) -> Bool { @logs.is_empty() }
 
-pub fn Input.has_targets(self) -> Bool { not @contracts.is_empty() }
+pub fn Input.target_count(self) -> Size { @contracts.size }
 
 pub fn Input.add_check(edit self, row: Sheet) {
   probe = name_in(row, "probe")

@@ -12,16 +12,16 @@ type Files = List<cli.FileOrDash> where it.size > 0
 
 // Turns probe results into outages, and the best and worst availability that they allow.
 data Options {
-  checks: cli.File,        // CSV with the columns probe,service,interval
-  results: Files,          // CSV with the columns time,probe,service,result
-  month: time.YearMonth?,  // the month to report on, in UTC
-  from: Moment?,           // or the start of another period
-  to: Moment?,             // and its end
-  grace: Duration = 5s,    // how late a result may be
-  flap: Duration = 5m,     // the longest recovery that doesn't end an outage
-  brief: Duration = 0s,    // fold outages that were surely shorter than this into one line
-  targets: cli.File?,      // CSV with the columns service,target and optionally allowance
-  maintenance: cli.File?,  // CSV with the columns service,from,to
+  checks: cli.File,             // CSV with the columns probe,service,interval
+  results: Files,               // CSV with the columns time,probe,service,result
+  month: time.YearMonth?,       // the month to report on, in UTC
+  from: Moment?,                // or the start of another period
+  to: Moment?,                  // and its end
+  grace: Duration = 5s,         // how late a result may be
+  flap: Duration = 5m,          // the longest recovery that doesn't end an outage
+  brief: Duration = 0s,         // fold outages that were surely shorter than this into one line
+  targets: List<cli.File>,      // CSV with the columns service,target and optionally allowance
+  maintenance: List<cli.File>,  // CSV with the columns service,from,to
 }
 
 Options is cli.Cli {
@@ -90,6 +90,10 @@ fn each_row(path: Path?, name: Str, columns: Columns, handle: fn(Sheet) fails Mi
   }
 }
 
+spec fn was_read(file_name: Str, expected: Columns) -> Bool {
+  any each_row(_, name, columns) returned _ { name == file_name and columns == expected }
+}
+
 fn run(options: Options) -> Text {
   claim before Input.into_services(_, grace) { grace * 1_000_000 == options.grace.micros() }
   claim before report.write(services, period, flap_window, brief_limit) {
@@ -101,11 +105,19 @@ fn run(options: Options) -> Text {
 
   claim if succeeds { last report.write returned text and text == result }
 
+  // A report never leaves out a file that the command line names.
+  claim before report.write(_) {
+    was_read(options.checks.text(), input.check_columns)
+      and (every file in options.targets { was_read(file.text(), input.target_columns) })
+      and (every file in options.maintenance { was_read(file.text(), input.window_columns) })
+      and every file in options.results { was_read(file.text(), input.result_columns) }
+  }
+
   period = reporting_period(options)
   grace = length_option("--grace", options.grace)
   flap_window = length_option("--flap", options.flap)
   brief_limit = length_option("--brief", options.brief)
-  if options.maintenance is not none and options.targets is none {
+  if not options.maintenance.is_empty() and options.targets.is_empty() {
     fail Failure.bad_usage("--maintenance needs --targets")
   }
 
@@ -113,12 +125,15 @@ fn run(options: Options) -> Text {
   checks_name = options.checks.text()
   each_row(options.checks.path(), checks_name, input.check_columns, row => gathered.add_check(row))
   if gathered.is_empty() { fail Failure.bad_input("{checks_name}: it lists no checks") }
-  if options.targets is some(file) {
+  for file in options.targets {
+    earlier_targets = gathered.target_count()
     each_row(file.path(), file.text(), input.target_columns, row => gathered.add_target(row))
-    if not gathered.has_targets() { fail Failure.bad_input("{file.text()}: it lists no targets") }
+    if gathered.target_count() == earlier_targets {
+      fail Failure.bad_input("{file.text()}: it lists no targets")
+    }
   }
 
-  if options.maintenance is some(file) {
+  for file in options.maintenance {
     each_row(file.path(), file.text(), input.window_columns, row => gathered.add_window(row))
   }
 

@@ -1254,6 +1254,13 @@ test "a mistake in any of several files is reported in that file" with scenarios
   with_tool(() => { expect run_on_outage(["api"], files, options) == expected })
 }
 
+test "the help says which options can be repeated" with scenarios {
+  with_tool(() => {
+    repeated = run_command("--help").stdout.lines().filter(line => line.contains("can be repeated"))
+    expect repeated.map(line => "{line.trim().cut(' ').0}") == ["--targets", "--maintenance"]
+  })
+}
+
 test "other repeated options take their last value" with scenarios {
   with_tool(() => {
     last = "{five_minutes} --grace 0s --flap 0s --brief 1h"
