@@ -1312,3 +1312,110 @@ test "however the rows are dealt out to files, a report leaves out none that's n
     }
   })
 }
+
+// ## Late rounds
+
+// Each probe checks api and web every minute. It passes both at its first list of seconds after
+// 09:00, and fails both at its second. The period is `minutes` long.
+fn run_rounds(probes: [(Str, List<Int>, List<Int>)], minutes: Int, options: Str = "") -> Text {
+  var listed = "probe,service,interval\n", rows = copy header
+  for (probe, passes, failures) in probes {
+    for service in ["api", "web"] {
+      listed.add("{probe},{service},60s\n")
+      for at in passes + failures {
+        outcome = if passes.has(at) { "pass" } else { "fail" }
+        clock = "09:{(at / 60).zero_pad(2)}:{(at % 60).zero_pad(2)}"
+        rows.add("2026-12-01T{clock}Z,{probe},{service},{outcome}\n")
+      }
+    }
+  }
+
+  scenarios.write_file("listed", listed)
+  times = "--from 2026-12-01T09:00:00Z --to 2026-12-01T09:{minutes}:00Z"
+  run = run_command("listed - {times} {options}", input: rows)
+  expect run.exit_code == 0 and run.stderr.is_empty()
+  run.stdout
+}
+
+fn on_the_minute(minutes: Int) -> List<Int> { List.filled_by(minutes + 1, minute => minute * 60) }
+
+// Passes, and then fails in rounds that are 70 seconds apart, and then passes again.
+fn timing_out(probe: Str) -> (Str, List<Int>, List<Int>) {
+  (probe, [0, 60, 540, 600], [120, 190, 260, 330, 400, 470])
+}
+
+test "probes that are slowed by their timeouts are found to be broken" with scenarios {
+  probes = [timing_out("paris"), timing_out("tokyo"), ("ohio", on_the_minute(10), [])]
+  with_tool(() => {
+    scenarios.write_file("targets", "service,target\napi,99.9\n")
+    expect run_rounds(probes, 10, "--targets targets") == """
+      Period: 2026-12-01 09:00:00 to 2026-12-01 09:10:00 UTC (600 s)
+
+      Service      Worst        Best  Up (s)  Down (s)  Unknown (s)
+      api      21.00000%  100.00000%     126         0          474
+      web      21.00000%  100.00000%     126         0          474
+
+      Against targets:
+      Service    Verdict     Target      Worst        Best  Up (s)  Down (s)  Unknown (s)  Excused (s)  Budget (s)
+      api      undecided  99.90000%  21.00000%  100.00000%     126         0          474            0           0
+
+      api is undecided: it's met if at least 474 of its 474 unknown seconds were up
+        unknown from 2026-12-01 09:01:01 to 2026-12-01 09:08:55 (7m54s)
+
+      Broken probes:
+        paris failed everything from 2026-12-01 09:02:00 to 2026-12-01 09:07:50
+        tokyo failed everything from 2026-12-01 09:02:00 to 2026-12-01 09:07:50
+
+      Outages: none
+
+      """
+  })
+}
+
+test "130 seconds carry on a run of a 1m check's failures, and 131 don't" with scenarios {
+  paris: (Str, List<Int>, List<Int>) = ("paris", [0, 60, 660, 720], [120, 250, 381, 511, 600])
+  with_tool(() => {
+    expect run_rounds([paris, ("tokyo", on_the_minute(12), [])], 12) == """
+      Period: 2026-12-01 09:00:00 to 2026-12-01 09:12:00 UTC (720 s)
+
+      Service       Worst        Best  Up (s)  Down (s)  Unknown (s)
+      api      100.00000%  100.00000%     720         0            0
+      web      100.00000%  100.00000%     720         0            0
+
+      Broken probes:
+        paris failed everything from 2026-12-01 09:02:00 to 2026-12-01 09:04:10
+        paris failed everything from 2026-12-01 09:06:21 to 2026-12-01 09:10:00
+
+      Outages: none
+
+      """
+  })
+}
+
+test "late rounds of a real outage still leave the seconds between them unknown" with scenarios {
+  outage = """
+      #1 lasted 5m51s to 10m0s, with 6s counted as down
+        began 2026-12-01 09:00:00 to 2026-12-01 09:02:00
+        ended 2026-12-01 09:07:51 to 2026-12-01 09:10:00
+        may have begun before the period
+        may have gone on after the period
+    """
+  with_tool(() => {
+    expect run_rounds([timing_out("paris"), timing_out("tokyo"), timing_out("ohio")], 10) == """
+      Period: 2026-12-01 09:00:00 to 2026-12-01 09:10:00 UTC (600 s)
+
+      Service      Worst       Best  Up (s)  Down (s)  Unknown (s)
+      api      20.16666%  99.00000%     121         6          473
+      web      20.16666%  99.00000%     121         6          473
+
+      Broken probes: none
+
+      Outages of api:
+      {outage}
+
+      Outages of web:
+      {outage}
+
+      """
+  })
+}
