@@ -44,12 +44,14 @@ fn Model.next(self, probe: Int, service: Int, at: Int) -> Row? {
   if row.at - at < interval { row } else { none }
 }
 
-// Whether the probe passes nothing from one second to another, and never goes silent.
+// Whether the probe passes nothing from one second to another, and each failure comes at most two
+// intervals after an earlier one, going by that one's check.
 fn Model.is_unbroken_run(self, probe: Int, first: Int, last: Int) -> Bool {
   own = @rows.filter(row => row.probe == probe and first <= row.at <= last)
   if own.any(row => row.passed) or not own.any(row => row.at == first) { return false }
   own.any(row => row.at == last) and own.all(row => {
-    row.at == first or own.any(before => 0 < row.at - before.at <= @interval(probe, before.service))
+    row.at == first
+      or own.any(before => 0 < row.at - before.at <= 2 * @interval(probe, before.service))
   })
 }
 
@@ -550,5 +552,38 @@ test "the truth is within the bounds, however many probes are broken throughout"
   for truth in true_outages { expect found.any(outage => truth.covers(outage.shortest)) }
   for outage in found {
     expect true_outages.any(truth => truth.covers(outage.shortest) and outage.longest.covers(truth))
+  }
+}
+
+// A probe that fails everything in four rounds. Each comes as late as it may, less its `haste`.
+data SlowProbe { interval: Interval, offset: Offset, haste: [u8; 3] }
+
+fn SlowProbe.rounds(self, grace: Int) -> List<Int> {
+  longest_wait = 2 * @interval + 2 * grace
+  var rounds: List<Int> = [@offset]
+  for haste in @haste {
+    rounds.push(rounds[rounds.size - 1] + longest_wait - Int(haste) % longest_wait)
+  }
+
+  rounds
+}
+
+test "broken probes make no outage, however late their rounds are within the limit" (
+  slow_probes: [SlowProbe; 3],
+  grace: Offset,
+) {
+  period = Span { start: 0, end: 80 }
+  working = Probe { interval: 1, offset: 0 }.check("working", List.filled(period.end, true))
+  var checks: List<Check> = [working]
+  for at, probe in slow_probes {
+    results = probe.rounds(grace).map(second => Result { at: second, outcome: :failed })
+    checks.push(Check { probe: "{at}", series: Series.new(probe.interval, grace, results) })
+  }
+
+  service = Service { name: "", checks }
+  found = broken.find([service, service])
+  expect Timeline.new(broken.trusted(service, found), period).totals().down == 0
+  for at, probe in slow_probes {
+    expect found["{at}"] == [Span { start: probe.offset, end: probe.rounds(grace)[3] + 1 }]
   }
 }

@@ -11,16 +11,17 @@ pub spec fn reported(own: [OwnCheck], second: Int, is_failure: Bool) -> Bool {
   }
 }
 
-// Whether a result that came at `since` or later is fresh at this second.
+// Whether a result that came at `since` or later is recent enough to carry a run through this
+// second. That's for twice as long as it's fresh, since a broken probe's timeouts make it late.
 spec fn is_heard(own: [OwnCheck], since: Int, second: Int) -> Bool {
   any check in own {
     any each in check.series.results {
-      since <= each.at <= second < each.at + check.series.fresh_for
+      since <= each.at <= second < each.at + 2 * check.series.fresh_for
     }
   }
 }
 
-// Whether the span runs from a failure to a failure, with no other result and no silence in it.
+// Whether the span runs from a failure to a failure, with no other result and no long silence in it.
 pub spec fn is_run(own: [OwnCheck], run: Span) -> Bool {
   reported(own, run.start, true)
     and reported(own, run.end - 1, true)
