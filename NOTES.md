@@ -36,6 +36,7 @@
 - A probe that checks one service is never broken. It can only be outvoted.
 - A probe is "failing everything" from the first failure of its run, even while an earlier pass of another service is still fresh. So if api's only probe fails it for an hour, and has a witness for web in the same run, that hour of api is unknown and lists no outage, unless the witness fails too.
 - A slow check keeps a probe trusted. One whose daily check passed this morning isn't broken, however long it fails the rest today, so two such probes of three make an outage.
+- A late failure carries a run on, but the failure before it is fresh for no longer than any other result. A failure from before the probe's last pass carries nothing on.
 - A run of failures is judged as a whole. If two probes of three break for an hour, and then everything is down for longer than that, they have no witness, so the first hour is down too. After a shorter outage it's unknown.
 - Only fresh results vote, so a probe that's left alone decides alone, unless its failures are discounted. That includes one that has been outvoted all month.
 - The recoveries inside a flapping outage count toward its length, but not against availability.

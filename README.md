@@ -42,7 +42,7 @@ The exit code is 0 for a report, 1 for a mistake in a file, 2 for a wrong option
 
 ## How it decides
 1. **Freshness.** A result is fresh for its check's interval plus `--grace` (5s by default).
-2. **Broken probes.** Take a whole run in which a probe passed nothing and was never silent. It was *failing everything* if it failed at least two services and had no fresh pass left by the end. A *witness* is another probe that passed one of those services at least twice, and more often than it failed it, between this probe's first and last failures of it, both included. It speaks only for the services that make it one. If the run has a witness, its failures are all discounted, with one exception: a failure counts if, in its second, some witness's latest result is a fresh failure and no witness's is a fresh pass. So the probe is believed while its witnesses fail too, but not while they're silent. A discounted failure has no vote, but it still replaces the result before it, and can keep a second from being up.
+2. **Broken probes.** Take a whole run of a probe's failures, over all its services. A pass ends it. So does a long silence: the next failure has to come at most twice the interval plus twice the grace after one of the run's failures, going by that earlier failure's check. For a 1m check and the default grace, that's 130 seconds. The probe was *failing everything* if it failed at least two services and had no fresh pass left by the end. A *witness* is another probe that passed one of those services at least twice, and more often than it failed it, between this probe's first and last failures of it, both included. It speaks only for the services that make it one. If the run has a witness, its failures are all discounted, with one exception: a failure counts if, in its second, some witness's latest result is a fresh failure and no witness's is a fresh pass. So the probe is believed while its witnesses fail too, but not while they're silent. A discounted failure has no vote, but it still replaces the result before it, and can keep a second from being up.
 3. **The vote.** Each second has two votes: among the probes' latest fresh results, and among their next results, if those are as near and on time. The second is *up* if most pass in both, and *down* if most fail in both. It's also down if a probe fails in that very second, and the latest results of at least two, and of a majority, are failures. Anything else is *unknown*: a tie, a silence, or the time between a pass and a failure. A second that would be up is unknown too if, in either vote, failures outnumber passes once the discounted failures are counted. A tie isn't enough for that, so one broken probe of two leaves it up.
 4. **Outages.** Down seconds that are at most `--flap` apart (5m by default) are one outage. Its shortest length supposes that every unknown second was up, and its longest that every one was down. Only the part in the period counts. The longest runs to the period's edge if it could have flapped across it: that is, if a second outside, at most `--flap` away, wasn't up.
 5. **Availability.** The worst counts only the up seconds, and the best counts the unknown ones too.
@@ -124,6 +124,7 @@ These are mistakes in a file: a service that the checks don't list, a second tar
 The results can't always tell a broken probe from an outage:
 - A real outage that silences the witnesses is only unknown. So is an outage of everything that one location escapes, if most locations fail. If no more than half do, it's up.
 - A probe that breaks too briefly for another to pass twice is believed.
+- A broken probe's timeouts can make its rounds late. Rounds that are more than twice the interval plus twice the grace apart still end a run, so that probe is believed. And a result that's later than the grace leaves seconds unknown, in a real outage too. So `--grace` should cover the probes' timeouts.
 - A broken probe is believed during a real outage that its witnesses see, and can put that outage's printed end later than the real one. It's believed about its other services too, so a healthy one that no other probe checks gets an outage.
 
 The bounds take the trusted probes at their word. They can't allow for an outage, or a recovery, that fits between two checks, and an outage that lies wholly in unknown seconds lowers the worst figure without being listed.
@@ -168,7 +169,7 @@ The proofs start from each check's results, and each service's target, allowance
 - The wording: how times and lengths are written, which bound goes where in an outage's lines, its notes, the figures in the line and the note for brief outages, the list of broken probes, an undecided service's block and which stretches it lists, and lining up the tables.
 - Each outage's own count of down seconds. Only their sum is proved. Its count of excused ones is only tested too.
 - That every outage that should be brief is, and that it then has no entry of its own.
-- That the up and down seconds are what really happened, but only in simple made-up worlds. Every probe checks the same two services, one of which is always up, and no outage or recovery fits between two checks. No probe goes silent, at least one works, and a broken one is broken throughout.
+- That the up and down seconds are what really happened, but only in simple made-up worlds. Every probe checks the same two services, one of which is always up, and no outage or recovery fits between two checks. No probe goes silent, at least one works, and a broken one is broken throughout. In other worlds, where nothing is down, broken probes whose rounds are late within step 2's limit make no down second.
 
 The first four are tested by example, and by comparing the whole printed report with a slow model's, on generated files.
 

@@ -1,4 +1,5 @@
-// Finds the runs of failures, over all of a probe's services, that no pass or silence interrupts.
+// Finds the runs of failures, over all of a probe's services, that no pass or long silence
+// interrupts.
 import ./series { Result, Series }
 import ./services { OwnCheck }
 import ./span { Second, Span }
@@ -21,7 +22,8 @@ spec fn is_heard(own: [OwnCheck], since: Int, second: Int) -> Bool {
   }
 }
 
-// Whether the span runs from a failure to a failure, with no other result and no long silence in it.
+// Whether the span runs from a failure to a failure, with no other result and no long silence in
+// it.
 pub spec fn is_run(own: [OwnCheck], run: Span) -> Bool {
   reported(own, run.start, true)
     and reported(own, run.end - 1, true)
@@ -48,10 +50,10 @@ pub fn find(own: [OwnCheck]) -> List<Span> {
 
   events = events_of(own)
 
-  // The events are fresh just when the results are, so both have the same runs.
+  // The events are recent just when the results are, so both have the same runs.
   prove every since: Int {
     every second: Int {
-      has_fresh_event(events, since, second) == is_heard(own, since, second)
+      has_recent_event(events, since, second) == is_heard(own, since, second)
     }
   }
 
@@ -59,7 +61,8 @@ pub fn find(own: [OwnCheck]) -> List<Span> {
   streaks_in(events)
 }
 
-data Event { at: Second, is_failure: Bool, stale_at: Int } where at < stale_at
+// A failure carries its run on to one that comes by `lapses_at`.
+data Event { at: Second, is_failure: Bool, lapses_at: Int } where at < lapses_at
 
 // Failures come last in their second, so that a pass in it is already known.
 fn Event.rank(self) -> Int { @at * 2 + Int(@is_failure) }
@@ -74,20 +77,21 @@ spec fn has_event(events: [Event], second: Int, is_failure: Bool) -> Bool {
   any event in events { event.at == second and event.is_failure == is_failure }
 }
 
-spec fn has_fresh_event(events: [Event], since: Int, second: Int) -> Bool {
-  any event in events { since <= event.at <= second < event.stale_at }
+spec fn has_recent_event(events: [Event], since: Int, second: Int) -> Bool {
+  any event in events { since <= event.at <= second < event.lapses_at }
 }
 
 spec fn is_run_of(events: [Event], run: Span) -> Bool {
   has_event(events, run.start, true)
     and has_event(events, run.end - 1, true)
     and every second in run.start..run.end {
-      not has_event(events, second, false) and has_fresh_event(events, run.start, second)
+      not has_event(events, second, false) and has_recent_event(events, run.start, second)
     }
 }
 
 fn event_of(each: Result, series: Series) -> Event {
-  Event { at: each.at, is_failure: each.outcome is :failed, stale_at: each.at + series.fresh_for }
+  lapses_at = each.at + 2 * series.fresh_for
+  Event { at: each.at, is_failure: each.outcome is :failed, lapses_at }
 }
 
 fn events_of(own: [OwnCheck]) -> List<Event> {
@@ -122,7 +126,7 @@ fn streaks_in(events: [Event]) -> List<Span> {
   }
 
   var streaks = List<Span>(), passed_at: Second? = none
-  var open_until: Int? = none  // When the current streak's results will all be stale.
+  var open_until: Int? = none  // When the current streak's results will all have lapsed.
   for i, event in events {
     invariant if passed_at is some(at) { has_event(events[..i], at, false) }
     invariant every each in events[..i] {
@@ -133,8 +137,8 @@ fn streaks_in(events: [Event]) -> List<Span> {
       streaks.last() is some(last)
         and last.end == events[i - 1].at + 1
         and (passed_at is not some(at) or at < last.start)
-        and (any each in events[..i] { last.start <= each.at and each.stale_at == until })
-        and every each in events[..i] { each.at < last.start or each.stale_at <= until }
+        and (any each in events[..i] { last.start <= each.at and each.lapses_at == until })
+        and every each in events[..i] { each.at < last.start or each.lapses_at <= until }
     } else {
       i == 0 or passed_at == events[i - 1].at
     }
@@ -158,17 +162,17 @@ fn streaks_in(events: [Event]) -> List<Span> {
       open_until = none
     } else if open_until is some(until) and event.at <= until {
       streaks[streaks.size - 1].end = event.at + 1
-      open_until = max(until, event.stale_at)
+      open_until = max(until, event.lapses_at)
     } else {
-      // A pass or a silence came just before, so no run reaches back past this failure.
+      // A pass or a long silence came just before, so no run reaches back past this failure.
       prove every run: Span {
         if is_run_of(events, run) and run.has(event.at) { run.start == event.at }
       } by {
-        if run.start < event.at { prove has_fresh_event(events, run.start, event.at - 1) }
+        if run.start < event.at { prove has_recent_event(events, run.start, event.at - 1) }
       }
 
       streaks.push(Span { start: event.at, end: event.at + 1 })
-      open_until = event.stale_at
+      open_until = event.lapses_at
     }
   }
 

@@ -15,7 +15,17 @@ test "a pass of any service ends a streak, even in the second of a failure" {
   expect streaks_of([(1, "..+.."), (1, "xxxxx")]) == "0..2, 3..5"
 }
 
-test "a silence ends a streak, unless a slower check's failure is still fresh" {
-  expect streaks_of([(2, "x.x..x")]) == "0..3, 5..6"
-  expect streaks_of([(2, "x.x..x"), (4, ".x")]) == "0..6"
+test "a silence of over two intervals ends a streak, unless a slower check's failure spans it" {
+  expect streaks_of([(2, "x.x..x...x")]) == "0..10"
+  expect streaks_of([(2, "x.x....x")]) == "0..3, 7..8"
+  expect streaks_of([(2, "x.x....x"), (3, ".x")]) == "0..8"
+}
+
+test "it's the earlier failure's check that says how late the next may be" {
+  expect streaks_of([(1, "x"), (9, "...x")]) == "0..1, 3..4"
+  expect streaks_of([(9, "x"), (1, "...x")]) == "0..4"
+}
+
+test "a failure from before a pass doesn't carry on the next streak" {
+  expect streaks_of([(9, "x"), (1, ".+x..x")]) == "0..1, 2..3, 5..6"
 }
