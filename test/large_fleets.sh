@@ -63,4 +63,31 @@ expect_quick "both probes broken" cat reverse shuffle
 write_month 100 3 60 'p < 2 || day >= 20 ? "fail" : "pass"'
 expect_quick "two broken, and then all down" cat reverse shuffle
 
+# Sets $drawn to one of its arguments. The draws are the same in every run.
+seed=1
+draw() {
+  seed=$(((seed * 1103515245 + 12345) % 2147483648))
+  shift $((seed / 65536 % $#))
+  drawn=$1
+}
+
+# Draws what each half of a fleet reports, which probes break, and how its one quick check behaves.
+halves=('"pass"' '"fail"' '""' 'day < 3 ? "pass" : ""' 'day < 20 ? "pass" : "fail"'
+  'day < 20 ? "fail" : "pass"' 'rand() < 0.7 ? "pass" : "fail"')
+breakages=(0 'p == 0' 'p < 2' 'p == 0 || day >= 24' 'p == int(day) % 3')
+quick_checks=('""' '"pass"' 't % 20 < 10 ? "pass" : "fail"' 't % 60 < 10 ? "fail" : ""')
+intervals='s == 0 ? 10 : 3600'
+
+write_month 3000 3 "$intervals" '"pass"'
+base=$(run_time cat)
+for _ in $(seq 24); do
+  draw "${halves[@]}"; first=$drawn
+  draw "${halves[@]}"; second=$drawn
+  draw "${breakages[@]}"; is_broken=$drawn
+  draw "${quick_checks[@]}"; quick=$drawn
+  slow="(healthy = s < 1500 ? ($first) : ($second)) != \"\" && ($is_broken) ? \"fail\" : healthy"
+  write_month 3000 3 "$intervals" "s == 0 ? ($quick) : ($slow)"
+  expect_quick "first: $first; second: $second; broken: $is_broken; quick: $quick" cat reverse
+done
+
 exit $code
