@@ -7,14 +7,39 @@ import ./series { Outcome, Series, results_in, says }
 import ./services { OwnCheck, Service, checks_by, own_checks }
 import ./span { Second, Span }
 import ./streaks
+import ./watch { Watch, any_says }
 
-// One failing service isn't "everything", since it looks just like an outage. Nor is a streak that
-// falls between two passes of a slower check.
+spec fn has_no_fresh_pass(own: [OwnCheck], streak: Span) -> Bool {
+  every check in own { not says(check.series, streak.end - 1, :passed) }
+}
+
+// Returns the probe's streaks, apart from those that end while it has a fresh pass, as they do if
+// they fall between two passes of a slower check.
+fn suspect_streaks(own: [OwnCheck]) -> List<Span> {
+  claim span.are_in_order(result)
+  claim every streak: Span {
+    result.has(streak) == (streaks.is_streak(own, streak) and has_no_fresh_pass(own, streak))
+  }
+
+  checks: List<read Series> = own.map(check => check.series)
+  found = streaks.find(own)
+  var passes = Watch(checks, :passed, span.last_second), suspects = List<Span>()
+  for i, streak in found {
+    invariant suspects == found[..i].filter(each => has_no_fresh_pass(own, each))
+
+    prove any_says(checks, streak.end - 1, :passed) == not has_no_fresh_pass(own, streak)
+    if not passes.sees(streak.end - 1) { suspects.push(streak) }
+  }
+
+  suspects
+}
+
+// One failing service isn't "everything", since it looks just like an outage.
 fn is_failing_everything(own: [OwnCheck], streak: Span) -> Bool {
+  proved require has_no_fresh_pass(own, streak)
   claim result == fails_everything(own, streak)
 
-  own.all(check => check.series.reading(streak.end - 1).latest != :passed)
-    and own.count(check => not check.series.during(streak).is_empty()) >= 2
+  own.count(check => not check.series.during(streak).is_empty()) >= 2
 }
 
 // Whether `other` kept passing a service between this probe's first and last failures of it.
@@ -40,10 +65,6 @@ fn kept_passing(series: Series, window: Span) -> Bool {
   results = series.during(window)
   passes = results.count(each => each.outcome is :passed)
   passes >= 2 and passes * 2 > results.size
-}
-
-spec fn any_says(witnesses: [read Series], second: Int, outcome: Outcome) -> Bool {
-  any witness in witnesses { says(witness, second, outcome) }
 }
 
 // Returns the other probes' checks that contradict the streak.
@@ -114,25 +135,10 @@ spec fn is_backed_up(witnesses: [read Series], second: Int) -> Bool {
   any_says(witnesses, second, :failed) and not any_says(witnesses, second, :passed)
 }
 
-// Returns the next second at which a witness may say something else, or `limit` if that's first.
-fn next_change(witnesses: [read Series], second: Second, limit: Second) -> Second {
-  require second < limit
-  claim every later: Second {
-    if second <= later < result {
-      any_says(witnesses, later, :passed) == any_says(witnesses, second, :passed)
-        and any_says(witnesses, later, :failed) == any_says(witnesses, second, :failed)
-    }
-  }
-
-  var until = limit
-  for witness in witnesses { until = witness.steady_until(second, until) }
-  until
-}
-
 // Joins the seconds into spans, but leaves out those in which a witness is failing too and none is
 // passing, since then the probe may be right.
-fn discounted_spans(seconds: [Second], witnesses: [read Series]) -> List<Span> {
-  proved require are_rising(seconds)
+fn discounted_spans(seconds: [Second], witnesses: [read Series], end: Second) -> List<Span> {
+  proved require are_rising(seconds) and every second in seconds { second < end }
   claim span.are_in_order(result)
   claim every each in result { seconds.has(each.start) and seconds.has(each.end - 1) }
   claim every second in seconds {
@@ -141,15 +147,9 @@ fn discounted_spans(seconds: [Second], witnesses: [read Series]) -> List<Span> {
 
   var spans = List<Span>(), is_discounted = false
 
-  // Finding that no witness passes takes a search of each, so that answer is kept until this.
-  var steady_until: Second? = none
+  var passes = Watch(witnesses, :passed, end), failures = Watch(witnesses, :failed, end)
   for i, second in seconds {
-    invariant if steady_until is some(until) {
-      i > 0 and every later: Second {
-        if seconds[i - 1] <= later < until { is_discounted == not is_backed_up(witnesses, later) }
-      }
-    }
-
+    invariant i == 0 or (passes.now <= seconds[i - 1] and failures.now <= seconds[i - 1])
     invariant every each in spans {
       seconds[..i].has(each.start) and seconds[..i].has(each.end - 1)
     }
@@ -159,15 +159,7 @@ fn discounted_spans(seconds: [Second], witnesses: [read Series]) -> List<Span> {
     }
 
     was_discounted = is_discounted
-    if steady_until is not some(until) or until <= second {
-      if witnesses.any(witness => witness.reading(second).latest == :passed) {
-        is_discounted = true
-      } else {
-        is_discounted = not witnesses.any(witness => witness.reading(second).latest == :failed)
-        steady_until = next_change(witnesses, second, seconds[seconds.size - 1] + 1)
-      }
-    }
-
+    is_discounted = passes.sees(second) or not failures.sees(second)
     if is_discounted and was_discounted {
       spans[spans.size - 1].end = second + 1
     } else if is_discounted {
@@ -180,7 +172,7 @@ fn discounted_spans(seconds: [Second], witnesses: [read Series]) -> List<Span> {
 
 // Returns the parts of a streak in which the probe was broken.
 fn broken_parts(own: [OwnCheck], probe: Str, streak: Span) -> List<Span> {
-  proved require streaks.is_streak(own, streak)
+  proved require streaks.is_streak(own, streak) and has_no_fresh_pass(own, streak)
   claim span.are_in_order(result)
   claim every part in result { streak.covers(part) and is_all_failures(own, part) }
   claim every check in own {
@@ -208,14 +200,14 @@ fn broken_parts(own: [OwnCheck], probe: Str, streak: Span) -> List<Span> {
     prove not streaks.reported(own, second, false)
   }
 
-  discounted_spans(seconds, witnesses)
+  discounted_spans(seconds, witnesses, streak.end)
 }
 
 // Returns when this probe was broken, in order. Each span runs from a failure to a failure.
 fn broken_spans(own: [OwnCheck], probe: Str) -> List<Span> {
   claim are_breakdowns(own, probe, result)
 
-  found = streaks.find(own)
+  found = suspect_streaks(own)
   var spans = List<Span>()
   for i, streak in found {
     invariant span.are_in_order(spans)

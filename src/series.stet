@@ -146,6 +146,18 @@ pub fn Series.steady_until(self, second: Second, limit: Second) -> Second {
   until
 }
 
+// Returns the first second from this one on in which the latest result is fresh and has the
+// outcome, or `limit` if that comes first.
+pub fn Series.first_saying(self, outcome: Outcome, second: Second, limit: Second) -> Second {
+  require second < limit
+  claim second <= result <= limit and (result == limit or says(self, result, outcome))
+  claim every earlier in second..result { not says(self, earlier, outcome) }
+
+  if @reading(second).latest == outcome { return second }
+  @during(Span { start: second, end: limit }).first_where(each => each.outcome == outcome)?.at
+    else limit
+}
+
 // Discounts the failures in `spans`, which have to be in order.
 pub fn Series.without_failures(self, spans: [Span]) -> Series {
   claim result.fresh_for == @fresh_for and result.results.size == @results.size
