@@ -34,12 +34,40 @@ fn suspect_streaks(own: [OwnCheck]) -> List<Span> {
   suspects
 }
 
-// One failing service isn't "everything", since it looks just like an outage.
-fn is_failing_everything(own: [OwnCheck], streak: Span) -> Bool {
-  proved require has_no_fresh_pass(own, streak)
-  claim result == fails_everything(own, streak)
+spec fn checks_in(own: [OwnCheck], streak: Span) -> [OwnCheck] {
+  own.filter(check => results_in(check.series, streak.start, streak.end).size > 0)
+}
 
-  own.count(check => not check.series.during(streak).is_empty()) >= 2
+// Returns the checks that have a result in each of the streaks. A probe may have a great many
+// streaks and checks, so this skips the pairs that have nothing to do with each other.
+fn checks_in_each(own: [OwnCheck], found: [Span]) -> List<List<OwnCheck>> {
+  proved require span.are_in_order(found)
+  claim result.size == found.size
+  claim every i, streak in found { result[i] == checks_in(own, streak) }
+
+  var lists = List.filled(found.size, List<OwnCheck>())
+  for done, check in own {
+    invariant lists.size == found.size
+    invariant every i, streak in found { lists[i] == checks_in(own[..done], streak) }
+
+    var next: Size = 0
+    while found.get(next) is some(streak) {
+      invariant lists.size == found.size
+      invariant every i, each in found {
+        lists[i] == checks_in(own[..if i < next { done + 1 } else { done }], each)
+      }
+
+      first = check.series.results.get(check.series.count_through(streak.start - 1)) else break
+      if first.at < streak.end {
+        lists[next].push(check)
+        next += 1
+      } else {
+        next = found.partition_point(each => each.end <= first.at)
+      }
+    }
+  }
+
+  lists
 }
 
 // Whether `other` kept passing a service between this probe's first and last failures of it.
@@ -170,9 +198,21 @@ fn discounted_spans(seconds: [Second], witnesses: [read Series], end: Second) ->
   spans
 }
 
-// Returns the parts of a streak in which the probe was broken.
-fn broken_parts(own: [OwnCheck], probe: Str, streak: Span) -> List<Span> {
+proof fn only_failing_checks_have_witnesses(own: [OwnCheck], probe: Str, streak: Span) {
+  claim has_witness(checks_in(own, streak), probe, streak) == has_witness(own, probe, streak)
+  claim every second: Second {
+    every outcome: Outcome {
+      witness_says(checks_in(own, streak), probe, streak, second, outcome)
+        == witness_says(own, probe, streak, second, outcome)
+    }
+  }
+}
+
+// Returns the parts of a streak in which the probe was broken. `failing` are the checks that failed
+// in it, which are the only ones of `own` that need a look.
+fn broken_parts(own: [OwnCheck], failing: [OwnCheck], probe: Str, streak: Span) -> List<Span> {
   proved require streaks.is_streak(own, streak) and has_no_fresh_pass(own, streak)
+  proved require failing == checks_in(own, streak)
   claim span.are_in_order(result)
   claim every part in result { streak.covers(part) and is_all_failures(own, part) }
   claim every check in own {
@@ -191,13 +231,26 @@ fn broken_parts(own: [OwnCheck], probe: Str, streak: Span) -> List<Span> {
     }
   }
 
-  if not is_failing_everything(own, streak) { return [] }
-  witnesses = witnesses_of(own, probe, streak)
+  // One failing service isn't "everything", since it looks just like an outage.
+  prove fails_everything(own, streak) == (failing.size >= 2)
+  if failing.size < 2 { return [] }
+  proof only_failing_checks_have_witnesses(own, probe, streak)
+  witnesses = witnesses_of(failing, probe, streak)
   if witnesses.is_empty() { return [] }
 
-  seconds = seconds_of(own, streak)
+  seconds = seconds_of(failing, streak)
   prove every second in seconds { streaks.reported(own, second, true) } by {
     prove not streaks.reported(own, second, false)
+  }
+
+  prove every check in own {
+    every each in check.series.results {
+      if streak.has(each.at) { failing.has(check) and seconds.has(each.at) }
+    }
+  }
+
+  prove every second in seconds {
+    is_broken(own, probe, second) == not is_backed_up(witnesses, second)
   }
 
   discounted_spans(seconds, witnesses, streak.end)
@@ -208,6 +261,7 @@ fn broken_spans(own: [OwnCheck], probe: Str) -> List<Span> {
   claim are_breakdowns(own, probe, result)
 
   found = suspect_streaks(own)
+  failing = checks_in_each(own, found)
   var spans = List<Span>()
   for i, streak in found {
     invariant span.are_in_order(spans)
@@ -222,7 +276,7 @@ fn broken_spans(own: [OwnCheck], probe: Str) -> List<Span> {
       }
     }
 
-    spans.append(broken_parts(own, probe, streak))
+    spans.append(broken_parts(own, failing[i], probe, streak))
   }
 
   spans

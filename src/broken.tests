@@ -129,3 +129,10 @@ test "a witness needs two passes of one service during the failures, and more pa
   both = service("", [(1, "+xxxx+"), (1, each("..+...", "++...+", "+...++", ".+xx+."))])
   expect broken_in([both, both]) == ""
 }
+
+test "each streak is judged by the checks that failed in it" {
+  quick = service("quick", [(1, "xx+xx+xx+xx"), (1, "+++++++++++")])
+  early = service("early", [(1, "x")])
+  late = service("late", [(1, "..x....x")])
+  expect broken_in([early, late, service("silent", [(1, "")]), quick]) == "a 0..2, a 6..8"
+}

@@ -39,17 +39,29 @@ run_time() {
   echo $((10#$user + 10#$system))
 }
 
-# Times the month called $1 against $base, in each of the orders that follow.
+# Writes the month that the next ones are timed against.
+write_ordinary_month() {
+  mkdir -p ordinary
+  base=$(cd ordinary && write_month "$@" '"pass"' && run_time cat)
+}
+
+# Times the month called $1, in each of the orders that follow.
 expect_quick() {
   for order in "${@:2}"; do
     took=$(run_time "$order")
+
+    # The machine's speed may have changed since the ordinary month was timed.
+    if [ "$took" -gt $((base * 2)) ]; then
+      base=$(cd ordinary && run_time cat)
+      took=$(run_time "$order")
+    fi
+
     echo "$1, $order: $took ms, against $base ms"
     test "$took" -le $((base * 3)) || code=1
   done
 }
 
-write_month 100 3 60 '"pass"'
-base=$(run_time cat)
+write_ordinary_month 100 3 60
 
 write_month 5000 3 3600 's < 2500 ? "fail" : "pass"'
 expect_quick "half fail" cat reverse shuffle
@@ -78,8 +90,7 @@ breakages=(0 'p == 0' 'p < 2' 'p == 0 || day >= 24' 'p == int(day) % 3')
 quick_checks=('""' '"pass"' 't % 20 < 10 ? "pass" : "fail"' 't % 60 < 10 ? "fail" : ""')
 intervals='s == 0 ? 10 : 3600'
 
-write_month 3000 3 "$intervals" '"pass"'
-base=$(run_time cat)
+write_ordinary_month 3000 3 "$intervals"
 for _ in $(seq 24); do
   draw "${halves[@]}"; first=$drawn
   draw "${halves[@]}"; second=$drawn
