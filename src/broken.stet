@@ -174,7 +174,6 @@ fn discounted_spans(seconds: [Second], witnesses: [read Series], end: Second) ->
   }
 
   var spans = List<Span>(), is_discounted = false
-
   var passes = Watch(witnesses, :passed, end), failures = Watch(witnesses, :failed, end)
   for i, second in seconds {
     invariant i == 0 or (passes.now <= seconds[i - 1] and failures.now <= seconds[i - 1])

@@ -39,7 +39,7 @@ pub fn Watch.new(checks: [read Series], outcome: Outcome, end: Second) -> Watch 
 // Returns whether some check's latest result is fresh and has the outcome. A check that has it
 // stays first in the queue, and one that doesn't is put off until its next such result.
 pub fn Watch.sees(edit self, second: Second) -> Bool {
-  require @now <= second < @end
+  proved require @now <= second < @end
   claim result == any_says(@checks, second, @outcome) and @now == second
 
   @now = second

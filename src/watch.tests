@@ -4,9 +4,7 @@ import ./sketch { sketch }
 // draws `!` if the outcome is seen there.
 fn seen(drawn: [(Int, Str)], outcome: Outcome, asked: Str) -> Text {
   all = drawn.map(((interval, drawing)) => sketch(interval, drawing))
-  var checks = List<read Series>()
-  for check in all { checks.push(check) }
-
+  checks: List<read Series> = all.map(check => check)
   var watch = Watch(checks, outcome, asked.size), answers = ""
   for second, mark in asked.bytes {
     answers.add(if mark == '?' and watch.sees(second) { "!" } else { "." })
