@@ -79,9 +79,10 @@ fn contradicts(other: Series, own: Series, streak: Span) -> Bool {
     any each in other.results { each.outcome == :passed and streak.has(each.at) }
   }
 
+  // There's no room for two passes in the second of a lone failure, which saves a search.
   failures = own.during(streak)
-  first = failures.first() else return false
-  kept_passing(other, Span { start: first.at, end: failures[failures.size - 1].at + 1 })
+  if failures.size < 2 { return false }
+  kept_passing(other, Span { start: failures[0].at, end: failures[failures.size - 1].at + 1 })
 }
 
 fn kept_passing(series: Series, window: Span) -> Bool {
