@@ -36,7 +36,7 @@ All the files are CSV with a header. Columns and rows may be in any order. Space
 
 Every file that's named is read, each with its own header, and the rows of each kind count as if they were in one file. Any other option that's repeated takes its last value.
 
-Include an hour or so of results from before and after the period. Without them its first and last seconds are unknown, and so is whether an outage near an edge went on beyond it.
+Include a day of results on each side of the period. Without any, its first and last seconds are unknown, and so is whether an outage near an edge went on beyond it. A probe's run of failures is judged as a whole, so one that goes beyond the given results can be misjudged: if its witness only passed outside them, a broken probe is believed, and can make an outage.
 
 The exit code is 0 for a report, 1 for a mistake in a file, 2 for a wrong option or a file that can't be read, and 3 if the report couldn't be written.
 
