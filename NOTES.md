@@ -1,7 +1,7 @@
 # Notes
 
 ## Open questions about the spec
-- Which of an outage's two lengths has to be under `--brief`? The ticket says "lasted", and its cases fit either. It's the longest, since by the shortest, an outage of "1s to 2h" would be folded and called "under 3m0s", against rule 5. So a stray failure is only folded if LENGTH is about twice its check's interval, or more.
+None.
 
 ## Rules that must always hold
 1. Up, down and unknown seconds add up to the reporting period.

@@ -173,4 +173,4 @@ The proofs start from each check's results, and each service's target, allowance
 
 The first four are tested by example, and by comparing the whole printed report with a slow model's, on generated files.
 
-A month of 100 services with three probes each (13 million results) took 6 seconds and 350 MB. As many results from 10 services with 30 probes each took 10 seconds. Judging 100 services, with a maintenance window in every minute of the month, added about 0.2 seconds.
+A month of 100 services with three probes each (13 million results) took 6 seconds and 350 MB. As many results from 10 services with 30 probes each took 10 seconds. Months of 9 to 13 million results in which thousands of services fail or shut down, or probes are broken for weeks, took 3 to 8 seconds, in any order of the checks (slow/full_months.sh). Judging 100 services, with a maintenance window in every minute of the month, added about 0.2 seconds.
