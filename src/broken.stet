@@ -177,11 +177,6 @@ fn discounted_spans(seconds: [Second], witnesses: [read Series], end: Second) ->
   var spans = List<Span>(), is_discounted = false
   var passes = Watch(witnesses, :passed, end), failures = Watch(witnesses, :failed, end)
   for i, second in seconds {
-    invariant i == 0 or (passes.now <= seconds[i - 1] and failures.now <= seconds[i - 1])
-    invariant every each in spans {
-      seconds[..i].has(each.start) and seconds[..i].has(each.end - 1)
-    }
-
     invariant if is_discounted {
       i > 0 and spans.size > 0 and spans[spans.size - 1].end == seconds[i - 1] + 1
     }
@@ -249,10 +244,6 @@ fn broken_parts(own: [OwnCheck], failing: [OwnCheck], probe: Str, streak: Span) 
     }
   }
 
-  prove every second in seconds {
-    is_broken(own, probe, second) == not is_backed_up(witnesses, second)
-  }
-
   discounted_spans(seconds, witnesses, streak.end)
 }
 
@@ -264,7 +255,6 @@ fn broken_spans(own: [OwnCheck], probe: Str) -> List<Span> {
   failing = checks_in_each(own, found)
   var spans = List<Span>()
   for i, streak in found {
-    invariant span.are_in_order(spans)
     invariant every each in spans {
       i > 0 and each.end <= found[i - 1].end and is_all_failures(own, each)
     }

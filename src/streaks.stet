@@ -128,7 +128,10 @@ fn streaks_in(events: [Event]) -> List<Span> {
   var streaks = List<Span>(), passed_at: Second? = none
   var open_until: Int? = none  // When the current streak's results will all have lapsed.
   for i, event in events {
+    // `passed_at` is the second of a pass.
     invariant if passed_at is some(at) { has_event(events[..i], at, false) }
+
+    // No pass came later.
     invariant every each in events[..i] {
       each.is_failure or (passed_at is some(at) and each.at <= at)
     }
