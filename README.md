@@ -158,7 +158,7 @@ The proofs start from each check's results, and each service's target, allowance
 - The worst and best percentages are the exact shares, rounded outward in the last place. The worst is 100% only if every second was up.
 - A service is judged just if it has a target. Its excused seconds, counted totals, shares, verdict and budget are exactly as described above, and so is the number of unknown seconds that an undecided service needs.
 - The period and the flap window are those that the options give, and so are the limit for brief outages and the grace. Giving that grace to each check is only tested.
-- No report is made until every file in the parsed options has been read without a mistake. That the options hold every file on the command line, and that each row then counts, is only tested.
+- No report is made until the reader has finished with each file name in the parsed options. That the options hold every name on the command line, and that the reader then counts every row of that file, is only tested.
 - Once the report is made, the exit code is 0 only if exactly that report was printed.
 - The first table has a row for each service, and the second for each service with a target, in the same order. Each figure is under its own heading.
 - A service with outages has a list, with an entry for each one that isn't brief, and then a summary of any that are. What an entry or the summary says is only tested.
