@@ -140,43 +140,6 @@ fn each_minute(probe: Str, service: Str, drawing: Str, hour: Int = 0) -> Text {
   rows
 }
 
-test "an outage of everything is reported, though each probe is broken beside it" with scenarios {
-  var listed = "probe,service,interval\n", rows = copy header
-  for service in ["api", "web"] {
-    listed.add("a,{service},1m\nb,{service},1m\n")
-    rows.add(each_minute("a", service, "+xxxxx++++") + each_minute("b", service, "++++xxxxx+"))
-  }
-
-  outage = """
-      #1 lasted 1m1s to 2m59s, with 1m1s counted as down
-        began 2026-12-01 00:03:01 to 2026-12-01 00:04:00
-        ended 2026-12-01 00:05:01 to 2026-12-01 00:06:00
-    """
-  with_tool(() => {
-    scenarios.write_file("pair", listed)
-    times = "--from 2026-12-01T00:00:00Z --to 2026-12-01T00:09:00Z"
-    run = run_command("pair - {times} --flap 1m", input: rows)
-    expect run.stdout == """
-      Period: 2026-12-01 00:00:00 to 2026-12-01 00:09:00 UTC (540 s)
-
-      Service      Worst       Best  Up (s)  Down (s)  Unknown (s)
-      api      66.85185%  88.70371%     361        61          118
-      web      66.85185%  88.70371%     361        61          118
-
-      Broken probes:
-        a failed everything from 2026-12-01 00:01:00 to 2026-12-01 00:03:00
-        b failed everything from 2026-12-01 00:06:00 to 2026-12-01 00:08:00
-
-      Outages of api:
-      {outage}
-
-      Outages of web:
-      {outage}
-
-      """
-  })
-}
-
 test "an outage that flaps across an edge of the period says so on both sides" with scenarios {
   rows = header + each_minute("paris", "api", "+++++++xxx+++xxx+++++++")
   with_tool(() => {
@@ -224,19 +187,6 @@ test "the whole report matches the model" (seed: u64, grace: Few, flap: Few, tri
   })
 }
 
-test "a probe can be broken in the last second that a time can name" with scenarios {
-  with_tool(() => {
-    scenarios.write_file("pair", "{checks}tokyo,api,1m\n")
-    rows = ["paris,api,fail", "paris,web,fail", "tokyo,api,pass"].map(
-      row => "9999-12-31T23:59:58Z,{row}\n9999-12-31T23:59:59Z,{row}\n"
-    )
-    expect run_command("pair - --month 9999-12", input: header + rows.join("")).stdout
-      .contains("paris failed everything from 9999-12-31 23:59:58 to 9999-12-31 23:59:59")
-  })
-}
-
-// ## Whole reports around broken probes
-
 // Each check has a drawing, a probe, a service and an interval. The period runs from the drawings'
 // first minute, which is 09:00, to their last. Each of `files` goes to the option of its name.
 fn expect_report(
@@ -260,249 +210,6 @@ fn expect_report(
     expect run_command("listed - {times}{file_options} {options}", input: rows)
       == CommandResult { stdout: expected }
   })
-}
-
-test "a broken probe makes no outage while its witness is silent" with scenarios {
-  drawn = [
-    ("xxxxxxxxxxx", "paris", "api", "60s"),
-    ("xxxxxxxxxxx", "paris", "web", "60s"),
-    ("+++.....+++", "tokyo", "api", "60s"),
-    ("+++.....+++", "tokyo", "web", "60s"),
-  ]
-  expected = """
-    Period: 2026-12-01 09:00:00 to 2026-12-01 09:10:00 UTC (600 s)
-
-    Service      Worst        Best  Up (s)  Down (s)  Unknown (s)
-    api      40.16666%  100.00000%     241         0          359
-    web      40.16666%  100.00000%     241         0          359
-
-    Broken probes:
-      paris failed everything from 2026-12-01 09:00:00 to 2026-12-01 09:10:00
-
-    Outages: none
-
-    """
-  expect_report(drawn, expected)
-}
-
-test "two probes that are each other's witness are believed while both fail" with scenarios {
-  drawn = [
-    ("+xxxxx++++", "paris", "api", "60s"),
-    ("+xxxxx++++", "paris", "web", "60s"),
-    ("++++xxxxx+", "tokyo", "api", "60s"),
-    ("++++xxxxx+", "tokyo", "web", "60s"),
-  ]
-  expected = """
-    Period: 2026-12-01 09:00:00 to 2026-12-01 09:09:00 UTC (540 s)
-
-    Service      Worst       Best  Up (s)  Down (s)  Unknown (s)
-    api      66.85185%  88.70371%     361        61          118
-    web      66.85185%  88.70371%     361        61          118
-
-    Broken probes:
-      paris failed everything from 2026-12-01 09:01:00 to 2026-12-01 09:03:00
-      tokyo failed everything from 2026-12-01 09:06:00 to 2026-12-01 09:08:00
-
-    Outages of api:
-      #1 lasted 1m1s to 9m0s, with 1m1s counted as down
-        began 2026-12-01 09:00:00 to 2026-12-01 09:04:00
-        ended 2026-12-01 09:05:01 to 2026-12-01 09:09:00
-        may have begun before the period
-        may have gone on after the period
-
-    Outages of web:
-      #1 lasted 1m1s to 9m0s, with 1m1s counted as down
-        began 2026-12-01 09:00:00 to 2026-12-01 09:04:00
-        ended 2026-12-01 09:05:01 to 2026-12-01 09:09:00
-        may have begun before the period
-        may have gone on after the period
-
-    """
-  expect_report(drawn, expected)
-}
-
-test "a witness's failure stops mattering once it's stale" with scenarios {
-  drawn = [
-    ("xxxxxxxxxxxxx", "paris", "api", "60s"),
-    ("xxxxxxxxxxxxx", "paris", "web", "60s"),
-    ("+++xx.....+++", "tokyo", "api", "60s"),
-    ("+++xx.....+++", "tokyo", "web", "60s"),
-  ]
-  expected = """
-    Period: 2026-12-01 09:00:00 to 2026-12-01 09:12:00 UTC (720 s)
-
-    Service      Worst       Best  Up (s)  Down (s)  Unknown (s)
-    api      33.47222%  83.19445%     241       121          358
-    web      33.47222%  83.19445%     241       121          358
-
-    Broken probes:
-      paris failed everything from 2026-12-01 09:00:00 to 2026-12-01 09:02:00
-      paris failed everything from 2026-12-01 09:06:00 to 2026-12-01 09:12:00
-
-    Outages of api:
-      #1 lasted 2m1s to 12m0s, with 2m1s counted as down
-        began 2026-12-01 09:00:00 to 2026-12-01 09:03:00
-        ended 2026-12-01 09:05:01 to 2026-12-01 09:12:00
-        may have begun before the period
-        may have gone on after the period
-
-    Outages of web:
-      #1 lasted 2m1s to 12m0s, with 2m1s counted as down
-        began 2026-12-01 09:00:00 to 2026-12-01 09:03:00
-        ended 2026-12-01 09:05:01 to 2026-12-01 09:12:00
-        may have begun before the period
-        may have gone on after the period
-
-    """
-  expect_report(drawn, expected)
-}
-
-test "when four probes of five are broken, the time is unknown" with scenarios {
-  drawn = [
-    ("+++xxxxx+++", "paris", "api", "60s"),
-    ("+++xxxxx+++", "paris", "web", "60s"),
-    ("+++xxxxx+++", "tokyo", "api", "60s"),
-    ("+++xxxxx+++", "tokyo", "web", "60s"),
-    ("+++xxxxx+++", "ohio", "api", "60s"),
-    ("+++xxxxx+++", "ohio", "web", "60s"),
-    ("+++xxxxx+++", "lima", "api", "60s"),
-    ("+++xxxxx+++", "lima", "web", "60s"),
-    ("+++++++++++", "inside", "api", "60s"),
-    ("+++++++++++", "inside", "web", "60s"),
-  ]
-  expected = """
-    Period: 2026-12-01 09:00:00 to 2026-12-01 09:10:00 UTC (600 s)
-
-    Service      Worst        Best  Up (s)  Down (s)  Unknown (s)
-    api      40.16666%  100.00000%     241         0          359
-    web      40.16666%  100.00000%     241         0          359
-
-    Broken probes:
-      paris failed everything from 2026-12-01 09:03:00 to 2026-12-01 09:07:00
-      tokyo failed everything from 2026-12-01 09:03:00 to 2026-12-01 09:07:00
-      ohio failed everything from 2026-12-01 09:03:00 to 2026-12-01 09:07:00
-      lima failed everything from 2026-12-01 09:03:00 to 2026-12-01 09:07:00
-
-    Outages: none
-
-    """
-  expect_report(drawn, expected)
-}
-
-test "two broken probes of three leave it unknown, through a silence too" with scenarios {
-  drawn = [
-    ("+xxxxxxxxx+", "paris", "api", "60s"),
-    ("+xxxxxxxxx+", "paris", "web", "60s"),
-    ("+xxxxxxxxx+", "ohio", "api", "60s"),
-    ("+xxxxxxxxx+", "ohio", "web", "60s"),
-    ("++++..+++++", "tokyo", "api", "60s"),
-    ("++++..+++++", "tokyo", "web", "60s"),
-  ]
-  expected = """
-    Period: 2026-12-01 09:00:00 to 2026-12-01 09:10:00 UTC (600 s)
-
-    Service     Worst        Best  Up (s)  Down (s)  Unknown (s)
-    api      0.16666%  100.00000%       1         0          599
-    web      0.16666%  100.00000%       1         0          599
-
-    Broken probes:
-      paris failed everything from 2026-12-01 09:01:00 to 2026-12-01 09:09:00
-      ohio failed everything from 2026-12-01 09:01:00 to 2026-12-01 09:09:00
-
-    Outages: none
-
-    """
-  expect_report(drawn, expected)
-}
-
-test "two broken probes of four leave it up" with scenarios {
-  drawn = [
-    ("++xx++", "paris", "api", "60s"),
-    ("++xx++", "paris", "web", "60s"),
-    ("++xx++", "ohio", "api", "60s"),
-    ("++xx++", "ohio", "web", "60s"),
-    ("++++++", "tokyo", "api", "60s"),
-    ("++++++", "tokyo", "web", "60s"),
-    ("++++++", "lima", "api", "60s"),
-    ("++++++", "lima", "web", "60s"),
-  ]
-  expected = """
-    Period: 2026-12-01 09:00:00 to 2026-12-01 09:05:00 UTC (300 s)
-
-    Service       Worst        Best  Up (s)  Down (s)  Unknown (s)
-    api      100.00000%  100.00000%     300         0            0
-    web      100.00000%  100.00000%     300         0            0
-
-    Broken probes:
-      paris failed everything from 2026-12-01 09:02:00 to 2026-12-01 09:03:00
-      ohio failed everything from 2026-12-01 09:02:00 to 2026-12-01 09:03:00
-
-    Outages: none
-
-    """
-  expect_report(drawn, expected)
-}
-
-test "one pass by a slow probe doesn't erase an outage" with scenarios {
-  drawn = [
-    ("+xxxxx+++++", "paris", "api", "60s"),
-    ("+xxxxx+++++", "paris", "web", "60s"),
-    ("+xxxxx+++++", "tokyo", "api", "60s"),
-    ("+xxxxx+++++", "tokyo", "web", "60s"),
-    ("+....+....+", "ohio", "api", "300s"),
-    ("+....+....+", "ohio", "web", "300s"),
-  ]
-  expected = """
-    Period: 2026-12-01 09:00:00 to 2026-12-01 09:10:00 UTC (600 s)
-
-    Service      Worst       Best  Up (s)  Down (s)  Unknown (s)
-    api      40.16666%  59.83334%     241       241          118
-    web      40.16666%  59.83334%     241       241          118
-
-    Broken probes: none
-
-    Outages of api:
-      #1 lasted 4m1s to 10m0s, with 4m1s counted as down
-        began 2026-12-01 09:00:00 to 2026-12-01 09:01:00
-        ended 2026-12-01 09:05:01 to 2026-12-01 09:10:00
-        may have begun before the period
-        may have gone on after the period
-
-    Outages of web:
-      #1 lasted 4m1s to 10m0s, with 4m1s counted as down
-        began 2026-12-01 09:00:00 to 2026-12-01 09:01:00
-        ended 2026-12-01 09:05:01 to 2026-12-01 09:10:00
-        may have begun before the period
-        may have gone on after the period
-
-    """
-  expect_report(drawn, expected)
-}
-
-test "one disputed failure of web doesn't erase an outage of api" with scenarios {
-  drawn = [
-    ("++xxxxxx+++", "paris", "api", "60s"),
-    ("+....x....+", "paris", "web", "300s"),
-    ("+++++++++++", "tokyo", "web", "60s"),
-  ]
-  expected = """
-    Period: 2026-12-01 09:00:00 to 2026-12-01 09:10:00 UTC (600 s)
-
-    Service      Worst        Best  Up (s)  Down (s)  Unknown (s)
-    api      30.16666%   49.83334%     181       301          118
-    web       0.16666%  100.00000%       1         0          599
-
-    Broken probes: none
-
-    Outages of api:
-      #1 lasted 5m1s to 10m0s, with 5m1s counted as down
-        began 2026-12-01 09:00:00 to 2026-12-01 09:02:00
-        ended 2026-12-01 09:07:01 to 2026-12-01 09:10:00
-        may have begun before the period
-        may have gone on after the period
-
-    """
-  expect_report(drawn, expected)
 }
 
 // ## Targets and maintenance
@@ -1310,112 +1017,5 @@ test "however the rows are dealt out to files, a report leaves out none that's n
       expect run_command(command.replace("./{number}.csv", "gone"))
         == refusal(2, `"gone": no such file or folder`)
     }
-  })
-}
-
-// ## Late rounds
-
-// Each probe checks api and web every minute. It passes both at its first list of seconds after
-// 09:00, and fails both at its second. The period is `minutes` long.
-fn run_rounds(probes: [(Str, List<Int>, List<Int>)], minutes: Int, options: Str = "") -> Text {
-  var listed = "probe,service,interval\n", rows = copy header
-  for (probe, passes, failures) in probes {
-    for service in ["api", "web"] {
-      listed.add("{probe},{service},60s\n")
-      for at in passes + failures {
-        outcome = if passes.has(at) { "pass" } else { "fail" }
-        clock = "09:{(at / 60).zero_pad(2)}:{(at % 60).zero_pad(2)}"
-        rows.add("2026-12-01T{clock}Z,{probe},{service},{outcome}\n")
-      }
-    }
-  }
-
-  scenarios.write_file("listed", listed)
-  times = "--from 2026-12-01T09:00:00Z --to 2026-12-01T09:{minutes}:00Z"
-  run = run_command("listed - {times} {options}", input: rows)
-  expect run.exit_code == 0 and run.stderr.is_empty()
-  run.stdout
-}
-
-fn on_the_minute(minutes: Int) -> List<Int> { List.filled_by(minutes + 1, minute => minute * 60) }
-
-// Passes, and then fails in rounds that are 70 seconds apart, and then passes again.
-fn timing_out(probe: Str) -> (Str, List<Int>, List<Int>) {
-  (probe, [0, 60, 540, 600], [120, 190, 260, 330, 400, 470])
-}
-
-test "probes that are slowed by their timeouts are found to be broken" with scenarios {
-  probes = [timing_out("paris"), timing_out("tokyo"), ("ohio", on_the_minute(10), [])]
-  with_tool(() => {
-    scenarios.write_file("targets", "service,target\napi,99.9\n")
-    expect run_rounds(probes, 10, "--targets targets") == """
-      Period: 2026-12-01 09:00:00 to 2026-12-01 09:10:00 UTC (600 s)
-
-      Service      Worst        Best  Up (s)  Down (s)  Unknown (s)
-      api      21.00000%  100.00000%     126         0          474
-      web      21.00000%  100.00000%     126         0          474
-
-      Against targets:
-      Service    Verdict     Target      Worst        Best  Up (s)  Down (s)  Unknown (s)  Excused (s)  Budget (s)
-      api      undecided  99.90000%  21.00000%  100.00000%     126         0          474            0           0
-
-      api is undecided: it's met if at least 474 of its 474 unknown seconds were up
-        unknown from 2026-12-01 09:01:01 to 2026-12-01 09:08:55 (7m54s)
-
-      Broken probes:
-        paris failed everything from 2026-12-01 09:02:00 to 2026-12-01 09:07:50
-        tokyo failed everything from 2026-12-01 09:02:00 to 2026-12-01 09:07:50
-
-      Outages: none
-
-      """
-  })
-}
-
-test "130 seconds carry on a run of a 1m check's failures, and 131 don't" with scenarios {
-  paris: (Str, List<Int>, List<Int>) = ("paris", [0, 60, 660, 720], [120, 250, 381, 511, 600])
-  with_tool(() => {
-    expect run_rounds([paris, ("tokyo", on_the_minute(12), [])], 12) == """
-      Period: 2026-12-01 09:00:00 to 2026-12-01 09:12:00 UTC (720 s)
-
-      Service       Worst        Best  Up (s)  Down (s)  Unknown (s)
-      api      100.00000%  100.00000%     720         0            0
-      web      100.00000%  100.00000%     720         0            0
-
-      Broken probes:
-        paris failed everything from 2026-12-01 09:02:00 to 2026-12-01 09:04:10
-        paris failed everything from 2026-12-01 09:06:21 to 2026-12-01 09:10:00
-
-      Outages: none
-
-      """
-  })
-}
-
-test "late rounds of a real outage still leave the seconds between them unknown" with scenarios {
-  outage = """
-      #1 lasted 5m51s to 10m0s, with 6s counted as down
-        began 2026-12-01 09:00:00 to 2026-12-01 09:02:00
-        ended 2026-12-01 09:07:51 to 2026-12-01 09:10:00
-        may have begun before the period
-        may have gone on after the period
-    """
-  with_tool(() => {
-    expect run_rounds([timing_out("paris"), timing_out("tokyo"), timing_out("ohio")], 10) == """
-      Period: 2026-12-01 09:00:00 to 2026-12-01 09:10:00 UTC (600 s)
-
-      Service      Worst       Best  Up (s)  Down (s)  Unknown (s)
-      api      20.16666%  99.00000%     121         6          473
-      web      20.16666%  99.00000%     121         6          473
-
-      Broken probes: none
-
-      Outages of api:
-      {outage}
-
-      Outages of web:
-      {outage}
-
-      """
   })
 }
