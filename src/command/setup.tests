@@ -87,6 +87,10 @@ pub fn Setup.with_targets(take self, text: Str, name: Str = "targets.csv") -> Se
   @with_named("--targets", name, text)
 }
 
+pub fn Setup.with_maintenance(take self, text: Str, name: Str = "maintenance.csv") -> Setup {
+  @with_named("--maintenance", name, text)
+}
+
 fn Setup.with_named(take self, option: Str, name: Str, text: Str) -> Setup {
   @arguments.add("{option} {name} ")
   @with_file(name, text)
