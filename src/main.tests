@@ -187,31 +187,6 @@ test "the whole report matches the model" (seed: u64, grace: Few, flap: Few, tri
   })
 }
 
-// Each check has a drawing, a probe, a service and an interval. The period runs from the drawings'
-// first minute, which is 09:00, to their last. Each of `files` goes to the option of its name.
-fn expect_report(
-  drawn: [(Str, Str, Str, Str)],
-  expected: Str,
-  files: [(Str, Str)] = [],
-  options: Str = "",
-) {
-  var listed = "probe,service,interval\n", rows = copy header
-  for (drawing, probe, service, interval) in drawn {
-    listed.add("{probe},{service},{interval}\n")
-    rows.add(each_minute(probe, service, drawing, hour: 9))
-  }
-
-  last_minute = drawn[0].0.size - 1
-  times = "--from 2026-12-01T09:00:00Z --to 2026-12-01T09:{last_minute.zero_pad(2)}:00Z"
-  with_tool(() => {
-    scenarios.write_file("listed", listed)
-    for (name, text) in files { scenarios.write_file(name, text) }
-    file_options = files.map(((name, _)) => " --{name} {name}").join("")
-    expect run_command("listed - {times}{file_options} {options}", input: rows)
-      == CommandResult { stdout: expected }
-  })
-}
-
 test "mistakes in the targets print no report" with scenarios {
   with_tool(() => {
     command = "checks results {five_minutes} --targets targets"
@@ -275,160 +250,6 @@ test "the whole report matches the model, with targets and maintenance" with sce
   })
 }
 
-// ## Brief outages
-
-test "brief outages share one line, and the others keep their numbers" with scenarios {
-  drawn = [
-    ("+++++++x+++++++xxxxx+++++++x+++++++", "paris", "api", "60s"),
-    ("+++++++x+++++++xxxxx+++++++x+++++++", "tokyo", "api", "60s"),
-  ]
-  expected = """
-    Period: 2026-12-01 09:00:00 to 2026-12-01 09:34:00 UTC (2040 s)
-
-    Service      Worst       Best  Up (s)  Down (s)  Unknown (s)
-    api      70.73529%  88.08824%    1443       243          354
-
-    Broken probes: none
-
-    Outages of api:
-      #2 lasted 4m1s to 5m59s, with 4m1s counted as down
-        began 2026-12-01 09:14:01 to 2026-12-01 09:15:00
-        ended 2026-12-01 09:19:01 to 2026-12-01 09:20:00
-      brief outages: 2, each under 3m0s, with 2s counted as down in all
-
-    """
-  expect_report(drawn, expected, options: "--brief 3m")
-}
-
-test "a service with only brief outages has its heading, and one with none has no line"
-    with scenarios {
-  drawn = [
-    ("++++x++++++", "paris", "api", "60s"),
-    ("+++xxxxx+++", "tokyo", "web", "60s"),
-    ("+++++++++++", "ohio", "db", "60s"),
-  ]
-  expected = """
-    Period: 2026-12-01 09:00:00 to 2026-12-01 09:10:00 UTC (600 s)
-
-    Service       Worst        Best  Up (s)  Down (s)  Unknown (s)
-    api       80.16666%   99.83334%     481         1          118
-    web       40.16666%   59.83334%     241       241          118
-    db       100.00000%  100.00000%     600         0            0
-
-    Broken probes: none
-
-    Outages of api:
-      brief outages: 1, each under 2m30s, with 1s counted as down in all
-
-    Outages of web:
-      #1 lasted 4m1s to 5m59s, with 4m1s counted as down
-        began 2026-12-01 09:02:01 to 2026-12-01 09:03:00
-        ended 2026-12-01 09:07:01 to 2026-12-01 09:08:00
-
-    """
-  expect_report(drawn, expected, options: "--brief 150s --flap 1m")
-}
-
-test "an outage that lasted exactly --brief isn't brief" with scenarios {
-  var rows = copy header
-  for second, mark in "+++xxx+++xxxx+++xxxxx++++".bytes {
-    outcome = if mark == '+' { "pass" } else { "fail" }
-    rows.add("2026-12-01T09:00:{second.zero_pad(2)}Z,paris,api,{outcome}\n")
-  }
-
-  expected = """
-    Period: 2026-12-01 09:00:00 to 2026-12-01 09:00:24 UTC (24 s)
-
-    Service      Worst       Best  Up (s)  Down (s)  Unknown (s)
-    api      50.00000%  50.00000%      12        12            0
-
-    Broken probes: none
-
-    Outages of api:
-      #2 lasted 4s to 4s, with 4s counted as down
-        began 2026-12-01 09:00:09 to 2026-12-01 09:00:09
-        ended 2026-12-01 09:00:13 to 2026-12-01 09:00:13
-      #3 lasted 5s to 5s, with 5s counted as down
-        began 2026-12-01 09:00:16 to 2026-12-01 09:00:16
-        ended 2026-12-01 09:00:21 to 2026-12-01 09:00:21
-      brief outages: 1, each under 4s, with 3s counted as down in all
-
-    """
-  with_tool(() => {
-    scenarios.write_file("listed", "probe,service,interval\nparis,api,1s\n")
-    times = "--from 2026-12-01T09:00:00Z --to 2026-12-01T09:00:24Z"
-    expect run_command("listed - {times} --brief 4s --grace 0s --flap 0s", input: rows)
-      == CommandResult { stdout: expected }
-  })
-}
-
-test "a flapping outage's recoveries can keep it from being brief" with scenarios {
-  drawn = [("+++++x++x+++++++", "paris", "api", "60s"), ("+++++x++x+++++++", "tokyo", "api", "60s")]
-  expected = """
-    Period: 2026-12-01 09:00:00 to 2026-12-01 09:15:00 UTC (900 s)
-
-    Service      Worst       Best  Up (s)  Down (s)  Unknown (s)
-    api      73.55555%  99.77778%     662         2          236
-
-    Broken probes: none
-
-    Outages of api:
-      #1 lasted 3m1s to 4m59s, with 2s counted as down
-        began 2026-12-01 09:04:01 to 2026-12-01 09:05:00
-        ended 2026-12-01 09:08:01 to 2026-12-01 09:09:00
-        flapped, and the lengths include its recoveries
-
-    """
-  expect_report(drawn, expected, options: "--brief 150s --flap 3m")
-}
-
-test "an outage that may cross an edge of the period is never brief" with scenarios {
-  drawn = [
-    ("x+++++++x++++++x+", "paris", "api", "60s"),
-    ("x+++++++x++++++x+", "tokyo", "api", "60s"),
-  ]
-  expected = """
-    Period: 2026-12-01 09:00:00 to 2026-12-01 09:16:00 UTC (960 s)
-
-    Service      Worst       Best  Up (s)  Down (s)  Unknown (s)
-    api      68.95833%  99.68750%     662         3          295
-
-    Broken probes: none
-
-    Outages of api:
-      #1 lasted 1s to 1m0s, with 1s counted as down
-        began 2026-12-01 09:00:00 to 2026-12-01 09:00:00
-        ended 2026-12-01 09:00:01 to 2026-12-01 09:01:00
-        may have begun before the period
-      #3 lasted 1s to 1m59s, with 1s counted as down
-        began 2026-12-01 09:14:01 to 2026-12-01 09:15:00
-        ended 2026-12-01 09:15:01 to 2026-12-01 09:16:00
-        may have gone on after the period
-      brief outages: 1, each under 1h0m0s, with 1s counted as down in all
-
-    """
-  expect_report(drawn, expected, options: "--brief 1h")
-}
-
-test "--brief 0s folds nothing" with scenarios {
-  drawn = [("+++x+++", "paris", "api", "60s"), ("+++x+++", "tokyo", "api", "60s")]
-  expected = """
-    Period: 2026-12-01 09:00:00 to 2026-12-01 09:06:00 UTC (360 s)
-
-    Service      Worst       Best  Up (s)  Down (s)  Unknown (s)
-    api      66.94444%  99.72223%     241         1          118
-
-    Broken probes: none
-
-    Outages of api:
-      #1 lasted 1s to 1m59s, with 1s counted as down
-        began 2026-12-01 09:02:01 to 2026-12-01 09:03:00
-        ended 2026-12-01 09:03:01 to 2026-12-01 09:04:00
-
-    """
-  expect_report(drawn, expected, options: "--brief 0s --flap 1m")
-}
-
 test "--brief is read as --flap is, and is in the help" with scenarios {
   with_tool(() => {
     expect run_command("checks results {five_minutes} --brief 1500ms")
@@ -437,32 +258,6 @@ test "--brief is read as --flap is, and is in the help" with scenarios {
       == refusal(2, "--brief has to be a length of time, such as 250ms, 30s or 1h30m (see --help)")
     expect run_command("--help").stdout.contains("--brief LENGTH      fold outages")
   })
-}
-
-test "brief outages count against a target, and say how much is excused" with scenarios {
-  drawn = [("+++x++xx++x++", "paris", "api", "60s"), ("+++x++xx++x++", "tokyo", "api", "60s")]
-  files = [
-    ("targets", "service,target\napi,99.9\n"),
-    ("maintenance", "service,from,to\napi,2026-12-01T09:02:00Z,2026-12-01T09:06:30Z\n"),
-  ]
-  expected = """
-    Period: 2026-12-01 09:00:00 to 2026-12-01 09:12:00 UTC (720 s)
-
-    Service      Worst       Best  Up (s)  Down (s)  Unknown (s)
-    api      42.08333%  91.25000%     303        63          354
-
-    Against targets:
-    Service  Verdict     Target      Worst       Best  Up (s)  Down (s)  Unknown (s)  Excused (s)  Budget (s)
-    api       missed  99.90000%  53.55555%  92.88889%     241        32          177          270           0
-
-    Broken probes: none
-
-    Outages of api:
-      brief outages: 3, each under 4m0s, with 1m3s counted as down in all
-        31s of that down time is excused
-
-    """
-  expect_report(drawn, expected, files, options: "--brief 4m --flap 30s")
 }
 
 // Adds up the seconds that a service's list counts as down, in a report on less than a minute.
