@@ -6,10 +6,15 @@ table mark(state: State) -> Str {
   :unknown => "?"
 }
 
+// Returns the state of each second, in order.
+pub fn states_of(line: Timeline) -> List<State> {
+  line.stretches.flat_map(each => List.filled(each.span.length(), each.state))
+}
+
 // Draws the state at each of the first `seconds` seconds.
 fn draw(probes: [Series], seconds: Second) -> Text {
   timeline = Timeline.new(probes, Span { start: 0, end: seconds })
-  timeline.stretches.map(each => mark(each.state).repeat(each.span.length())).join("")
+  states_of(timeline).map(state => mark(state)).join("")
 }
 
 test "the seconds between a pass and a failure are unknown" {
