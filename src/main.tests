@@ -1,7 +1,10 @@
 // These tests run the real main on a simulated machine.
 import random
 import server/scenarios { CommandResult, run_command, start_command }
-import ./model
+import ./model/files as model_files { checks_file, maintenance_file, result_lines, targets_file }
+import ./model/report as model_report { report_lines }
+import ./model/rules
+import ./model/samples
 
 const checks = "probe,service,interval\nparis,api,1m\nparis,web,5m\n"
 const header = "time,probe,service,result\n"
@@ -174,16 +177,16 @@ type Few = Int where 0 <= it <= 3
 
 test "the whole report matches the model" (seed: u64, grace: Few, flap: Few, trimmed: (Few, Few))
     with scenarios {
-  world = model.random_model(seed)
-  lines = world.result_lines(seed)
-  period = Span { start: trimmed.0, end: model.seconds - trimmed.1 }
+  world = samples.random_model(seed)
+  lines = result_lines(world, seed)
+  period = Span { start: trimmed.0, end: rules.seconds - trimmed.1 }
   times = "--from {Moment.from_seconds(period.start)} --to {Moment.from_seconds(period.end)}"
   with_tool(() => {
-    scenarios.write_file("listed", world.checks_file())
+    scenarios.write_file("listed", checks_file(world))
     scenarios.write_file("some", header + lines[..lines.size / 2].join(""))
     rest = header + lines[lines.size / 2..].join("")
     run = run_command("listed some - {times} --grace {grace}s --flap {flap}s", input: rest)
-    expect plain_lines(run.stdout) == world.with_grace(grace).report(period, flap)
+    expect plain_lines(run.stdout) == report_lines(world.with_grace(grace), period, flap)
   })
 }
 
@@ -228,18 +231,18 @@ test "the whole report matches the model, with targets and maintenance" with sce
     var reports = ""
     for number in 0..300 {
       seed = u64(number)
-      world = model.random_model(seed)
-      plan = model.random_plan(seed)
-      scenarios.write_file("listed", world.checks_file())
-      scenarios.write_file("targets", plan.targets_file())
-      scenarios.write_file("plan", plan.maintenance_file())
+      world = samples.random_model(seed)
+      plan = samples.random_plan(seed)
+      scenarios.write_file("listed", checks_file(world))
+      scenarios.write_file("targets", targets_file(plan))
+      scenarios.write_file("plan", maintenance_file(plan))
 
-      period = Span { start: number % 4, end: model.seconds - number % 5 }
+      period = Span { start: number % 4, end: rules.seconds - number % 5 }
       flap = number % 3
       times = "--from {Moment.from_seconds(period.start)} --to {Moment.from_seconds(period.end)}"
       options = "{times} --grace 0s --flap {flap}s --targets targets --maintenance plan"
-      run = run_command("listed - {options}", input: header + world.result_lines(seed).join(""))
-      expect (seed, plain_lines(run.stdout)) == (seed, world.report(period, flap, plan))
+      run = run_command("listed - {options}", input: header + result_lines(world, seed).join(""))
+      expect (seed, plain_lines(run.stdout)) == (seed, report_lines(world, period, flap, plan))
       reports.add(run.stdout)
     }
 
@@ -275,19 +278,19 @@ test "--brief matches the model, changes only the lists and loses no down time" 
     var reports = ""
     for number in 0..300 {
       seed = u64(number)
-      world = if number < 150 { model.random_model(seed) } else { model.model_with_blips(seed) }
-      plan = model.random_plan(seed)
-      scenarios.write_file("listed", world.checks_file())
-      scenarios.write_file("rows", header + world.result_lines(seed).join(""))
-      scenarios.write_file("targets", plan.targets_file())
-      scenarios.write_file("plan", plan.maintenance_file())
+      world = if number < 150 { samples.random_model(seed) } else { samples.model_with_blips(seed) }
+      plan = samples.random_plan(seed)
+      scenarios.write_file("listed", checks_file(world))
+      scenarios.write_file("rows", header + result_lines(world, seed).join(""))
+      scenarios.write_file("targets", targets_file(plan))
+      scenarios.write_file("plan", maintenance_file(plan))
 
-      period = Span { start: number % 2, end: model.seconds }
+      period = Span { start: number % 2, end: rules.seconds }
       (flap, brief) = (number % 3, 1 + number % 13)
       times = "--from {Moment.from_seconds(period.start)} --to {Moment.from_seconds(period.end)}"
       command = "listed rows {times} --grace 0s --flap {flap}s --targets targets --maintenance plan"
       folded = run_command("{command} --brief {brief}s").stdout
-      expect (seed, plain_lines(folded)) == (seed, world.report(period, flap, plan, brief))
+      expect (seed, plain_lines(folded)) == (seed, report_lines(world, period, flap, plan, brief))
       expect folded.cut_text("\nOutages").0 == run_command(command).stdout.cut_text("\nOutages").0
 
       first_table = plain_lines(folded.cut_text("Against targets").0)
@@ -473,17 +476,17 @@ test "however the rows are dealt out to files, a report leaves out none that's n
   extra_files: (Few, Few, Few),
 ) with scenarios {
   set_time_limit(120s)
-  world = model.random_model(seed)
-  plan = model.random_plan(seed)
+  world = samples.random_model(seed)
+  plan = samples.random_plan(seed)
   kinds = [
-    ("", deal(header + world.result_lines(seed).join(""), 1 + extra_files.0)),
-    ("--targets", deal(plan.targets_file(), 1 + extra_files.1)),
-    ("--maintenance", deal(plan.maintenance_file(), 1 + extra_files.2)),
+    ("", deal(header + result_lines(world, seed).join(""), 1 + extra_files.0)),
+    ("--targets", deal(targets_file(plan), 1 + extra_files.1)),
+    ("--maintenance", deal(maintenance_file(plan), 1 + extra_files.2)),
   ]
-  period = Span { start: 0, end: model.seconds }
+  period = Span { start: 0, end: rules.seconds }
   times = "--from {Moment.from_seconds(period.start)} --to {Moment.from_seconds(period.end)}"
   with_tool(() => {
-    scenarios.write_file("listed", world.checks_file())
+    scenarios.write_file("listed", checks_file(world))
     var arguments = List<Text>(), rng = random.new(seed)
     for (option, files) in kinds {
       for text in files {
@@ -495,7 +498,7 @@ test "however the rows are dealt out to files, a report leaves out none that's n
 
     rng.shuffle(edit arguments)
     command = "listed {arguments.join(" ")} {times} --grace 0s --flap 0s"
-    expect plain_lines(run_command(command).stdout) == world.report(period, 0, plan)
+    expect plain_lines(run_command(command).stdout) == report_lines(world, period, 0, plan)
     for number in 0..arguments.size {
       expect run_command(command.replace("./{number}.csv", "gone"))
         == refusal(2, `"gone": no such file or folder`)

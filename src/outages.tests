@@ -1,4 +1,4 @@
-import ./model { episode_around }
+import ./model/rules { episode_around }
 import ./sketch { sketch }
 
 // With a probe that checks every second, `+` is an up second, `x` a down one and `?` unknown.
