@@ -39,7 +39,7 @@ pub fn report_lines(
         at => trusted.state(service, period.start - flap_window + at),
       )
       listed += ["Outages of s{service}:"]
-        + outage_lines(all_states, excused, period.start, flap_window, brief_limit)
+        + outage_lines(outages_in(all_states, excused, flap_window), period.start, brief_limit)
     }
   }
 
@@ -133,67 +133,84 @@ fn broken_lines(model: Model, probe: Int, period: Span) -> List<Text> {
     .map(each => "p{probe} failed everything from {times(each.start, each.end - 1)}")
 }
 
-// `all_states` has `flap_window` more seconds on each side than the period, which begins at
-// `start`. `excused` covers just the period.
-fn outage_lines(
-  all_states: [State],
-  excused: [Bool],
-  start: Int,
-  flap_window: Int,
-  brief_limit: Int,
-) -> List<Text> {
+// The spans count from the start of the period, and are cut off at its edges.
+data Outage {
+  shortest: Span,
+  longest: Span,
+  down: Int,
+  excused_down: Int,
+  has_flapped: Bool,
+  may_begin_before: Bool,
+  may_go_on_after: Bool,
+}
+
+// `all_states` has `flap_window` more seconds on each side than the period, and `excused` covers
+// just the period.
+fn outages_in(all_states: [State], excused: [Bool], flap_window: Int) -> List<Outage> {
   states = all_states[flap_window..all_states.size - flap_window]
-  var lines = List<Text>(), number = 0, previous: Span? = none
-  var brief_count = 0, brief_down = 0, brief_excused = 0
+  var found = List<Outage>()
   for at, state in states {
     if state != :down { continue }
-    least = episode_around(states.map(each => each == :down), at, flap_window)
+    shortest = episode_around(states.map(each => each == :down), at, flap_window)
+    if shortest.start != at { continue }
+
     whole = episode_around(all_states.map(each => each != :up), at + flap_window, flap_window)
-    most = Span {
-      start: max(whole.start - flap_window, 0),
-      end: min(whole.end - flap_window, states.size),
-    }
+    (start, end) = (whole.start - flap_window, whole.end - flap_window)
+    inside = List.filled_by(shortest.end - at, elapsed => at + elapsed)
+    found.push(Outage {
+      shortest,
+      longest: Span { start: max(start, 0), end: min(end, states.size) },
+      down: inside.count(second => states[second] == :down),
+      excused_down: inside.count(second => states[second] == :down and excused[second]),
+      has_flapped: inside.any(second => states[second] == :up),
+      may_begin_before: start <= 0,
+      may_go_on_after: end >= states.size,
+    })
+  }
 
-    if least.start != at { continue }
-    number += 1
-    entry_start = lines.size
-    inside = states[least.start..least.end]
-    down = inside.count(each => each == :down)
-    lines.push(
-      "#{number} lasted {inside.size}s to {most.end - most.start}s, with {down}s counted as down"
-    )
-    lines.push("began {times(start + most.start, start + least.start)}")
-    lines.push("ended {times(start + least.end, start + most.end)}")
-    if inside.has(:up) {
-      lines.push("flapped, and the lengths include its recoveries")
-    }
+  found
+}
 
-    if previous == most { lines.push("may be the same outage as #{number - 1}") }
-    if most.start == 0 { lines.push("may have begun before the period") }
-    if most.end == states.size { lines.push("may have gone on after the period") }
-    var excused_down = 0
-    for second in least.start..least.end {
-      if states[second] == :down and excused[second] { excused_down += 1 }
-    }
+fn Outage.is_brief(self, limit: Int) -> Bool {
+  @longest.end - @longest.start < limit and not @may_begin_before and not @may_go_on_after
+}
 
-    if excused_down > 0 { lines.push("{excused_down}s of its down time is excused") }
-    previous = most
-
-    has_edge_note = lines[entry_start..].any(line => line.ends_with("the period"))
-    if most.end - most.start < brief_limit and not has_edge_note {
-      lines.truncate(entry_start)
-      brief_count += 1
-      brief_down += down
-      brief_excused += excused_down
+// The period begins at `start`.
+fn outage_lines(found: [Outage], start: Int, brief_limit: Int) -> List<Text> {
+  var lines = List<Text>(), brief = List<Outage>()
+  for at, outage in found {
+    if outage.is_brief(brief_limit) {
+      brief.push(outage)
+    } else {
+      lines += entry_lines(found, at, start)
     }
   }
 
-  if brief_count > 0 {
-    in_all = "with {brief_down}s counted as down in all"
-    lines.push("brief outages: {brief_count}, each under {brief_limit}s, {in_all}")
+  if brief.is_empty() { return lines }
+  in_all = "with {brief.sum(each => each.down)}s counted as down in all"
+  lines.push("brief outages: {brief.size}, each under {brief_limit}s, {in_all}")
+  excused_down = brief.sum(each => each.excused_down)
+  if excused_down > 0 { lines.push("{excused_down}s of that down time is excused") }
+  lines
+}
+
+fn entry_lines(found: [Outage], at: Int, start: Int) -> List<Text> {
+  outage = found[at]
+  Outage { shortest, longest, down, excused_down, .. } = outage
+  lengths = "{shortest.end - shortest.start}s to {longest.end - longest.start}s"
+  var lines: List<Text> = [
+    "#{at + 1} lasted {lengths}, with {down}s counted as down",
+    "began {times(start + longest.start, start + shortest.start)}",
+    "ended {times(start + shortest.end, start + longest.end)}",
+  ]
+  if outage.has_flapped {
+    lines.push("flapped, and the lengths include its recoveries")
   }
 
-  if brief_excused > 0 { lines.push("{brief_excused}s of that down time is excused") }
+  if found.get(at - 1)?.longest == longest { lines.push("may be the same outage as #{at}") }
+  if outage.may_begin_before { lines.push("may have begun before the period") }
+  if outage.may_go_on_after { lines.push("may have gone on after the period") }
+  if excused_down > 0 { lines.push("{excused_down}s of its down time is excused") }
   lines
 }
 
