@@ -1,10 +1,6 @@
 // These tests run the real main on a simulated machine.
-import random
 import server/scenarios { CommandResult, run_command, start_command }
-import ./model/files as model_files { checks_file, maintenance_file, result_lines, targets_file }
-import ./model/report as model_report { report_lines }
-import ./model/rules
-import ./model/samples
+import ./command/setup { refusal }
 
 const checks = "probe,service,interval\nparis,api,1m\nparis,web,5m\n"
 const header = "time,probe,service,result\n"
@@ -21,10 +17,6 @@ const five_minutes = "--from 2026-12-01T00:00:00Z --to 2026-12-01T00:05:00Z"
 
 fn with_tool(scene: fn()) {
   scenarios.run(main, autostart: false, files: [("checks", checks), ("results", results)], scene)
-}
-
-fn refusal(exit_code: u8, message: Str) -> CommandResult {
-  CommandResult { exit_code, stderr: "outages: {message}\n" }
 }
 
 test "a report, in which a service with no results is unknown" with scenarios {
@@ -168,28 +160,6 @@ test "an outage that flaps across an edge of the period says so on both sides" w
   })
 }
 
-// Returns the lines as the model has them, with single spaces and no blank ones.
-fn plain_lines(text: Str) -> List<Text> {
-  text.lines().filter(line => not line.is_blank()).map(line => line.words().list().join(" "))
-}
-
-type Few = Int where 0 <= it <= 3
-
-test "the whole report matches the model" (seed: u64, grace: Few, flap: Few, trimmed: (Few, Few))
-    with scenarios {
-  world = samples.random_model(seed)
-  lines = result_lines(world, seed)
-  period = Span { start: trimmed.0, end: rules.seconds - trimmed.1 }
-  times = "--from {Moment.from_seconds(period.start)} --to {Moment.from_seconds(period.end)}"
-  with_tool(() => {
-    scenarios.write_file("listed", checks_file(world))
-    scenarios.write_file("some", header + lines[..lines.size / 2].join(""))
-    rest = header + lines[lines.size / 2..].join("")
-    run = run_command("listed some - {times} --grace {grace}s --flap {flap}s", input: rest)
-    expect plain_lines(run.stdout) == report_lines(world.with_grace(grace), period, flap)
-  })
-}
-
 test "mistakes in the targets print no report" with scenarios {
   with_tool(() => {
     command = "checks results {five_minutes} --targets targets"
@@ -225,34 +195,6 @@ test "maintenance needs targets and listed services, but no rows" with scenarios
   })
 }
 
-test "the whole report matches the model, with targets and maintenance" with scenarios {
-  set_time_limit(120s)
-  with_tool(() => {
-    var reports = ""
-    for number in 0..300 {
-      seed = u64(number)
-      world = samples.random_model(seed)
-      plan = samples.random_plan(seed)
-      scenarios.write_file("listed", checks_file(world))
-      scenarios.write_file("targets", targets_file(plan))
-      scenarios.write_file("plan", maintenance_file(plan))
-
-      period = Span { start: number % 4, end: rules.seconds - number % 5 }
-      flap = number % 3
-      times = "--from {Moment.from_seconds(period.start)} --to {Moment.from_seconds(period.end)}"
-      options = "{times} --grace 0s --flap {flap}s --targets targets --maintenance plan"
-      run = run_command("listed - {options}", input: header + result_lines(world, seed).join(""))
-      expect (seed, plain_lines(run.stdout)) == (seed, report_lines(world, period, flap, plan))
-      reports.add(run.stdout)
-    }
-
-    // Each verdict gets a fair trial, and so does the note.
-    for words in ["  met  ", "  missed  ", "  undecided  ", "  excused  ", "time is excused"] {
-      expect reports.count(words) >= 10
-    }
-  })
-}
-
 test "--brief is read as --flap is, and is in the help" with scenarios {
   with_tool(() => {
     expect run_command("checks results {five_minutes} --brief 1500ms")
@@ -260,52 +202,6 @@ test "--brief is read as --flap is, and is in the help" with scenarios {
     expect run_command("checks results {five_minutes} --brief=-1s")
       == refusal(2, "--brief has to be a length of time, such as 250ms, 30s or 1h30m (see --help)")
     expect run_command("--help").stdout.contains("--brief LENGTH      fold outages")
-  })
-}
-
-// Adds up the seconds that a service's list counts as down, in a report on less than a minute.
-fn listed_down(text: Str, service: Str) -> Int {
-  list = text.cut_text("Outages of {service}:\n").1 else return 0
-  list.cut_text("\n\n").0
-    .lines()
-    .filter_map(line => line.cut_text(", with ").1)
-    .sum(rest => rest.cut('s').0.to_int() else panic("a length is in seconds"))
-}
-
-test "--brief matches the model, changes only the lists and loses no down time" with scenarios {
-  set_time_limit(120s)
-  with_tool(() => {
-    var reports = ""
-    for number in 0..300 {
-      seed = u64(number)
-      world = if number < 150 { samples.random_model(seed) } else { samples.model_with_blips(seed) }
-      plan = samples.random_plan(seed)
-      scenarios.write_file("listed", checks_file(world))
-      scenarios.write_file("rows", header + result_lines(world, seed).join(""))
-      scenarios.write_file("targets", targets_file(plan))
-      scenarios.write_file("plan", maintenance_file(plan))
-
-      period = Span { start: number % 2, end: rules.seconds }
-      (flap, brief) = (number % 3, 1 + number % 13)
-      times = "--from {Moment.from_seconds(period.start)} --to {Moment.from_seconds(period.end)}"
-      command = "listed rows {times} --grace 0s --flap {flap}s --targets targets --maintenance plan"
-      folded = run_command("{command} --brief {brief}s").stdout
-      expect (seed, plain_lines(folded)) == (seed, report_lines(world, period, flap, plan, brief))
-      expect folded.cut_text("\nOutages").0 == run_command(command).stdout.cut_text("\nOutages").0
-
-      first_table = plain_lines(folded.cut_text("Against targets").0)
-      for row in first_table[2..] {
-        [service, _, _, _, down, _] = row.words().list() else panic("a row has six cells")
-        expect down.to_int() == listed_down(folded, service)
-      }
-
-      reports.add(folded)
-    }
-
-    // One brief outage gets a fair trial, and so do several, and the note.
-    for words in ["brief outages: 1", "brief outages: 2", "of that down time"] {
-      expect reports.count(words) >= 10
-    }
   })
 }
 
@@ -459,49 +355,5 @@ test "other repeated options take their last value" with scenarios {
     last = "{five_minutes} --grace 0s --flap 0s --brief 1h"
     expect run_command("checks results {ten_minutes} --grace 1m --flap 1h --brief 0s {last}")
       == CommandResult { stdout: run_command("checks results {last}").stdout }
-  })
-}
-
-// Deals a file's rows out to as many as `count` files, each with the header and at least one row.
-// A file that has no rows stays whole.
-fn deal(text: Str, count: Int) -> List<Text> {
-  lines = text.lines()
-  var files = List.filled((lines.size - 1).clamp(1, count), "{lines[0]}\n")
-  for at, row in lines[1..] { files[at % files.size].add("{row}\n") }
-  files
-}
-
-test "however the rows are dealt out to files, a report leaves out none that's named" (
-  seed: u64,
-  extra_files: (Few, Few, Few),
-) with scenarios {
-  set_time_limit(120s)
-  world = samples.random_model(seed)
-  plan = samples.random_plan(seed)
-  kinds = [
-    ("", deal(header + result_lines(world, seed).join(""), 1 + extra_files.0)),
-    ("--targets", deal(targets_file(plan), 1 + extra_files.1)),
-    ("--maintenance", deal(maintenance_file(plan), 1 + extra_files.2)),
-  ]
-  period = Span { start: 0, end: rules.seconds }
-  times = "--from {Moment.from_seconds(period.start)} --to {Moment.from_seconds(period.end)}"
-  with_tool(() => {
-    scenarios.write_file("listed", checks_file(world))
-    var arguments = List<Text>(), rng = random.new(seed)
-    for (option, files) in kinds {
-      for text in files {
-        name = "{arguments.size}.csv"
-        scenarios.write_file(name, text)
-        arguments.push("{option} ./{name}")
-      }
-    }
-
-    rng.shuffle(edit arguments)
-    command = "listed {arguments.join(" ")} {times} --grace 0s --flap 0s"
-    expect plain_lines(run_command(command).stdout) == report_lines(world, period, 0, plan)
-    for number in 0..arguments.size {
-      expect run_command(command.replace("./{number}.csv", "gone"))
-        == refusal(2, `"gone": no such file or folder`)
-    }
   })
 }

@@ -42,9 +42,14 @@ fn time_at(second: Int) -> Text {
   "2026-12-01T09:{(second / 60).zero_pad(2)}:{(second % 60).zero_pad(2)}Z"
 }
 
-data File { name: Text, contents: List<u8> }
+pub data File { name: Text, contents: List<u8> }
 
-pub data Setup { files: List<File> = [], input: Text = "", arguments: Text = "", period: Text = "" }
+pub data Setup {
+  files: List<File> = [],
+  input: Text = "",
+  named: List<Text> = [],  // each file on the command line, after any option that it belongs to
+  period: Text = "",
+}
 
 // Writes checks.csv and results.csv. The period runs from 09:00 to the last mark or result.
 pub fn Setup.new(all: [Checks]) -> Setup {
@@ -92,8 +97,13 @@ pub fn Setup.with_maintenance(take self, text: Str, name: Str = "maintenance.csv
 }
 
 fn Setup.with_named(take self, option: Str, name: Str, text: Str) -> Setup {
-  @arguments.add("{option} {name} ")
+  @named.push("{option} {name}")
   @with_file(name, text)
+}
+
+// Gives the command these results on its standard input.
+pub fn Setup.with_piped_results(take self, text: Str) -> Setup {
+  Setup { ..self, input: text, named: @named + ["-"] }
 }
 
 // Runs `scene` on a machine that has the files.
@@ -102,13 +112,17 @@ pub fn Setup.play(self, scene: fn()) {
   scenarios.run(main.main, autostart: false, files: files, scene)
 }
 
-pub fn Setup.run(self, more_arguments: Str = "") -> CommandResult {
+pub fn Setup.run(self, arguments: Str = "") -> CommandResult {
   var outcome = CommandResult {}
   @play(() => {
-    outcome = run_command("{@arguments}{@period} {more_arguments}", input: @input)
+    outcome = run_command("{@named.join(" ")} {@period} {arguments}", input: @input)
   })
 
   outcome
 }
 
 pub fn printed(report: Str) -> CommandResult { CommandResult { stdout: report } }
+
+pub fn refusal(exit_code: u8, message: Str) -> CommandResult {
+  CommandResult { exit_code, stderr: "outages: {message}\n" }
+}

@@ -14,8 +14,8 @@ pub fn checks_file(model: Model) -> Text {
   text
 }
 
-// Returns the rows out of order. Some are repeated, and some failures have a pass in their second.
-pub fn result_lines(model: Model, seed: u64) -> List<Text> {
+// The rows are out of order. Some are repeated, and some failures have a pass in their second.
+pub fn results_file(model: Model, seed: u64) -> Text {
   var rng = random.new(seed), lines = List<Text>()
   for row in model.rows {
     for repeat in 0..1 + rng.below(2) {
@@ -27,7 +27,7 @@ pub fn result_lines(model: Model, seed: u64) -> List<Text> {
   }
 
   rng.shuffle(edit lines)
-  lines
+  "time,probe,service,result\n" + lines.join("")
 }
 
 pub fn targets_file(plan: Plan) -> Text {
@@ -50,4 +50,13 @@ pub fn maintenance_file(plan: Plan) -> Text {
   }
 
   text
+}
+
+// Deals a file's rows out to as many as `count` files, each with the header and at least one row.
+// A file that has no rows stays whole.
+pub fn deal(text: Str, count: Int) -> List<Text> {
+  lines = text.lines()
+  var files = List.filled((lines.size - 1).clamp(1, count), "{lines[0]}\n")
+  for at, row in lines[1..] { files[at % files.size].add("{row}\n") }
+  files
 }

@@ -8,8 +8,8 @@ pub fn report_lines(
   model: Model,
   period: Span,
   flap_window: Int,
-  plan: Plan = Plan {},
-  brief_limit: Int = 0,
+  plan: Plan,
+  brief_limit: Int,
 ) -> List<Text> {
   length = period.end - period.start
   trusted = model.trusted()
