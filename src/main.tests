@@ -19,31 +19,6 @@ fn with_tool(scene: fn()) {
   scenarios.run(main, autostart: false, files: [("checks", checks), ("results", results)], scene)
 }
 
-test "a report, in which a service with no results is unknown" with scenarios {
-  expected = """
-    Period: 2026-12-01 00:00:00 to 2026-12-01 00:05:00 UTC (300 s)
-
-    Service      Worst        Best  Up (s)  Down (s)  Unknown (s)
-    api      40.33333%   80.66667%     121        58          121
-    web       0.00000%  100.00000%       0         0          300
-
-    Broken probes: none
-
-    Outages of api:
-      #1 lasted 58s to 5m0s, with 58s counted as down
-        began 2026-12-01 00:00:00 to 2026-12-01 00:02:03
-        ended 2026-12-01 00:03:01 to 2026-12-01 00:05:00
-        may have begun before the period
-        may have gone on after the period
-
-    """
-  with_tool(() => {
-    expect run_command("checks results {five_minutes}") == CommandResult { stdout: expected }
-    expect run_command("checks - {five_minutes}", input: results).stdout == expected
-    expect run_command("checks results results {five_minutes}").stdout == expected
-  })
-}
-
 test "without grace, a result that's three seconds late confirms nothing" with scenarios {
   with_tool(() => {
     late = "{header}2026-12-01T00:00:00Z,paris,api,pass\n2026-12-01T00:01:03Z,paris,api,pass\n"
@@ -85,32 +60,6 @@ test "mistakes in the options" with scenarios {
     expect run_command("checks results --month 2026-12 --grace 1.5s")
       == refusal(2, "--grace has to be whole seconds")
     expect run_command("checks --month 2026-12").exit_code == 2
-  })
-}
-
-test "mistakes in the files print no report" with scenarios {
-  with_tool(() => {
-    expect run_command("checks gone --month 2026-12")
-      == refusal(2, `"gone": no such file or folder`)
-    expect run_command("results checks --month 2026-12")
-      == refusal(1, "results:1: expected a header with the columns probe,service,interval")
-    expect run_command("checks - --month 2026-12", input: "{header}2026-12-01T00:00:00Z,paris,api,")
-      == refusal(1, "-:2: the result has to be pass or fail")
-
-    scenarios.write_file("empty", "probe,service,interval\n")
-    expect run_command("empty results --month 2026-12") == refusal(1, "empty: it lists no checks")
-  })
-}
-
-test "damaged results give a report or a refusal" (position: u16, new_byte: u8?) with scenarios {
-  var damaged = copy results.bytes
-  index = Int(position) % damaged.size
-  if new_byte is some(byte) { damaged[index] = byte } else { damaged.truncate(index) }
-  with_tool(() => {
-    scenarios.write_file("damaged", damaged)
-    run = run_command("checks damaged --month 2026-12")
-    expect (run.exit_code, run.stdout.is_empty(), run.stderr.is_empty()) is (0, false, true)
-      | (1, true, false)
   })
 }
 
@@ -160,41 +109,6 @@ test "an outage that flaps across an edge of the period says so on both sides" w
   })
 }
 
-test "mistakes in the targets print no report" with scenarios {
-  with_tool(() => {
-    command = "checks results {five_minutes} --targets targets"
-    expect run_command(command) == refusal(2, `"targets": no such file or folder`)
-
-    scenarios.write_file("targets", "service,target\n")
-    expect run_command(command) == refusal(1, "targets: it lists no targets")
-
-    scenarios.write_file("targets", "service,target\napi,99\napi,98\n")
-    expect run_command(command) == refusal(1, "targets:3: api already has a target")
-  })
-}
-
-test "maintenance needs targets and listed services, but no rows" with scenarios {
-  windows = """
-    service,from,to
-    api,2026-12-01T09:00:00Z,2026-12-01T09:01:00Z
-    apo,2026-12-01T11:00:00Z,2026-12-01T12:00:00Z
-    """
-  with_tool(() => {
-    scenarios.write_file("targets", "service,target\napi,99.9\n")
-    judged = "checks results {five_minutes} --targets targets"
-    command = "{judged} --maintenance maintenance.csv"
-    expect run_command(command) == refusal(2, `"maintenance.csv": no such file or folder`)
-
-    scenarios.write_file("maintenance.csv", windows)
-    expect run_command(command) == refusal(1, `maintenance.csv:3: no check is listed for "apo"`)
-
-    scenarios.write_file("maintenance.csv", "service,from,to\n")
-    expect run_command(command) == CommandResult { stdout: run_command(judged).stdout }
-    expect run_command("checks results {five_minutes} --maintenance maintenance.csv")
-      == refusal(2, "--maintenance needs --targets")
-  })
-}
-
 test "--brief is read as --flap is, and is in the help" with scenarios {
   with_tool(() => {
     expect run_command("checks results {five_minutes} --brief 1500ms")
@@ -205,143 +119,7 @@ test "--brief is read as --flap is, and is in the help" with scenarios {
   })
 }
 
-// ## Headings
-
-// Runs the command on ten minutes from 09:00. From 09:02 to 09:06, paris and tokyo fail `services`.
-fn run_on_outage(services: [Str], files: [(Str, Str)], options: Str) -> CommandResult {
-  var listed = "probe,service,interval\n", rows = copy header
-  for service in services {
-    for probe in ["paris", "tokyo"] {
-      listed.add("{probe},{service},60s\n")
-      rows.add(each_minute(probe, service, "++xxxxx++++", hour: 9))
-    }
-  }
-
-  scenarios.write_file("listed", listed)
-  for (name, text) in files { scenarios.write_file(name, text) }
-  run_command("listed - {ten_minutes} {options}", input: rows)
-}
-
 const ten_minutes = "--from 2026-12-01T09:00:00Z --to 2026-12-01T09:10:00Z"
-const seven_minute_plan = "service,from,to\napi,2026-12-01T09:01:00Z,2026-12-01T09:08:00Z\n"
-
-fn run_with_targets(targets: Str) -> CommandResult {
-  files = [("targets.csv", targets), ("plan.csv", seven_minute_plan)]
-  run_on_outage(["api"], files, "--targets targets.csv --maintenance plan.csv")
-}
-
-test "a space after the heading allowance doesn't lift the limit" with scenarios {
-  expected = """
-    Period: 2026-12-01 09:00:00 to 2026-12-01 09:10:00 UTC (600 s)
-
-    Service      Worst       Best  Up (s)  Down (s)  Unknown (s)
-    api      40.16666%  59.83334%     241       241          118
-
-    Against targets:
-    Service  Verdict     Target      Worst       Best  Up (s)  Down (s)  Unknown (s)  Excused (s)  Budget (s)
-    api       missed  95.00000%  50.00000%  62.29167%     240       181           59          120          24
-
-    Broken probes: none
-
-    Outages of api:
-      #1 lasted 4m1s to 10m0s, with 4m1s counted as down
-        began 2026-12-01 09:00:00 to 2026-12-01 09:02:00
-        ended 2026-12-01 09:06:01 to 2026-12-01 09:10:00
-        may have begun before the period
-        may have gone on after the period
-        1m0s of its down time is excused
-
-    """
-  with_tool(() => {
-    expect run_with_targets("service,target,allowance \napi,95,2m\n")
-      == CommandResult { stdout: expected }
-  })
-}
-
-test "a misspelt heading allowance is a mistake" with scenarios {
-  advice = "add an allowance column, which may be empty, or have no column but service,target"
-  with_tool(() => {
-    for heading in ["allowence", "Allowance", ""] {
-      expect run_with_targets("service,target,{heading}\napi,95,2m\n")
-        == refusal(1, "targets.csv:1: {advice}")
-    }
-  })
-}
-
-// ## Repeated options
-
-test "every targets and maintenance file is read, each with its own header" with scenarios {
-  teams = """
-    service,from,to
-    api,2026-12-01T09:01:00Z,2026-12-01T09:04:00Z
-    web,2026-12-01T09:01:00Z,2026-12-01T09:03:00Z
-    """
-  files = [
-    ("gold.csv", "service,owner,target,allowance\nweb,shop,95,\n"),
-    ("silver.csv", "allowance,target,service\n4m,95,api\n"),
-    ("network.csv", " service , from , to\n*,2026-12-01T09:03:00Z,2026-12-01T09:08:00Z\n"),
-    ("teams.csv", teams),
-  ]
-  expected = """
-    Period: 2026-12-01 09:00:00 to 2026-12-01 09:10:00 UTC (600 s)
-
-    Service      Worst       Best  Up (s)  Down (s)  Unknown (s)
-    api      40.16666%  59.83334%     241       241          118
-    web      40.16666%  59.83334%     241       241          118
-
-    Against targets:
-    Service  Verdict     Target       Worst        Best  Up (s)  Down (s)  Unknown (s)  Excused (s)  Budget (s)
-    api       missed  95.00000%   66.66666%   83.05556%     240        61           59          240          18
-    web          met  95.00000%  100.00000%  100.00000%     180         0            0          420           9
-
-    Broken probes: none
-
-    Outages of api:
-      #1 lasted 4m1s to 10m0s, with 4m1s counted as down
-        began 2026-12-01 09:00:00 to 2026-12-01 09:02:00
-        ended 2026-12-01 09:06:01 to 2026-12-01 09:10:00
-        may have begun before the period
-        may have gone on after the period
-        3m0s of its down time is excused
-
-    Outages of web:
-      #1 lasted 4m1s to 10m0s, with 4m1s counted as down
-        began 2026-12-01 09:00:00 to 2026-12-01 09:02:00
-        ended 2026-12-01 09:06:01 to 2026-12-01 09:10:00
-        may have begun before the period
-        may have gone on after the period
-        4m1s of its down time is excused
-
-    """
-  targets = "--targets gold.csv --targets silver.csv"
-  maintenance = "--maintenance network.csv --maintenance teams.csv"
-  with_tool(() => {
-    expect run_on_outage(["api", "web"], files, "{targets} {maintenance}")
-      == CommandResult { stdout: expected }
-  })
-}
-
-test "a mistake in any of several files is reported in that file" with scenarios {
-  files = [
-    ("targets.csv", "service,target\napi,99.9\n"),
-    ("more.csv", "service,target\napi,95\n"),
-    ("empty.csv", "service,target\n"),
-    ("plan.csv", seven_minute_plan),
-  ]
-  (options, expected) = each(
-    (
-      "--targets targets.csv --targets more.csv",
-      refusal(1, "more.csv:2: api already has a target"),
-    ),
-    ("--targets empty.csv --targets targets.csv", refusal(1, "empty.csv: it lists no targets")),
-    ("--targets targets.csv --targets empty.csv", refusal(1, "empty.csv: it lists no targets")),
-    (
-      "--targets targets.csv --maintenance gone.csv --maintenance plan.csv",
-      refusal(2, `"gone.csv": no such file or folder`),
-    ),
-  )
-  with_tool(() => { expect run_on_outage(["api"], files, options) == expected })
-}
 
 test "the help says which options can be repeated" with scenarios {
   with_tool(() => {

@@ -1,7 +1,8 @@
 // The one way in which tests run the whole command, which they do on a simulated machine.
 //
 // A test about what the probes saw starts from `Setup([drawn(…), …])`, or uses `timed` for results
-// that aren't evenly spaced. It adds any other files, and then calls `run`.
+// that aren't evenly spaced. One about the files or the options starts from `sample()`, or from an
+// empty `Setup {}`. It adds any other files, and then calls `run`.
 import server/scenarios { CommandResult, run_command }
 import /src/main
 
@@ -69,6 +70,23 @@ pub fn Setup.new(all: [Checks]) -> Setup {
   }
 
   Setup {}.with_checks(listed).with_results(results).during(time_at(0), time_at(end))
+}
+
+pub const sample_checks = "probe,service,interval\nparis,api,1m\nparis,web,5m\n"
+pub const sample_results = """
+  time,probe,service,result
+  2026-12-01T00:00:00Z,paris,api,pass
+  2026-12-01T00:01:00Z,paris,api,pass
+  2026-12-01T00:02:03Z,paris,api,fail
+  2026-12-01T00:03:00Z,paris,api,fail
+  2026-12-01T00:04:00Z,paris,api,pass
+  2026-12-01T00:05:00Z,paris,api,pass
+  """
+pub const five_minutes = "--from 2026-12-01T00:00:00Z --to 2026-12-01T00:05:00Z"
+
+// Has no period, so that a test can give any. The results cover `five_minutes`.
+pub fn sample() -> Setup {
+  Setup {}.with_checks(sample_checks).with_results(sample_results)
 }
 
 pub fn Setup.during(take self, from: Str, to: Str) -> Setup {
