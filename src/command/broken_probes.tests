@@ -236,6 +236,52 @@ test "one disputed failure of web doesn't erase an outage of api" {
   expect setup.run() == printed(expected)
 }
 
+test "a probe isn't broken while a slow check's pass is fresh, or if it checks one service" {
+  setup = Setup([
+    drawn("+xxxx+", "paris", "api web"),
+    drawn("+....+", "paris", "db", interval: "300s"),
+    drawn("++++++", "tokyo", "api web"),
+    drawn("xxxxxx", "ohio", "mail"),
+    drawn("++++++", "tokyo lima", "mail"),
+  ])
+  expected = """
+    Period: 2026-12-01 09:00:00 to 2026-12-01 09:05:00 UTC (300 s)
+
+    Service       Worst        Best  Up (s)  Down (s)  Unknown (s)
+    api        0.33333%  100.00000%       1         0          299
+    web        0.33333%  100.00000%       1         0          299
+    db       100.00000%  100.00000%     300         0            0
+    mail     100.00000%  100.00000%     300         0            0
+
+    Broken probes: none
+
+    Outages: none
+
+    """
+  expect setup.run() == printed(expected)
+}
+
+test "a run is judged and printed whole, though its witness only passes outside the period" {
+  setup = Setup([
+    drawn("xxxxxxxxxx+", "paris", "api web"),
+    drawn("+++......++", "tokyo", "api web"),
+  ]).during("2026-12-01T09:04:00Z", "2026-12-01T09:08:00Z")
+  expected = """
+    Period: 2026-12-01 09:04:00 to 2026-12-01 09:08:00 UTC (240 s)
+
+    Service     Worst        Best  Up (s)  Down (s)  Unknown (s)
+    api      0.00000%  100.00000%       0         0          240
+    web      0.00000%  100.00000%       0         0          240
+
+    Broken probes:
+      paris failed everything from 2026-12-01 09:00:00 to 2026-12-01 09:09:00
+
+    Outages: none
+
+    """
+  expect setup.run() == printed(expected)
+}
+
 test "a probe can be broken in the last second that a time can name" {
   rows = ["paris,api,fail", "paris,web,fail", "tokyo,api,pass"].map(
     row => "9999-12-31T23:59:58Z,{row}\n9999-12-31T23:59:59Z,{row}\n"

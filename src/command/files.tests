@@ -38,6 +38,36 @@ test "a report, in which a service with no results is unknown" {
   expect sample().run("results.csv {five_minutes}") == printed(expected)
 }
 
+test "piped results join a file's, whatever their columns, order, offsets and repeats" {
+  piped = """
+    result,service,probe,ms,time
+    PASS,api,tokyo,12,2026-12-01T18:05:00+09:00
+    pass,api,tokyo,12,2026-12-01T18:00:00+09:00
+    Fail,api,tokyo,12,2026-12-01T18:03:00.9+09:00
+    pass,api,tokyo,12,2026-12-01T18:01:00+09:00
+    pass,api,tokyo,12,2026-12-01T18:02:00.1+09:00
+    fail,api,tokyo,12,2026-12-01T18:02:00.7+09:00
+    pass,api,tokyo,12,2026-12-01T18:04:00+09:00
+    pass,api,tokyo,12,2026-12-01T18:00:00+09:00
+    """
+  setup = Setup([drawn("++xx++", "paris", "api"), drawn("......", "tokyo", "api")])
+  expected = """
+    Period: 2026-12-01 09:00:00 to 2026-12-01 09:05:00 UTC (300 s)
+
+    Service      Worst       Best  Up (s)  Down (s)  Unknown (s)
+    api      40.33333%  79.66667%     121        61          118
+
+    Broken probes: none
+
+    Outages of api:
+      #1 lasted 1m1s to 2m59s, with 1m1s counted as down
+        began 2026-12-01 09:01:01 to 2026-12-01 09:02:00
+        ended 2026-12-01 09:03:01 to 2026-12-01 09:04:00
+
+    """
+  expect setup.with_piped_results(piped).run("--flap 0s") == printed(expected)
+}
+
 test "mistakes in the files print no report" {
   listed = Setup {}.with_checks(sample_checks)
   expect listed.run("gone --month 2026-12") == refusal(2, `"gone": no such file or folder`)
@@ -51,6 +81,23 @@ test "mistakes in the files print no report" {
 
   unlisted = Setup {}.with_checks(checks_header).with_results(sample_results)
   expect unlisted.run("--month 2026-12") == refusal(1, "checks.csv: it lists no checks")
+}
+
+test "a result from a probe that isn't listed is a mistake" {
+  results = """
+    time,probe,service,result
+    2026-12-01T09:00:00Z,paris,api,pass
+    2026-12-01T09:00:00Z,tokyo,api,pass
+    2026-12-01T09:01:00Z,paris,api,pass
+    2026-12-01T09:01:00Z,tokyo,api,pass
+    2026-12-01T09:02:00Z,paris,api,pass
+    2026-12-01T09:02:00Z,tokyo,api,pass
+    2026-12-01T09:02:00Z,ohio,api,pass
+    """
+  setup =
+    Setup {}.with_checks("{checks_header}paris,api,60s\ntokyo,api,60s\n").with_results(results)
+  expect setup.during("2026-12-01T09:00:00Z", "2026-12-01T09:02:00Z").run()
+    == refusal(1, `results.csv:8: "ohio" isn't listed as checking api`)
 }
 
 test "damaged results give a report or a refusal" (position: u16, new_byte: u8?) {

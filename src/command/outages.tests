@@ -1,6 +1,6 @@
 // Whole reports that depend on how long a result is fresh, or on where an outage begins and ends.
 import server/scenarios
-import ./setup { Setup, drawn, five_minutes, results_header, sample, timed }
+import ./setup { Setup, drawn, five_minutes, printed, results_header, sample, timed }
 
 with scenarios
 
@@ -38,4 +38,28 @@ test "an outage that flaps across an edge of the period says so on both sides" {
         may have begun before the period
 
     """)
+}
+
+test "outages on both sides of a silence may be the same, in a period that's given with offsets" {
+  setup = Setup([drawn("+++xx......xx+++", "paris tokyo", "api")])
+    .during("2026-12-01T10:00:00+01:00", "2026-12-01T04:15:00-05:00")
+  expected = """
+    Period: 2026-12-01 09:00:00 to 2026-12-01 09:15:00 UTC (900 s)
+
+    Service      Worst       Best  Up (s)  Down (s)  Unknown (s)
+    api      26.77777%  86.44445%     241       122          537
+
+    Broken probes: none
+
+    Outages of api:
+      #1 lasted 1m1s to 10m59s, with 1m1s counted as down
+        began 2026-12-01 09:02:01 to 2026-12-01 09:03:00
+        ended 2026-12-01 09:04:01 to 2026-12-01 09:13:00
+      #2 lasted 1m1s to 10m59s, with 1m1s counted as down
+        began 2026-12-01 09:02:01 to 2026-12-01 09:11:00
+        ended 2026-12-01 09:12:01 to 2026-12-01 09:13:00
+        may be the same outage as #1
+
+    """
+  expect setup.run("--flap 1m") == printed(expected)
 }
