@@ -6,59 +6,59 @@ import ./broken_rule {
 import ./series { Outcome, Series, results_in, says }
 import ./services { OwnCheck, Service, checks_by, own_checks }
 import ./span { Second, Span }
-import ./streaks
+import ./runs
 import ./watch { Watch, any_says }
 
-spec fn has_no_fresh_pass(own: [OwnCheck], streak: Span) -> Bool {
-  every check in own { not says(check.series, streak.end - 1, :passed) }
+spec fn has_no_fresh_pass(own: [OwnCheck], run: Span) -> Bool {
+  every check in own { not says(check.series, run.end - 1, :passed) }
 }
 
-// Returns the probe's streaks, apart from those that end while it has a fresh pass, as they do if
+// Returns the probe's runs, apart from those that end while it has a fresh pass, as they do if
 // they fall between two passes of a slower check.
-fn suspect_streaks(own: [OwnCheck]) -> List<Span> {
+fn suspect_runs(own: [OwnCheck]) -> List<Span> {
   claim span.are_in_order(result)
-  claim every streak: Span {
-    result.has(streak) == (streaks.is_streak(own, streak) and has_no_fresh_pass(own, streak))
+  claim every run: Span {
+    result.has(run) == (runs.is_run(own, run) and has_no_fresh_pass(own, run))
   }
 
   checks: List<read Series> = own.map(check => check.series)
-  found = streaks.find(own)
+  found = runs.find(own)
   var passes = Watch(checks, :passed, span.last_second), suspects = List<Span>()
-  for i, streak in found {
+  for i, run in found {
     invariant suspects == found[..i].filter(each => has_no_fresh_pass(own, each))
 
-    prove any_says(checks, streak.end - 1, :passed) == not has_no_fresh_pass(own, streak)
-    if not passes.sees(streak.end - 1) { suspects.push(streak) }
+    prove any_says(checks, run.end - 1, :passed) == not has_no_fresh_pass(own, run)
+    if not passes.sees(run.end - 1) { suspects.push(run) }
   }
 
   suspects
 }
 
-spec fn checks_in(own: [OwnCheck], streak: Span) -> [OwnCheck] {
-  own.filter(check => results_in(check.series, streak.start, streak.end).size > 0)
+spec fn checks_in(own: [OwnCheck], run: Span) -> [OwnCheck] {
+  own.filter(check => results_in(check.series, run.start, run.end).size > 0)
 }
 
-// Returns the checks that have a result in each of the streaks. A probe may have a great many
-// streaks and checks, so this skips the pairs that have nothing to do with each other.
+// Returns the checks that have a result in each of the runs. A probe may have a great many
+// runs and checks, so this skips the pairs that have nothing to do with each other.
 fn checks_in_each(own: [OwnCheck], found: [Span]) -> List<List<OwnCheck>> {
   proved require span.are_in_order(found)
   claim result.size == found.size
-  claim every i, streak in found { result[i] == checks_in(own, streak) }
+  claim every i, run in found { result[i] == checks_in(own, run) }
 
   var lists = List.filled(found.size, List<OwnCheck>())
   for done, check in own {
     invariant lists.size == found.size
-    invariant every i, streak in found { lists[i] == checks_in(own[..done], streak) }
+    invariant every i, run in found { lists[i] == checks_in(own[..done], run) }
 
     var next: Size = 0
-    while found.get(next) is some(streak) {
+    while found.get(next) is some(run) {
       invariant lists.size == found.size
       invariant every i, each in found {
         lists[i] == checks_in(own[..if i < next { done + 1 } else { done }], each)
       }
 
-      first = check.series.results.get(check.series.count_through(streak.start - 1)) else break
-      if first.at < streak.end {
+      first = check.series.results.get(check.series.count_through(run.start - 1)) else break
+      if first.at < run.end {
         lists[next].push(check)
         next += 1
       } else {
@@ -73,14 +73,14 @@ fn checks_in_each(own: [OwnCheck], found: [Span]) -> List<List<OwnCheck>> {
 // Whether `other` kept passing a service between this probe's first and last failures of it.
 // An earlier pass that's still fresh isn't enough, or the quickest probes would be blamed for
 // every real outage. Nor is a single pass, or a minority, which may be a moment's recovery.
-fn contradicts(other: Series, own: Series, streak: Span) -> Bool {
-  claim result == is_witness(other, own, streak)
+fn contradicts(other: Series, own: Series, run: Span) -> Bool {
+  claim result == is_witness(other, own, run)
   claim if result {
-    any each in other.results { each.outcome == :passed and streak.has(each.at) }
+    any each in other.results { each.outcome == :passed and run.has(each.at) }
   }
 
   // There's no room for two passes in the second of a lone failure, which saves a search.
-  failures = own.during(streak)
+  failures = own.during(run)
   if failures.size < 2 { return false }
   kept_passing(other, Span { start: failures[0].at, end: failures[failures.size - 1].at + 1 })
 }
@@ -96,12 +96,12 @@ fn kept_passing(series: Series, window: Span) -> Bool {
   passes >= 2 and passes * 2 > results.size
 }
 
-// Returns the other probes' checks that contradict the streak.
-fn witnesses_of(own: [OwnCheck], probe: Str, streak: Span) -> List<read Series> {
-  claim (result.size > 0) == has_witness(own, probe, streak)
+// Returns the other probes' checks that contradict the run.
+fn witnesses_of(own: [OwnCheck], probe: Str, run: Span) -> List<read Series> {
+  claim (result.size > 0) == has_witness(own, probe, run)
   claim every second: Second {
     every outcome: Outcome {
-      any_says(result, second, outcome) == witness_says(own, probe, streak, second, outcome)
+      any_says(result, second, outcome) == witness_says(own, probe, run, second, outcome)
     }
   }
 
@@ -111,16 +111,16 @@ fn witnesses_of(own: [OwnCheck], probe: Str, streak: Span) -> List<read Series> 
       invariant every second: Second {
         every outcome: Outcome {
           any_says(witnesses, second, outcome)
-            == (witness_says(own[..i], probe, streak, second, outcome)
+            == (witness_says(own[..i], probe, run, second, outcome)
               or any done in check.service.checks[..j] {
                 done.probe != probe
-                  and is_witness(done.series, check.series, streak)
+                  and is_witness(done.series, check.series, run)
                   and says(done.series, second, outcome)
               })
         }
       }
 
-      if other.probe != probe and contradicts(other.series, check.series, streak) {
+      if other.probe != probe and contradicts(other.series, check.series, run) {
         witnesses.push(other.series)
       }
     }
@@ -135,24 +135,24 @@ spec fn are_rising(seconds: [Second]) -> Bool {
   }
 }
 
-// Returns the seconds in which the probe reported during the streak, in order.
-fn seconds_of(own: [OwnCheck], streak: Span) -> List<Second> {
+// Returns the seconds in which the probe reported during the run, in order.
+fn seconds_of(own: [OwnCheck], run: Span) -> List<Second> {
   claim are_rising(result)
   claim every second in result {
-    streak.has(second) and any check in own {
+    run.has(second) and any check in own {
       any each in check.series.results { each.at == second }
     }
   }
 
   claim every check in own {
     every each in check.series.results {
-      if streak.has(each.at) { result.has(each.at) }
+      if run.has(each.at) { result.has(each.at) }
     }
   }
 
   var seconds = List<Second>()
   for check in own {
-    for each in check.series.during(streak) { seconds.push(each.at) }
+    for each in check.series.during(run) { seconds.push(each.at) }
   }
 
   seconds.sort_by_int(second => second)
@@ -193,68 +193,68 @@ fn discounted_spans(seconds: [Second], witnesses: [read Series], end: Second) ->
   spans
 }
 
-proof fn only_failing_checks_have_witnesses(own: [OwnCheck], probe: Str, streak: Span) {
-  claim has_witness(checks_in(own, streak), probe, streak) == has_witness(own, probe, streak)
+proof fn only_failing_checks_have_witnesses(own: [OwnCheck], probe: Str, run: Span) {
+  claim has_witness(checks_in(own, run), probe, run) == has_witness(own, probe, run)
   claim every second: Second {
     every outcome: Outcome {
-      witness_says(checks_in(own, streak), probe, streak, second, outcome)
-        == witness_says(own, probe, streak, second, outcome)
+      witness_says(checks_in(own, run), probe, run, second, outcome)
+        == witness_says(own, probe, run, second, outcome)
     }
   }
 }
 
-// Returns the parts of a streak in which the probe was broken. `failing` are the checks that failed
+// Returns the parts of a run in which the probe was broken. `failing` are the checks that failed
 // in it, which are the only ones of `own` that need a look.
-fn broken_parts(own: [OwnCheck], failing: [OwnCheck], probe: Str, streak: Span) -> List<Span> {
-  proved require streaks.is_streak(own, streak) and has_no_fresh_pass(own, streak)
-  proved require failing == checks_in(own, streak)
+fn broken_parts(own: [OwnCheck], failing: [OwnCheck], probe: Str, run: Span) -> List<Span> {
+  proved require runs.is_run(own, run) and has_no_fresh_pass(own, run)
+  proved require failing == checks_in(own, run)
   claim span.are_in_order(result)
-  claim every part in result { streak.covers(part) and is_all_failures(own, part) }
+  claim every part in result { run.covers(part) and is_all_failures(own, part) }
   claim every check in own {
     every each in check.series.results {
-      if streak.has(each.at) {
+      if run.has(each.at) {
         span.is_within(result, each.at) == is_broken(own, probe, each.at)
       }
     }
   }
 
-  // Streaks don't overlap, so no other one can make the probe broken here.
+  // Runs don't overlap, so no other one can make the probe broken here.
   prove every second: Second {
-    if streak.has(second) {
+    if run.has(second) {
       is_broken(own, probe, second)
-        == (fails_everything(own, streak) and is_disbelieved(own, probe, streak, second))
+        == (fails_everything(own, run) and is_disbelieved(own, probe, run, second))
     }
   }
 
   // One failing service isn't "everything", since it looks just like an outage.
-  prove fails_everything(own, streak) == (failing.size >= 2)
+  prove fails_everything(own, run) == (failing.size >= 2)
   if failing.size < 2 { return [] }
-  proof only_failing_checks_have_witnesses(own, probe, streak)
-  witnesses = witnesses_of(failing, probe, streak)
+  proof only_failing_checks_have_witnesses(own, probe, run)
+  witnesses = witnesses_of(failing, probe, run)
   if witnesses.is_empty() { return [] }
 
-  seconds = seconds_of(failing, streak)
-  prove every second in seconds { streaks.reported(own, second, true) } by {
-    prove not streaks.reported(own, second, false)
+  seconds = seconds_of(failing, run)
+  prove every second in seconds { runs.reported(own, second, true) } by {
+    prove not runs.reported(own, second, false)
   }
 
   prove every check in own {
     every each in check.series.results {
-      if streak.has(each.at) { failing.has(check) and seconds.has(each.at) }
+      if run.has(each.at) { failing.has(check) and seconds.has(each.at) }
     }
   }
 
-  discounted_spans(seconds, witnesses, streak.end)
+  discounted_spans(seconds, witnesses, run.end)
 }
 
 // Returns when this probe was broken, in order. Each span runs from a failure to a failure.
 fn broken_spans(own: [OwnCheck], probe: Str) -> List<Span> {
   claim are_breakdowns(own, probe, result)
 
-  found = suspect_streaks(own)
+  found = suspect_runs(own)
   failing = checks_in_each(own, found)
   var spans = List<Span>()
-  for i, streak in found {
+  for i, run in found {
     invariant every each in spans {
       i > 0 and each.end <= found[i - 1].end and is_all_failures(own, each)
     }
@@ -266,7 +266,7 @@ fn broken_spans(own: [OwnCheck], probe: Str) -> List<Span> {
       }
     }
 
-    spans.append(broken_parts(own, failing[i], probe, streak))
+    spans.append(broken_parts(own, failing[i], probe, run))
   }
 
   spans

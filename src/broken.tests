@@ -69,7 +69,7 @@ test "two probes that contradict each other are believed while both fail" {
   expect broken_in([both, both]) == "a 1..4, b 6..9"
 }
 
-test "a pass of some other service, or from before the streak, doesn't hide that outage" {
+test "a pass of some other service, or from before the run, doesn't hide that outage" {
   both = service("", [(1, "+xxxxx++++"), (1, "++++xxxxx+"), (10, "+.........+")])
   elsewhere = service("", [(1, ""), (1, ""), (1, "++++++++++")])
   expect broken_in([both, both, elsewhere]) == "a 1..4, b 6..9"
@@ -130,7 +130,7 @@ test "a witness needs two passes of one service during the failures, and more pa
   expect broken_in([both, both]) == ""
 }
 
-test "each streak is judged by the checks that failed in it" {
+test "each run is judged by the checks that failed in it" {
   quick = service("quick", [(1, "xx+xx+xx+xx"), (1, "+++++++++++")])
   early = service("early", [(1, "x")])
   late = service("late", [(1, "..x....x")])

@@ -3,11 +3,11 @@
 import ./series { Outcome, Result, Series, results_in, says }
 import ./services { Check, OwnCheck, Service, checks_by }
 import ./span { Span }
-import ./streaks { is_streak, reported }
+import ./runs { is_run, reported }
 
-pub spec fn fails_everything(own: [OwnCheck], streak: Span) -> Bool {
-  (every check in own { not says(check.series, streak.end - 1, :passed) })
-    and own.count(check => results_in(check.series, streak.start, streak.end).size > 0) >= 2
+pub spec fn fails_everything(own: [OwnCheck], run: Span) -> Bool {
+  (every check in own { not says(check.series, run.end - 1, :passed) })
+    and own.count(check => results_in(check.series, run.start, run.end).size > 0) >= 2
 }
 
 pub spec fn keeps_passing(results: [Result]) -> Bool {
@@ -15,17 +15,17 @@ pub spec fn keeps_passing(results: [Result]) -> Bool {
   passes >= 2 and passes > results.size - passes
 }
 
-// Whether `other` kept passing between the first and last of `own`'s failures in the streak.
-pub spec fn is_witness(other: Series, own: Series, streak: Span) -> Bool {
-  failures = results_in(own, streak.start, streak.end)
+// Whether `other` kept passing between the first and last of `own`'s failures in the run.
+pub spec fn is_witness(other: Series, own: Series, run: Span) -> Bool {
+  failures = results_in(own, run.start, run.end)
   if failures.is_empty() { return false }
   keeps_passing(results_in(other, failures[0].at, failures[failures.size - 1].at + 1))
 }
 
-pub spec fn has_witness(own: [OwnCheck], probe: Str, streak: Span) -> Bool {
+pub spec fn has_witness(own: [OwnCheck], probe: Str, run: Span) -> Bool {
   any check in own {
     any other in check.service.checks {
-      other.probe != probe and is_witness(other.series, check.series, streak)
+      other.probe != probe and is_witness(other.series, check.series, run)
     }
   }
 }
@@ -34,33 +34,33 @@ pub spec fn has_witness(own: [OwnCheck], probe: Str, streak: Span) -> Bool {
 pub spec fn witness_says(
   own: [OwnCheck],
   probe: Str,
-  streak: Span,
+  run: Span,
   second: Int,
   outcome: Outcome,
 ) -> Bool {
   any check in own {
     any other in check.service.checks {
       other.probe != probe
-        and is_witness(other.series, check.series, streak)
+        and is_witness(other.series, check.series, run)
         and says(other.series, second, outcome)
     }
   }
 }
 
-// Whether the streak has witnesses, and they don't back the probe up in this second.
-pub spec fn is_disbelieved(own: [OwnCheck], probe: Str, streak: Span, second: Int) -> Bool {
-  is_backed_up = witness_says(own, probe, streak, second, :failed)
-    and not witness_says(own, probe, streak, second, :passed)
-  has_witness(own, probe, streak) and not is_backed_up
+// Whether the run has witnesses, and they don't back the probe up in this second.
+pub spec fn is_disbelieved(own: [OwnCheck], probe: Str, run: Span, second: Int) -> Bool {
+  is_backed_up = witness_says(own, probe, run, second, :failed)
+    and not witness_says(own, probe, run, second, :passed)
+  has_witness(own, probe, run) and not is_backed_up
 }
 
 // Whether a failure that the probe reports in this second is discounted.
 pub spec fn is_broken(own: [OwnCheck], probe: Str, second: Int) -> Bool {
-  any streak: Span {
-    streak.start <= second < streak.end
-      and is_streak(own, streak)
-      and fails_everything(own, streak)
-      and is_disbelieved(own, probe, streak, second)
+  any run: Span {
+    run.start <= second < run.end
+      and is_run(own, run)
+      and fails_everything(own, run)
+      and is_disbelieved(own, probe, run, second)
   }
 }
 

@@ -9,7 +9,7 @@ import ./outages { are_outages_of, bounds_hold, is_outage }
 import ./series { Series, reports, results_in, says, says_next }
 import ./services { OwnCheck, Service, checks_by }
 import ./span { Length, Second, Span }
-import ./streaks { is_run, is_streak }
+import ./runs { is_part_of_run, is_run }
 import ./timeline { Timeline, is_timeline_of, state_at, verdict }
 
 // A second is never up unless some probe's latest result is a fresh pass.
@@ -151,14 +151,14 @@ pub proof fn minority_declares_nothing(
 
 // Whether the probe is in a run that fails everything and has witnesses, and they're all silent.
 spec fn is_failing_unheard(own: [OwnCheck], probe: Str, second: Int) -> Bool {
-  any streak: Span {
-    streak.start <= second < streak.end
-      and is_streak(own, streak)
-      and fails_everything(own, streak)
-      and has_witness(own, probe, streak)
+  any run: Span {
+    run.start <= second < run.end
+      and is_run(own, run)
+      and fails_everything(own, run)
+      and has_witness(own, probe, run)
       and every check in own {
         every other in check.service.checks {
-          if other.probe != probe and is_witness(other.series, check.series, streak) {
+          if other.probe != probe and is_witness(other.series, check.series, run) {
             not says(other.series, second, :passed) and not says(other.series, second, :failed)
           }
         }
@@ -230,10 +230,10 @@ spec fn passes_twice_during(other: Series, own: Series, run: Span) -> Bool {
 
 // Whether the probe is in a run of failures, during which another passed one of its services twice.
 spec fn is_contradicted_twice(own: [OwnCheck], probe: Str, second: Int) -> Bool {
-  any run: Span {
-    run.start <= second < run.end and is_run(own, run) and any check in own {
+  any part: Span {
+    part.start <= second < part.end and is_part_of_run(own, part) and any check in own {
       any other in check.service.checks {
-        other.probe != probe and passes_twice_during(other.series, check.series, run)
+        other.probe != probe and passes_twice_during(other.series, check.series, part)
       }
     }
   }

@@ -115,7 +115,7 @@ fn broken_lines(model: Model, probe: Int, period: Span) -> List<Text> {
   var spans = List<Span>(), was_discounted = false
   for row in model.rows.filter(each => each.probe == probe) {
     is_same_run = spans.last() is some(last) and model.rows.any(first => {
-      first.at < last.end and model.is_unbroken_run(probe, first.at, row.at)
+      first.at < last.end and model.is_part_of_run(probe, first.at, row.at)
     })
 
     is_discounted = model.is_discounted(row)

@@ -34,7 +34,7 @@ fn Model.next(self, probe: Int, service: Int, at: Int) -> Row? {
 
 // Whether the probe passes nothing from one second to another, and each failure comes at most two
 // intervals after an earlier one, going by that one's check.
-pub fn Model.is_unbroken_run(self, probe: Int, first: Int, last: Int) -> Bool {
+pub fn Model.is_part_of_run(self, probe: Int, first: Int, last: Int) -> Bool {
   own = @rows.filter(row => row.probe == probe and first <= row.at <= last)
   if own.any(row => row.passed) or not own.any(row => row.at == first) { return false }
   own.any(row => row.at == last) and own.all(row => {
@@ -45,13 +45,13 @@ pub fn Model.is_unbroken_run(self, probe: Int, first: Int, last: Int) -> Bool {
 
 pub fn Model.is_discounted(self, row: Row) -> Bool {
   var first = row.at, last = row.at
-  if not @is_unbroken_run(row.probe, first, last) { return false }
+  if not @is_part_of_run(row.probe, first, last) { return false }
   for at in reverse 0..row.at {
-    if @is_unbroken_run(row.probe, at, last) { first = at }
+    if @is_part_of_run(row.probe, at, last) { first = at }
   }
 
   for at in row.at..seconds {
-    if @is_unbroken_run(row.probe, first, at) { last = at }
+    if @is_part_of_run(row.probe, first, at) { last = at }
   }
 
   var failed_services = 0, has_witness = false, witness_passes = false, witness_fails = false

@@ -1,4 +1,4 @@
-// One run of the whole command on a model's world, and the report that it should print.
+// One use of the whole command on a model's world, and the report that it should print.
 import /src/command/setup { Setup }
 import /src/span { Span }
 import ./files { checks_file, deal, maintenance_file, results_file, targets_file }

@@ -22,29 +22,29 @@ spec fn is_heard(own: [OwnCheck], since: Int, second: Int) -> Bool {
   }
 }
 
-// Whether the span runs from a failure to a failure, with no other result and no long silence in
-// it.
-pub spec fn is_run(own: [OwnCheck], run: Span) -> Bool {
-  reported(own, run.start, true)
-    and reported(own, run.end - 1, true)
-    and every second in run.start..run.end {
-      not reported(own, second, false) and is_heard(own, run.start, second)
+// Whether the span goes from a failure to a failure, with no other result and no long silence in
+// it. That makes it some or all of a run.
+pub spec fn is_part_of_run(own: [OwnCheck], part: Span) -> Bool {
+  reported(own, part.start, true)
+    and reported(own, part.end - 1, true)
+    and every second in part.start..part.end {
+      not reported(own, second, false) and is_heard(own, part.start, second)
     }
 }
 
-// Whether it's a run that can't be made longer.
-pub spec fn is_streak(own: [OwnCheck], streak: Span) -> Bool {
-  is_run(own, streak) and every run: Span {
-    if is_run(own, run) and run.overlaps(streak) { streak.covers(run) }
+// Whether it's a whole run, which can't be made longer.
+pub spec fn is_run(own: [OwnCheck], run: Span) -> Bool {
+  is_part_of_run(own, run) and every part: Span {
+    if is_part_of_run(own, part) and part.overlaps(run) { run.covers(part) }
   }
 }
 
 pub fn find(own: [OwnCheck]) -> List<Span> {
   claim span.are_in_order(result)
-  claim every streak: Span { result.has(streak) == is_streak(own, streak) }
-  claim every run: Span {
-    if is_run(own, run) {
-      any streak in result { streak.covers(run) }
+  claim every run: Span { result.has(run) == is_run(own, run) }
+  claim every part: Span {
+    if is_part_of_run(own, part) {
+      any run in result { run.covers(part) }
     }
   }
 
@@ -57,8 +57,9 @@ pub fn find(own: [OwnCheck]) -> List<Span> {
     }
   }
 
-  prove every run: Span { is_run(own, run) == is_run_of(events, run) }
-  streaks_in(events)
+  prove every part: Span { is_part_of_run(own, part) == is_part_of_run_in(events, part) }
+
+  runs_in(events)
 }
 
 // A failure carries its run on to one that comes by `lapses_at`.
@@ -81,11 +82,11 @@ spec fn has_recent_event(events: [Event], since: Int, second: Int) -> Bool {
   any event in events { since <= event.at <= second < event.lapses_at }
 }
 
-spec fn is_run_of(events: [Event], run: Span) -> Bool {
-  has_event(events, run.start, true)
-    and has_event(events, run.end - 1, true)
-    and every second in run.start..run.end {
-      not has_event(events, second, false) and has_recent_event(events, run.start, second)
+spec fn is_part_of_run_in(events: [Event], part: Span) -> Bool {
+  has_event(events, part.start, true)
+    and has_event(events, part.end - 1, true)
+    and every second in part.start..part.end {
+      not has_event(events, second, false) and has_recent_event(events, part.start, second)
     }
 }
 
@@ -115,18 +116,18 @@ fn events_of(own: [OwnCheck]) -> List<Event> {
   events
 }
 
-fn streaks_in(events: [Event]) -> List<Span> {
+fn runs_in(events: [Event]) -> List<Span> {
   proved require are_ranked(events)
   claim span.are_in_order(result)
-  claim every streak in result { is_run_of(events, streak) }
-  claim every run: Span {
-    if is_run_of(events, run) {
-      any streak in result { streak.covers(run) }
+  claim every run in result { is_part_of_run_in(events, run) }
+  claim every part: Span {
+    if is_part_of_run_in(events, part) {
+      any run in result { run.covers(part) }
     }
   }
 
-  var streaks = List<Span>(), passed_at: Second? = none
-  var open_until: Int? = none  // When the current streak's results will all have lapsed.
+  var runs = List<Span>(), passed_at: Second? = none
+  var open_until: Int? = none  // When the current run's results will all have lapsed.
   for i, event in events {
     // `passed_at` is the second of a pass.
     invariant if passed_at is some(at) { has_event(events[..i], at, false) }
@@ -137,7 +138,7 @@ fn streaks_in(events: [Event]) -> List<Span> {
     }
 
     invariant if open_until is some(until) {
-      streaks.last() is some(last)
+      runs.last() is some(last)
         and last.end == events[i - 1].at + 1
         and (passed_at is not some(at) or at < last.start)
         and (any each in events[..i] { last.start <= each.at and each.lapses_at == until })
@@ -146,17 +147,17 @@ fn streaks_in(events: [Event]) -> List<Span> {
       i == 0 or passed_at == events[i - 1].at
     }
 
-    // A run that has begun is part of the open streak.
-    invariant every run: Span {
-      if is_run_of(events, run) and i > 0 and run.has(events[i - 1].at) {
-        open_until is not none and streaks[streaks.size - 1].start <= run.start
+    // A part that has begun is in the open run.
+    invariant every part: Span {
+      if is_part_of_run_in(events, part) and i > 0 and part.has(events[i - 1].at) {
+        open_until is not none and runs[runs.size - 1].start <= part.start
       }
     }
 
-    // One that has ended is in some streak.
-    invariant every run: Span {
-      if is_run_of(events, run) and i > 0 and run.end <= events[i - 1].at + 1 {
-        any streak in streaks { streak.covers(run) }
+    // One that has ended is in some run.
+    invariant every part: Span {
+      if is_part_of_run_in(events, part) and i > 0 and part.end <= events[i - 1].at + 1 {
+        any run in runs { run.covers(part) }
       }
     }
 
@@ -164,20 +165,21 @@ fn streaks_in(events: [Event]) -> List<Span> {
       passed_at = event.at
       open_until = none
     } else if open_until is some(until) and event.at <= until {
-      streaks[streaks.size - 1].end = event.at + 1
+      runs[runs.size - 1].end = event.at + 1
       open_until = max(until, event.lapses_at)
     } else {
-      // A pass or a long silence came just before, so no run reaches back past this failure.
-      prove every run: Span {
-        if is_run_of(events, run) and run.has(event.at) { run.start == event.at }
+      // A pass or a long silence came just before, so no part of a run reaches back past this
+      // failure.
+      prove every part: Span {
+        if is_part_of_run_in(events, part) and part.has(event.at) { part.start == event.at }
       } by {
-        if run.start < event.at { prove has_recent_event(events, run.start, event.at - 1) }
+        if part.start < event.at { prove has_recent_event(events, part.start, event.at - 1) }
       }
 
-      streaks.push(Span { start: event.at, end: event.at + 1 })
+      runs.push(Span { start: event.at, end: event.at + 1 })
       open_until = event.lapses_at
     }
   }
 
-  streaks
+  runs
 }
