@@ -153,7 +153,7 @@ The proofs start from each check's results, and each service's target, allowance
 - Sorting a check's results makes none up, and keeps one for each second that had any. A failure wins over a pass in the same second.
 - The failures that are discounted are exactly those that step 2 describes (src/broken_rule.stet), and no other result is changed. A probe's broken span runs from a failure to a failure, with no pass in it.
 - Each second has exactly the state that step 3 gives it, from the latest and the next results.
-- A service's up, down and unknown totals count those seconds, from its own trusted results over the period, and add up to the period.
+- A service's up, down and unknown totals count those seconds, from its own results after discounting, and add up to the period.
 - Every down second is in exactly one outage, and no two outages' shortest spans are within `--flap` of each other. The shortest and longest spans are exactly those of step 4, at the period's edges too, and an outage has flapped just if its shortest span has an up second.
 - The worst and best percentages are the exact shares, rounded outward in the last place. The worst is 100% only if every second was up.
 - A service is judged just if it has a target. Its excused seconds, counted totals, shares, verdict and budget are exactly as described above, and so is the number of unknown seconds that an undecided service needs.

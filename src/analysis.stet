@@ -1,7 +1,7 @@
 // Puts the steps together, and works out all that the report says.
 import ./availability { Availability }
-import ./broken { Breakdowns }
-import ./broken_rule { are_trusted, follows_rule }
+import ./broken { BrokenSpans }
+import ./broken_rule { are_after_discounting, follows_rule }
 import ./contracts { Contract }
 import ./edges { is_padded }
 import ./judgments { Judgment, is_judgment_of }
@@ -19,7 +19,7 @@ pub data Figures {
   judgment: Judgment?,  // none if the service has no target
 }
 
-// Whether these are the figures for the period, if `probes` are the trusted results.
+// Whether these are the figures for the period, if `probes` are the results after discounting.
 pub spec fn are_figures_of(
   figures: Figures,
   probes: [Series],
@@ -74,9 +74,9 @@ fn Figures.new(
   }
 }
 
-pub data Analysis { period: Span, breakdowns: Breakdowns, figures: List<Figures> }
+pub data Analysis { period: Span, broken_spans: BrokenSpans, figures: List<Figures> }
 
-// Whether each service has its figures, in order, from its own trusted results over the period.
+// Whether each service has its figures, in order, from its own results after discounting.
 pub spec fn is_analysis_of(
   analysis: Analysis,
   services: [Service],
@@ -84,11 +84,11 @@ pub spec fn is_analysis_of(
   flap_window: Length,
 ) -> Bool {
   analysis.period == period
-    and follows_rule(services, analysis.breakdowns)
+    and follows_rule(services, analysis.broken_spans)
     and analysis.figures.size == services.size
     and every i, service in services {
       analysis.figures[i].name == service.name and any probes: List<Series> {
-        are_trusted(services, service, probes)
+        are_after_discounting(services, service, probes)
           and are_figures_of(analysis.figures[i], probes, period, flap_window)
           and is_judged(analysis.figures[i].judgment, service.contract, probes, period)
       }
@@ -98,16 +98,16 @@ pub spec fn is_analysis_of(
 pub fn Analysis.new(services: [Service], period: Span, flap_window: Length) -> Analysis {
   claim is_analysis_of(result, services, period, flap_window)
 
-  breakdowns = broken.find(services)
+  broken_spans = broken.find(services)
   figures = services.map(service => {
     Figures(
       service.name,
-      broken.trusted(service, breakdowns),
+      broken.after_discounting(service, broken_spans),
       period,
       flap_window,
       service.contract,
     )
   })
 
-  Analysis { period, breakdowns, figures }
+  Analysis { period, broken_spans, figures }
 }

@@ -1,7 +1,7 @@
 // Finds when probes were broken, and discounts those failures.
 import ./broken_rule {
-  are_breakdowns, are_trusted, fails_everything, follows_rule, has_witness, is_all_failures,
-  is_broken, is_disbelieved, keeps_passing, is_witness, witness_says,
+  are_broken_spans, are_after_discounting, fails_everything, follows_rule, has_witness,
+  is_all_failures, is_broken, is_disbelieved, keeps_passing, is_witness, witness_says,
 }
 import ./series { Outcome, Series, results_in, says }
 import ./services { OwnCheck, Service, checks_by, own_checks }
@@ -248,8 +248,8 @@ fn broken_parts(own: [OwnCheck], failing: [OwnCheck], probe: Str, run: Span) -> 
 }
 
 // Returns when this probe was broken, in order. Each span runs from a failure to a failure.
-fn broken_spans(own: [OwnCheck], probe: Str) -> List<Span> {
-  claim are_breakdowns(own, probe, result)
+fn spans_of(own: [OwnCheck], probe: Str) -> List<Span> {
+  claim are_broken_spans(own, probe, result)
 
   found = suspect_runs(own)
   failing = checks_in_each(own, found)
@@ -273,32 +273,32 @@ fn broken_spans(own: [OwnCheck], probe: Str) -> List<Span> {
 }
 
 // When each probe was broken, by its name.
-pub type Breakdowns = Map<Text, List<Span>>
+pub type BrokenSpans = Map<Text, List<Span>>
 
-pub fn find(services: [Service]) -> Breakdowns {
+pub fn find(services: [Service]) -> BrokenSpans {
   claim follows_rule(services, result)
 
-  var breakdowns = Breakdowns()
+  var broken_spans = BrokenSpans()
   for service in services {
     for check in service.checks {
-      if breakdowns.has(check.probe) { continue }
-      breakdowns[check.probe] = broken_spans(own_checks(services, check.probe), check.probe)
+      if broken_spans.has(check.probe) { continue }
+      broken_spans[check.probe] = spans_of(own_checks(services, check.probe), check.probe)
     }
   }
 
-  breakdowns
+  broken_spans
 }
 
 // Returns what each of the service's probes reported, with a broken one's failures discounted.
-pub fn trusted(service: Service, breakdowns: Breakdowns) -> List<Series> {
+pub fn after_discounting(service: Service, broken_spans: BrokenSpans) -> List<Series> {
   claim every services: List<Service> {
-    if services.has(service) and follows_rule(services, breakdowns) {
-      are_trusted(services, service, result)
+    if services.has(service) and follows_rule(services, broken_spans) {
+      are_after_discounting(services, service, result)
     }
   }
 
   service.checks.map(check => {
-    spans = breakdowns.get(check.probe) else panic("every probe has an entry")
-    check.series.without_failures(spans)
+    spans = broken_spans.get(check.probe) else panic("every probe has an entry")
+    check.series.with_failures_discounted(spans)
   })
 }

@@ -25,7 +25,7 @@ test "a probe that fails everything while another passes loses just those failur
   api = service("api", [(2, "x.+.x.x.x.+"), (2, "+.+.+.+.+.+")])
   web = service("web", [(2, ".+.+.x.x.+."), (2, ".+.+.+.+.+.")])
   expect broken_in([api, web]) == "a 4..9"
-  expect trusted(api, find([api, web]))[0].results == sketch(2, "x.+.-.-.-.+").results
+  expect after_discounting(api, find([api, web]))[0].results == sketch(2, "x.+.-.-.-.+").results
 }
 
 test "two probes can be broken at once" {
@@ -117,7 +117,7 @@ test "a discounted failure doesn't bring back the pass before it" {
   expect broken_in([both, both]) == "a 2..4, b 2..4"
 
   // Every probe's latest result is a failure, though most are about to pass.
-  expect timeline.state_at(trusted(both, find([both, both])), 4) == :unknown
+  expect timeline.state_at(after_discounting(both, find([both, both])), 4) == :unknown
 }
 
 test "a witness's two passes may be in the seconds of the first and last failures" {

@@ -72,7 +72,7 @@ pub spec fn is_all_failures(own: [OwnCheck], part: Span) -> Bool {
 }
 
 // Whether the spans hold just those of the probe's results that are discounted.
-pub spec fn are_breakdowns(own: [OwnCheck], probe: Str, spans: [Span]) -> Bool {
+pub spec fn are_broken_spans(own: [OwnCheck], probe: Str, spans: [Span]) -> Bool {
   span.are_in_order(spans)
     and (every part in spans { is_all_failures(own, part) })
     and every check in own {
@@ -82,14 +82,14 @@ pub spec fn are_breakdowns(own: [OwnCheck], probe: Str, spans: [Span]) -> Bool {
     }
 }
 
-// Whether `trusted` has the check's results, with just those failures discounted.
-pub spec fn is_trusted(services: [Service], check: Check, trusted: Series) -> Bool {
+// Whether `after` has the check's results, with just those failures discounted.
+pub spec fn is_after_discounting(services: [Service], check: Check, after: Series) -> Bool {
   own = checks_by(services, check.probe)
-  trusted.fresh_for == check.series.fresh_for
-    and trusted.results.size == check.series.results.size
+  after.fresh_for == check.series.fresh_for
+    and after.results.size == check.series.results.size
     and every i, each in check.series.results {
-      trusted.results[i].at == each.at
-        and trusted.results[i].outcome
+      after.results[i].at == each.at
+        and after.results[i].outcome
           == if each.outcome == :failed and is_broken(own, check.probe, each.at) {
             :discounted
           } else {
@@ -98,17 +98,17 @@ pub spec fn is_trusted(services: [Service], check: Check, trusted: Series) -> Bo
     }
 }
 
-pub spec fn are_trusted(services: [Service], service: Service, probes: [Series]) -> Bool {
+pub spec fn are_after_discounting(services: [Service], service: Service, probes: [Series]) -> Bool {
   probes.size == service.checks.size
-    and every i, check in service.checks { is_trusted(services, check, probes[i]) }
+    and every i, check in service.checks { is_after_discounting(services, check, probes[i]) }
 }
 
-// Whether `breakdowns` says when each of the probes was broken.
-pub spec fn follows_rule(services: [Service], breakdowns: Map<Text, List<Span>>) -> Bool {
+// Whether `broken_spans` says when each of the probes was broken.
+pub spec fn follows_rule(services: [Service], broken_spans: Map<Text, List<Span>>) -> Bool {
   (every service in services {
-    every check in service.checks { breakdowns.has(check.probe) }
+    every check in service.checks { broken_spans.has(check.probe) }
   })
-    and every probe, spans in breakdowns {
-      are_breakdowns(checks_by(services, probe), probe, spans)
+    and every probe, spans in broken_spans {
+      are_broken_spans(checks_by(services, probe), probe, spans)
     }
 }

@@ -1,7 +1,7 @@
 // What must never happen, said from the side of whoever reads the report. Little of it depends on
 // the details of the vote or of finding broken probes, so it should outlast a change to those.
 import ./analysis { Figures, are_figures_of, is_judged }
-import ./broken_rule { are_trusted, fails_everything, has_witness, is_broken, is_witness }
+import ./broken_rule { are_after_discounting, fails_everything, has_witness, is_broken, is_witness }
 import ./contracts { Contract }
 import ./edges { is_padded }
 import ./judgments { Judgment }
@@ -19,7 +19,7 @@ pub proof fn up_needs_a_pass(
   probes: [Series],
   second: Second,
 ) {
-  require are_trusted(services, service, probes)
+  require are_after_discounting(services, service, probes)
   claim if state_at(probes, second) == :up {
     any check in service.checks { says(check.series, second, :passed) }
   }
@@ -33,7 +33,7 @@ pub proof fn failing_majority_is_never_up(
   probes: [Series],
   second: Second,
 ) {
-  require are_trusted(services, service, probes)
+  require are_after_discounting(services, service, probes)
   claim if state_at(probes, second) == :up {
     service.checks.count(check => says(check.series, second, :failed))
       <= service.checks.count(check => says(check.series, second, :passed))
@@ -87,7 +87,7 @@ pub proof fn outage_of_everything_counts(
   probes: [Series],
   second: Second,
 ) {
-  require services.has(service), are_trusted(services, service, probes)
+  require services.has(service), are_after_discounting(services, service, probes)
   require is_everything_failing(services, second)
   claim every i, check in service.checks {
     reports(probes[i], second, :failed) == reports(check.series, second, :failed)
@@ -134,7 +134,7 @@ pub proof fn minority_declares_nothing(
   probes: [Series],
   second: Second,
 ) {
-  require are_trusted(services, service, probes)
+  require are_after_discounting(services, service, probes)
   claim if state_at(probes, second) == :down {
     service.checks.count(check => says(check.series, second, :failed))
       > service.checks.count(check => says(check.series, second, :passed))
@@ -175,7 +175,7 @@ pub proof fn silence_declares_nothing(
   rest: [Series],
   second: Second,
 ) {
-  require are_trusted(services, service, probes)
+  require are_after_discounting(services, service, probes)
   require rest.size == service.checks.size,
     every i, check in service.checks {
       rest[i].fresh_for == check.series.fresh_for
@@ -247,7 +247,7 @@ pub proof fn one_pass_discounts_nothing(
   probes: [Series],
   second: Second,
 ) {
-  require are_trusted(services, service, probes)
+  require are_after_discounting(services, service, probes)
   claim every i, check in service.checks {
     if reports(check.series, second, :failed) and not reports(probes[i], second, :failed) {
       is_contradicted_twice(checks_by(services, check.probe), check.probe, second)
@@ -474,7 +474,7 @@ proof fn discounting_only_removes_failures(
   probes: [Series],
   second: Second,
 ) {
-  require are_trusted(services, service, probes)
+  require are_after_discounting(services, service, probes)
   claim every i, check in service.checks {
     says(probes[i], second, :passed) == says(check.series, second, :passed)
       and if says(probes[i], second, :failed) { says(check.series, second, :failed) }

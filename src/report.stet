@@ -2,7 +2,7 @@
 import time
 import unicode
 import ./analysis { Analysis, Figures, is_analysis_of }
-import ./broken { Breakdowns }
+import ./broken { BrokenSpans }
 import ./judgments { Judgment }
 import ./outages { Outage }
 import ./services { Service }
@@ -26,11 +26,11 @@ fn word(found: Analysis, brief_limit: Length) -> Text {
   claim result.contains(target_section(found.figures))
   claim result.ends_with(outage_lists(found.figures, found.period, brief_limit))
 
-  Analysis { period, breakdowns, figures } = found
+  Analysis { period, broken_spans, figures } = found
   heading = period_line(period)
   summary = summary_table(figures)
   targets = target_section(figures)
-  broken_probes = breakdown_list(breakdowns, period)
+  broken_probes = broken_probe_list(broken_spans, period)
   lists = outage_lists(figures, period, brief_limit)
   text = "{heading}\n{summary}\n{targets}{broken_probes}{lists}"
   prove appears_at(text, targets, heading.size + summary.size + 2)
@@ -201,9 +201,9 @@ fn undecided_block(name: Str, judgment: Judgment) -> Text {
   text
 }
 
-fn breakdown_list(breakdowns: Breakdowns, period: Span) -> Text {
+fn broken_probe_list(broken_spans: BrokenSpans, period: Span) -> Text {
   var lines = ""
-  for probe, spans in breakdowns {
+  for probe, spans in broken_spans {
     for each in spans.filter(one => one.overlaps(period)) {
       lines.add("  {probe} failed everything from {time_range(each.start, each.end - 1)}\n")
     }

@@ -159,7 +159,7 @@ pub fn Series.first_saying(self, outcome: Outcome, second: Second, limit: Second
 }
 
 // Discounts the failures in `spans`, which have to be in order.
-pub fn Series.without_failures(self, spans: [Span]) -> Series {
+pub fn Series.with_failures_discounted(self, spans: [Span]) -> Series {
   claim result.fresh_for == @fresh_for and result.results.size == @results.size
   claim every i, each in @results {
     result.results[i].at == each.at

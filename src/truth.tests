@@ -51,7 +51,11 @@ test "the truth is within the bounds, however many probes are broken throughout"
     Service { name: "", checks }
   })
 
-  line = Timeline.new(broken.trusted(all[0], broken.find(all)), Span { start: 0, end: is_up.size })
+  line = Timeline.new(broken.after_discounting(all[0], broken.find(all)), Span {
+    start: 0,
+    end: is_up.size,
+  })
+
   for second, state in states_of(line) {
     expect state != if is_up[second] { :down } else { :up }
   }
@@ -90,7 +94,7 @@ test "broken probes make no outage, however late their rounds are within the lim
 
   service = Service { name: "", checks }
   found = broken.find([service, service])
-  expect Timeline.new(broken.trusted(service, found), period).totals().down == 0
+  expect Timeline.new(broken.after_discounting(service, found), period).totals().down == 0
   for at, probe in slow_probes {
     expect found["{at}"] == [Span { start: probe.offset, end: probe.rounds(grace)[3] + 1 }]
   }

@@ -26,14 +26,17 @@ test "every second's state matches the model" {
   var worlds_with_discounts = 0
   for seed in 0..400 {
     model = random_model(u64(seed))
-    trusted = model.trusted()
-    if trusted.rows.any(row => not row.has_vote) { worlds_with_discounts += 1 }
+    voting = model.after_discounting()
+    if voting.rows.any(row => not row.has_vote) { worlds_with_discounts += 1 }
     all = List.filled_by(service_count, service => evidence(model, service))
     for at, service in all {
-      line =
-        Timeline.new(broken.trusted(service, broken.find(all)), Span { start: 0, end: seconds })
+      line = Timeline.new(broken.after_discounting(service, broken.find(all)), Span {
+        start: 0,
+        end: seconds,
+      })
+
       expect (seed, states_of(line))
-        == (seed, List.filled_by(seconds, second => trusted.state(at, second)))
+        == (seed, List.filled_by(seconds, second => voting.state(at, second)))
     }
   }
 

@@ -12,7 +12,7 @@ pub fn report_lines(
   brief_limit: Int,
 ) -> List<Text> {
   length = period.end - period.start
-  trusted = model.trusted()
+  voting = model.after_discounting()
   var summary: List<Text> = [
     "Period: {times(period.start, period.end)} UTC ({length} s)",
     "Service Worst Best Up (s) Down (s) Unknown (s)",
@@ -20,7 +20,7 @@ pub fn report_lines(
   var broken_probes = List<Text>(), listed = List<Text>()
   var judged = List<Text>(), blocks = List<Text>()
   for service in 0..service_count {
-    states = List.filled_by(length, elapsed => trusted.state(service, period.start + elapsed))
+    states = List.filled_by(length, elapsed => voting.state(service, period.start + elapsed))
     up = states.count(each => each == :up)
     down = states.count(each => each == :down)
     worst = percent(up * 10_000_000 / length)
@@ -36,7 +36,7 @@ pub fn report_lines(
     if down > 0 {
       all_states = List.filled_by(
         length + 2 * flap_window,
-        at => trusted.state(service, period.start - flap_window + at),
+        at => voting.state(service, period.start - flap_window + at),
       )
       listed += ["Outages of s{service}:"]
         + outage_lines(outages_in(all_states, excused, flap_window), period.start, brief_limit)

@@ -76,7 +76,7 @@ pub fn Model.is_discounted(self, row: Row) -> Bool {
   failed_services >= 2 and has_witness and (witness_passes or not witness_fails)
 }
 
-pub fn Model.trusted(self) -> Model {
+pub fn Model.after_discounting(self) -> Model {
   Model { ..self, rows: @rows.map(row => Row { ..row, has_vote: not @is_discounted(row) }) }
 }
 
