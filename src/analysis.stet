@@ -9,7 +9,7 @@ import ./outages { Outage, are_outages_of }
 import ./series { Series }
 import ./services { Service }
 import ./span { Length, Span }
-import ./timeline { Timeline, Totals, is_timeline_of, seconds_in, verdict }
+import ./timeline { Timeline, Totals, is_timeline_of, seconds_in, state_at }
 
 pub data Figures {
   name: Text,
@@ -50,7 +50,7 @@ pub spec fn is_judged(
 ) -> Bool {
   terms = contract else return judgment is none
   judgment is some(found)
-    and is_judgment_of(found, terms, period, (at, state) => verdict(probes, at) == state)
+    and is_judgment_of(found, terms, period, (at, state) => state_at(probes, at) == state)
 }
 
 fn Figures.new(

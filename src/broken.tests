@@ -1,6 +1,6 @@
 import ./services { Check }
 import ./sketch { sketch }
-import ./timeline
+import ./timeline { Timeline, states_of }
 
 // The probes are named a, b and c, and each has an interval and a drawing.
 fn service(name: Str, probes: [(Int, Str)]) -> Service {
@@ -117,7 +117,8 @@ test "a discounted failure doesn't bring back the pass before it" {
   expect broken_in([both, both]) == "a 2..4, b 2..4"
 
   // Every probe's latest result is a failure, though most are about to pass.
-  expect timeline.state_at(after_discounting(both, find([both, both])), 4) == :unknown
+  probes = after_discounting(both, find([both, both]))
+  expect states_of(Timeline.new(probes, Span { start: 4, end: 5 })) == [:unknown]
 }
 
 test "a witness's two passes may be in the seconds of the first and last failures" {

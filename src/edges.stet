@@ -1,7 +1,7 @@
 // Looks just outside the period, since an outage may flap across one of its edges.
 import ./series { Series }
 import ./span { Length, Second, Span, first_second, last_second }
-import ./timeline { Timeline, verdict }
+import ./timeline { Timeline, state_at }
 
 // Whether `padded` is the period and the up seconds that adjoin it, for up to `reach` on each side.
 pub spec fn is_padded(padded: Span, probes: [Series], period: Span, reach: Length) -> Bool {
@@ -11,14 +11,14 @@ pub spec fn is_padded(padded: Span, probes: [Series], period: Span, reach: Lengt
 
 spec fn is_up_since(since: Int, probes: [Series], start: Int, end: Int) -> Bool {
   start <= since <= end
-    and (since == start or verdict(probes, since - 1) != :up)
-    and every second in since..end { verdict(probes, second) == :up }
+    and (since == start or state_at(probes, since - 1) != :up)
+    and every second in since..end { state_at(probes, second) == :up }
 }
 
 spec fn is_up_until(until: Int, probes: [Series], start: Int, end: Int) -> Bool {
   start <= until <= end
-    and (until == end or verdict(probes, until) != :up)
-    and every second in start..until { verdict(probes, second) == :up }
+    and (until == end or state_at(probes, until) != :up)
+    and every second in start..until { state_at(probes, second) == :up }
 }
 
 pub fn pad(probes: [Series], period: Span, reach: Length) -> Span {

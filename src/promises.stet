@@ -10,9 +10,10 @@ import ./series { Series, reports, results_in, says, says_next }
 import ./services { OwnCheck, Service, checks_by }
 import ./span { Length, Second, Span }
 import ./runs { is_part_of_run, is_run }
-import ./timeline { Timeline, is_timeline_of, state_at, verdict }
+import ./timeline { Timeline, is_timeline_of, state_at }
 
-// A second is never up unless some probe's latest result is a fresh pass.
+// A second is never up unless some probe's latest result is a fresh pass. Nor is one whose pass no
+// result confirms, as in the seconds before a probe falls silent.
 pub proof fn up_needs_a_pass(
   services: [Service],
   service: Service,
@@ -22,6 +23,14 @@ pub proof fn up_needs_a_pass(
   require are_after_discounting(services, service, probes)
   claim if state_at(probes, second) == :up {
     any check in service.checks { says(check.series, second, :passed) }
+  }
+
+  claim if state_at(probes, second) == :up {
+    any check in service.checks { says_next(check.series, second, :passed) }
+  }
+
+  prove every i, check in service.checks {
+    if says_next(probes[i], second, :passed) { says_next(check.series, second, :passed) }
   }
 }
 
@@ -193,7 +202,7 @@ pub proof fn silence_declares_nothing(
     }
 
   claim if state_at(probes, second) == :down {
-    verdict(rest, second) == :down
+    state_at(rest, second) == :down
       and rest.count(probe => says(probe, second, :failed))
         > rest.count(probe => says(probe, second, :passed))
   }
@@ -276,7 +285,7 @@ pub proof fn availability_holds(
 ) {
   require are_figures_of(figures, probes, period, flap_window)
   require every second in period.start..period.end {
-    verdict(probes, second) == :unknown or was_up(second) == (verdict(probes, second) == :up)
+    state_at(probes, second) == :unknown or was_up(second) == (state_at(probes, second) == :up)
   }
 
   spec seconds = range_list(period.start, period.end)
@@ -296,7 +305,7 @@ pub proof fn outage_bounds_hold(
 ) {
   require are_figures_of(figures, probes, period, flap_window)
   require every second: Int {
-    verdict(probes, second) == :unknown or was_down(second) == (verdict(probes, second) == :down)
+    state_at(probes, second) == :unknown or was_down(second) == (state_at(probes, second) == :down)
   }
 
   require is_outage(real, flap_window, was_down)
@@ -340,7 +349,7 @@ pub proof fn brief_outages_were_brief(
 ) {
   require are_figures_of(figures, probes, period, flap_window)
   require every second: Int {
-    verdict(probes, second) == :unknown or was_down(second) == (verdict(probes, second) == :down)
+    state_at(probes, second) == :unknown or was_down(second) == (state_at(probes, second) == :down)
   }
 
   require is_outage(real, flap_window, was_down)
@@ -371,7 +380,7 @@ pub proof fn folding_loses_no_down_time(
 // Whether `was_up` could be what really happened.
 spec fn fits_evidence(was_up: fn(Int) -> Bool, probes: [Series], period: Span) -> Bool {
   every second in period.start..period.end {
-    verdict(probes, second) == :unknown or was_up(second) == (verdict(probes, second) == :up)
+    state_at(probes, second) == :unknown or was_up(second) == (state_at(probes, second) == :up)
   }
 }
 
@@ -410,13 +419,13 @@ pub proof fn undecided_could_be_either(
   period: Span,
 ) {
   require is_judged(judgment, contract, probes, period), judgment.verdict == :undecided
-  claim reaches_target(second => verdict(probes, second) != :down, contract, period)
-  claim not reaches_target(second => verdict(probes, second) == :up, contract, period)
+  claim reaches_target(second => state_at(probes, second) != :down, contract, period)
+  claim not reaches_target(second => state_at(probes, second) == :up, contract, period)
 
   excused_time_is_never_up(judgment, contract, probes, period)
   prove judgment.counted.up + judgment.counted.unknown
     == range_list(period.start, period.end)
-      .count(second => verdict(probes, second) != :down and not contract.excuses(period, second))
+      .count(second => state_at(probes, second) != :down and not contract.excuses(period, second))
 }
 
 // No more is excused than the period's seconds that are in the service's windows, each counted
@@ -455,7 +464,7 @@ pub proof fn excused_time_is_never_up(
   spec counted = judgment.counted.up + judgment.counted.down + judgment.counted.unknown
   claim counted == seconds.count(second => not contract.excuses(period, second))
   claim counted + judgment.excused == period.end - period.start
-  claim judgment.counted.up <= seconds.count(second => verdict(probes, second) == :up)
+  claim judgment.counted.up <= seconds.count(second => state_at(probes, second) == :up)
 }
 
 proof fn allowance_is_kept(contract: Contract, period: Span, end: Int) {
@@ -507,7 +516,7 @@ proof fn more_failures_stay_down(fewer: [Series], more: [Series], second: Int) {
         }
     }
 
-  claim if verdict(fewer, second) == :down { verdict(more, second) == :down }
+  claim if state_at(fewer, second) == :down { state_at(more, second) == :down }
 
   count_at_most(
     fewer,

@@ -15,7 +15,7 @@ spec fn next_votes(probes: [Series], second: Int, outcome: Outcome) -> Int {
 }
 
 // The state that the vote gives a second, as README.md words it.
-pub spec fn verdict(probes: [Series], second: Int) -> State {
+pub spec fn state_at(probes: [Series], second: Int) -> State {
   passes = votes(probes, second, :passed)
   failures = votes(probes, second, :failed)
   next_passes = next_votes(probes, second, :passed)
@@ -28,33 +28,18 @@ pub spec fn verdict(probes: [Series], second: Int) -> State {
   :unknown
 }
 
-// The plain way to find a second's state. Timeline.new is proved to agree with it.
-pub fn state_at(probes: [Series], second: Second) -> State {
-  claim result == verdict(probes, second)
+// The vote among the probes' readings gives a second that state.
+proof fn vote_gives_state(probes: [Series], readings: [Reading], second: Second) {
+  require readings == probes.map(probe => probe.reading(second))
+  claim vote.decide(readings) == state_at(probes, second)
 
-  // A second with no fresh pass is never up.
-  claim if result == :up {
-    any probe in probes { says(probe, second, :passed) }
-  }
-
-  // Nor is one whose pass no result confirms, as in the seconds before a probe falls silent.
-  claim if result == :up {
-    any probe in probes { says_next(probe, second, :passed) }
-  }
-
-  // A second is only down if most of the probes with a fresh result are failing.
-  claim if result == :down {
-    probes.count(probe => says(probe, second, :failed))
-      > probes.count(probe => says(probe, second, :passed))
-  }
-
-  readings = probes.map(probe => probe.reading(second))
   prove every outcome: Outcome {
     readings.count(each => each.latest == outcome) == votes(probes, second, outcome)
       and readings.count(each => each.next == outcome) == next_votes(probes, second, outcome)
   }
 
-  vote.decide(readings)
+  prove (any each in readings { each.is_new and each.latest == :failed })
+    == any probe in probes { reports(probe, second, :failed) }
 }
 
 // Each probe's reading, and the second at which that may change.
@@ -117,7 +102,7 @@ pub spec fn total(stretches: [Stretch], state: State) -> Int {
 
 // How many seconds the vote gives this state, counted one by one.
 pub spec fn seconds_in(state: State, probes: [Series], start: Int, end: Int) -> Int {
-  range_list(start, end).count(second => verdict(probes, second) == state)
+  range_list(start, end).count(second => state_at(probes, second) == state)
 }
 
 proof fn steady_seconds(
@@ -128,7 +113,7 @@ proof fn steady_seconds(
   end: Int,
   state: State,
 ) {
-  require from <= start <= end, every second in start..end { verdict(probes, second) == state }
+  require from <= start <= end, every second in start..end { state_at(probes, second) == state }
   claim seconds_in(counted, probes, from, end)
     == seconds_in(counted, probes, from, start) + if counted == state { end - start } else { 0 }
   decreases end - start
@@ -154,7 +139,7 @@ pub spec fn is_timeline_of(timeline: Timeline, probes: [Series], period: Span) -
   timeline.period == period and every second: Int {
     every state: State {
       timeline.is_at(second, state)
-        == (period.start <= second < period.end and verdict(probes, second) == state)
+        == (period.start <= second < period.end and state_at(probes, second) == state)
     }
   }
 }
@@ -162,14 +147,6 @@ pub spec fn is_timeline_of(timeline: Timeline, probes: [Series], period: Span) -
 // Steps from one change in a reading to the next, so the work doesn't depend on the period's
 // length.
 pub fn Timeline.new(probes: [Series], period: Span) -> Timeline {
-  claim every stretch in result.stretches {
-    every second: Second {
-      if stretch.span.start <= second < stretch.span.end {
-        stretch.state == state_at(probes, second)
-      }
-    }
-  }
-
   claim is_timeline_of(result, probes, period)
   claim every state: State {
     total(result.stretches, state) == seconds_in(state, probes, period.start, period.end)
@@ -183,8 +160,8 @@ pub fn Timeline.new(probes: [Series], period: Span) -> Timeline {
     end = poll.advance(probes, start, period.end)
     state = vote.decide(poll.readings)
 
-    prove every second in start..end { verdict(probes, second) == state } by {
-      prove state_at(probes, second) == state
+    prove every second in start..end { state_at(probes, second) == state } by {
+      vote_gives_state(probes, poll.readings, second)
     }
 
     prove every each: State {
