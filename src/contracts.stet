@@ -1,7 +1,8 @@
 // What a service has promised, and which of its seconds planned maintenance excuses.
 import ./availability { Percent }
+import ./counting { count_steady }
 import ./span { Length, Span, is_within }
-import ./span_set { SpanSet, count_run }
+import ./span_set { SpanSet }
 
 pub type Target = Percent where 0 <= it <= 100
 
@@ -65,8 +66,8 @@ fn earliest_seconds(windows: [Span], period: Span, limit: Length) -> SpanSet {
     start = max(window.start, reached)
     end = min(min(window.end, period.end), start + left)
     if start < end {
-      proof count_run(period.start, reached, start, second => is_within(windows, second), false)
-      proof count_run(period.start, start, end, second => is_within(windows, second), true)
+      proof count_steady(period.start, reached, start, second => is_within(windows, second), false)
+      proof count_steady(period.start, start, end, second => is_within(windows, second), true)
       taken.add(Span { start, end })
       left -= end - start
       reached = end

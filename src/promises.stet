@@ -3,6 +3,7 @@
 import ./analysis { Figures, are_figures_of, is_judged }
 import ./broken_rule { are_after_discounting, fails_everything, has_witness, is_broken, is_witness }
 import ./contracts { Contract }
+import ./counting { count_at_most, count_at_most_either }
 import ./edges { is_padded }
 import ./judgments { Judgment }
 import ./outages { are_outages_of, bounds_hold, is_outage }
@@ -542,28 +543,4 @@ proof fn more_failures_stay_down(fewer: [Series], more: [Series], second: Int) {
     probe => says_next(probe, second, :passed),
     probe => says_next(probe, second, :passed),
   )
-}
-
-proof fn count_at_most<A: Exact, B: Exact>(xs: [A], ys: [B], f: fn(A) -> Bool, g: fn(B) -> Bool) {
-  require xs.size == ys.size,
-    every i, x in xs {
-      if f(x) { g(ys[i]) }
-    }
-
-  claim xs.count(f) <= ys.count(g)
-}
-
-proof fn count_at_most_either<A: Exact, B: Exact>(
-  xs: [A],
-  ys: [B],
-  f: fn(A) -> Bool,
-  g: fn(B) -> Bool,
-  h: fn(B) -> Bool,
-) {
-  require xs.size == ys.size,
-    every i, x in xs {
-      if f(x) { g(ys[i]) or h(ys[i]) }
-    }
-
-  claim xs.count(f) <= ys.count(g) + ys.count(h)
 }

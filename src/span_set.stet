@@ -1,4 +1,5 @@
 // A set of seconds, kept as its unbroken spans, so that no work depends on how long they are.
+import ./counting { count_steady }
 import ./span { Length, Span, is_within }
 
 pub type SpanSet { pub readonly spans: List<Span> }
@@ -58,19 +59,9 @@ proof fn lengths_add_up(spans: [Span], start: Int, end: Int, is_member: fn(Int) 
     from = max(last.start, start)
     to = min(last.end, end)
     lengths_add_up(earlier, start, from, is_member)
-    count_run(start, from, to, is_member, true)
-    count_run(start, to, end, is_member, false)
+    count_steady(start, from, to, is_member, true)
+    count_steady(start, to, end, is_member, false)
   }
-}
-
-// A count grows by the whole of a run of seconds that pass its test, and not by one that doesn't.
-pub proof fn count_run(from: Int, start: Int, end: Int, is_member: fn(Int) -> Bool, passes: Bool) {
-  require from <= start <= end, every second in start..end { is_member(second) == passes }
-  claim range_list(from, end).count(is_member)
-    == range_list(from, start).count(is_member) + if passes { end - start } else { 0 }
-  decreases end - start
-
-  if start < end { count_run(from, start, end - 1, is_member, passes) }
 }
 
 pub fn SpanSet.without(self, removed: SpanSet) -> SpanSet {

@@ -1,4 +1,5 @@
 // A service's state at every second of the reporting period.
+import ./counting { count_steady }
 import ./series { Outcome, Reading, Series, reports, says, says_next }
 import ./span { Length, Second, Span }
 import ./span_set { SpanSet }
@@ -105,22 +106,6 @@ pub spec fn seconds_in(state: State, probes: [Series], start: Int, end: Int) -> 
   range_list(start, end).count(second => state_at(probes, second) == state)
 }
 
-proof fn steady_seconds(
-  counted: State,
-  probes: [Series],
-  from: Int,
-  start: Int,
-  end: Int,
-  state: State,
-) {
-  require from <= start <= end, every second in start..end { state_at(probes, second) == state }
-  claim seconds_in(counted, probes, from, end)
-    == seconds_in(counted, probes, from, start) + if counted == state { end - start } else { 0 }
-  decreases end - start
-
-  if start < end { steady_seconds(counted, probes, from, start, end - 1, state) }
-}
-
 pub type Timeline { pub readonly period: Span, pub readonly stretches: List<Stretch> }
   claim tiles(@stretches, @period.start, @period.end)
   claim every i in 0..@stretches.size {
@@ -169,7 +154,13 @@ pub fn Timeline.new(probes: [Series], period: Span) -> Timeline {
         == seconds_in(each, probes, period.start, start)
           + if each == state { end - start } else { 0 }
     } by {
-      steady_seconds(each, probes, period.start, start, end, state)
+      count_steady(
+        period.start,
+        start,
+        end,
+        second => state_at(probes, second) == each,
+        each == state,
+      )
     }
 
     if edit stretches.last() is some(last) and last.state == state {
