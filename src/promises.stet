@@ -13,6 +13,8 @@ import ./span { Length, Second, Span }
 import ./runs { is_part_of_run, is_run }
 import ./timeline { Timeline, is_timeline_of, state_at }
 
+// ## The vote and broken probes
+
 // A second is never up unless some probe's latest result is a fresh pass. Nor is one whose pass no
 // result confirms, as in the seconds before a probe falls silent.
 pub proof fn up_needs_a_pass(
@@ -275,6 +277,22 @@ pub proof fn one_pass_discounts_nothing(
   }
 }
 
+// ## Availability and outages
+
+// Whether `was_up` could be what really happened in the period.
+spec fn fits_evidence(was_up: fn(Int) -> Bool, probes: [Series], period: Span) -> Bool {
+  every second in period.start..period.end {
+    state_at(probes, second) == :unknown or was_up(second) == (state_at(probes, second) == :up)
+  }
+}
+
+// Whether `was_down` could be what really happened, outside the period too.
+spec fn always_fits_evidence(was_down: fn(Int) -> Bool, probes: [Series]) -> Bool {
+  every second: Int {
+    state_at(probes, second) == :unknown or was_down(second) == (state_at(probes, second) == :down)
+  }
+}
+
 // Whatever happened in the unknown seconds, the real availability is between the worst and the
 // best.
 pub proof fn availability_holds(
@@ -285,9 +303,7 @@ pub proof fn availability_holds(
   was_up: fn(Int) -> Bool,
 ) {
   require are_figures_of(figures, probes, period, flap_window)
-  require every second in period.start..period.end {
-    state_at(probes, second) == :unknown or was_up(second) == (state_at(probes, second) == :up)
-  }
+  require fits_evidence(was_up, probes, period)
 
   spec seconds = range_list(period.start, period.end)
   claim figures.availability.worst.units * seconds.size <= seconds.count(was_up) * 10_000_000
@@ -305,11 +321,7 @@ pub proof fn outage_bounds_hold(
   real: Span,
 ) {
   require are_figures_of(figures, probes, period, flap_window)
-  require every second: Int {
-    state_at(probes, second) == :unknown or was_down(second) == (state_at(probes, second) == :down)
-  }
-
-  require is_outage(real, flap_window, was_down)
+  require always_fits_evidence(was_down, probes), is_outage(real, flap_window, was_down)
   claim every outage in figures.outages {
     if real.overlaps(outage.shortest) {
       real.covers(outage.shortest)
@@ -349,11 +361,7 @@ pub proof fn brief_outages_were_brief(
   real: Span,
 ) {
   require are_figures_of(figures, probes, period, flap_window)
-  require every second: Int {
-    state_at(probes, second) == :unknown or was_down(second) == (state_at(probes, second) == :down)
-  }
-
-  require is_outage(real, flap_window, was_down)
+  require always_fits_evidence(was_down, probes), is_outage(real, flap_window, was_down)
   claim every outage in figures.outages {
     if outage.is_brief(period, limit) and real.overlaps(outage.shortest) {
       real.end - real.start < limit and period.start < real.start and real.end < period.end
@@ -378,12 +386,7 @@ pub proof fn folding_loses_no_down_time(
   claim listed.sum(outage => outage.down) + brief.sum(outage => outage.down) == figures.totals.down
 }
 
-// Whether `was_up` could be what really happened.
-spec fn fits_evidence(was_up: fn(Int) -> Bool, probes: [Series], period: Span) -> Bool {
-  every second in period.start..period.end {
-    state_at(probes, second) == :unknown or was_up(second) == (state_at(probes, second) == :up)
-  }
-}
+// ## Targets and maintenance
 
 spec fn reaches_target(was_up: fn(Int) -> Bool, contract: Contract, period: Span) -> Bool {
   seconds = range_list(period.start, period.end)
@@ -467,6 +470,8 @@ pub proof fn excused_time_is_never_up(
   claim counted + judgment.excused == period.end - period.start
   claim judgment.counted.up <= seconds.count(second => state_at(probes, second) == :up)
 }
+
+// ## Steps toward those promises
 
 proof fn allowance_is_kept(contract: Contract, period: Span, end: Int) {
   spec excused = range_list(period.start, end).count(second => contract.excuses(period, second))
