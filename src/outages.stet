@@ -187,10 +187,6 @@ pub spec fn are_outages_of(
 // A recovery that lasts no longer than `flap_window` doesn't end an outage. `padded` is the period
 // and the up seconds that adjoin it. Anything beyond that may have been down.
 pub fn find(timeline: Timeline, padded: Span, flap_window: Length) -> List<Outage> {
-  claim hold_every_down_second(result, timeline)
-  claim are_separate(result, flap_window)
-  claim every outage in result { has_tight_bounds(outage, timeline, padded, flap_window) }
-  claim every outage in result { notes_flapping(outage, timeline) }
   claim are_outages_of(result, timeline, padded, flap_window)
 
   widest = episodes(timeline, :worst, flap_window)
