@@ -1,8 +1,5 @@
 // Finds when probes were broken, and discounts those failures.
-import ./broken_rule {
-  are_broken_spans, are_after_discounting, fails_everything, follows_rule, has_witness,
-  is_all_failures, is_broken, is_disbelieved, keeps_passing, is_witness, witness_says,
-}
+import ./broken_rule as rule
 import ./series { Outcome, Series, results_in, says }
 import ./services { OwnCheck, Service, checks_by, own_checks }
 import ./span { Second, Span }
@@ -73,35 +70,24 @@ fn checks_in_each(own: [OwnCheck], found: [Span]) -> List<List<OwnCheck>> {
 // Whether `other` kept passing a service between this probe's first and last failures of it.
 // An earlier pass that's still fresh isn't enough, or the quickest probes would be blamed for
 // every real outage. Nor is a single pass, or a minority, which may be a moment's recovery.
-fn contradicts(other: Series, own: Series, run: Span) -> Bool {
-  claim result == is_witness(other, own, run)
-  claim if result {
-    any each in other.results { each.outcome == :passed and run.has(each.at) }
-  }
+fn is_witness(other: Series, own: Series, run: Span) -> Bool {
+  claim result == rule.is_witness(other, own, run)
 
   // There's no room for two passes in the second of a lone failure, which saves a search.
   failures = own.during(run)
   if failures.size < 2 { return false }
-  kept_passing(other, Span { start: failures[0].at, end: failures[failures.size - 1].at + 1 })
-}
 
-fn kept_passing(series: Series, window: Span) -> Bool {
-  claim result == keeps_passing(results_in(series, window.start, window.end))
-  claim if result {
-    any each in series.results { each.outcome == :passed and window.has(each.at) }
-  }
-
-  results = series.during(window)
+  results = other.during(Span { start: failures[0].at, end: failures[failures.size - 1].at + 1 })
   passes = results.count(each => each.outcome is :passed)
   passes >= 2 and passes * 2 > results.size
 }
 
-// Returns the other probes' checks that contradict the run.
+// Returns the other probes' checks that are witnesses of the run.
 fn witnesses_of(own: [OwnCheck], probe: Str, run: Span) -> List<read Series> {
-  claim (result.size > 0) == has_witness(own, probe, run)
+  claim (result.size > 0) == rule.has_witness(own, probe, run)
   claim every second: Second {
     every outcome: Outcome {
-      any_says(result, second, outcome) == witness_says(own, probe, run, second, outcome)
+      any_says(result, second, outcome) == rule.witness_says(own, probe, run, second, outcome)
     }
   }
 
@@ -111,16 +97,16 @@ fn witnesses_of(own: [OwnCheck], probe: Str, run: Span) -> List<read Series> {
       invariant every second: Second {
         every outcome: Outcome {
           any_says(witnesses, second, outcome)
-            == (witness_says(own[..i], probe, run, second, outcome)
+            == (rule.witness_says(own[..i], probe, run, second, outcome)
               or any done in check.service.checks[..j] {
                 done.probe != probe
-                  and is_witness(done.series, check.series, run)
+                  and rule.is_witness(done.series, check.series, run)
                   and says(done.series, second, outcome)
               })
         }
       }
 
-      if other.probe != probe and contradicts(other.series, check.series, run) {
+      if other.probe != probe and is_witness(other.series, check.series, run) {
         witnesses.push(other.series)
       }
     }
@@ -194,11 +180,11 @@ fn discounted_spans(seconds: [Second], witnesses: [read Series], end: Second) ->
 }
 
 proof fn only_failing_checks_have_witnesses(own: [OwnCheck], probe: Str, run: Span) {
-  claim has_witness(checks_in(own, run), probe, run) == has_witness(own, probe, run)
+  claim rule.has_witness(checks_in(own, run), probe, run) == rule.has_witness(own, probe, run)
   claim every second: Second {
     every outcome: Outcome {
-      witness_says(checks_in(own, run), probe, run, second, outcome)
-        == witness_says(own, probe, run, second, outcome)
+      rule.witness_says(checks_in(own, run), probe, run, second, outcome)
+        == rule.witness_says(own, probe, run, second, outcome)
     }
   }
 }
@@ -209,11 +195,11 @@ fn broken_parts(own: [OwnCheck], failing: [OwnCheck], probe: Str, run: Span) -> 
   proved require runs.is_run(own, run) and has_no_fresh_pass(own, run)
   proved require failing == checks_in(own, run)
   claim span.are_in_order(result)
-  claim every part in result { run.covers(part) and is_all_failures(own, part) }
+  claim every part in result { run.covers(part) and rule.is_all_failures(own, part) }
   claim every check in own {
     every each in check.series.results {
       if run.has(each.at) {
-        span.is_within(result, each.at) == is_broken(own, probe, each.at)
+        span.is_within(result, each.at) == rule.is_broken(own, probe, each.at)
       }
     }
   }
@@ -221,13 +207,13 @@ fn broken_parts(own: [OwnCheck], failing: [OwnCheck], probe: Str, run: Span) -> 
   // Runs don't overlap, so no other one can make the probe broken here.
   prove every second: Second {
     if run.has(second) {
-      is_broken(own, probe, second)
-        == (fails_everything(own, run) and is_disbelieved(own, probe, run, second))
+      rule.is_broken(own, probe, second)
+        == (rule.fails_everything(own, run) and rule.is_disbelieved(own, probe, run, second))
     }
   }
 
   // One failing service isn't "everything", since it looks just like an outage.
-  prove fails_everything(own, run) == (failing.size >= 2)
+  prove rule.fails_everything(own, run) == (failing.size >= 2)
   if failing.size < 2 { return [] }
   proof only_failing_checks_have_witnesses(own, probe, run)
   witnesses = witnesses_of(failing, probe, run)
@@ -249,20 +235,20 @@ fn broken_parts(own: [OwnCheck], failing: [OwnCheck], probe: Str, run: Span) -> 
 
 // Returns when this probe was broken, in order. Each span runs from a failure to a failure.
 fn spans_of(own: [OwnCheck], probe: Str) -> List<Span> {
-  claim are_broken_spans(own, probe, result)
+  claim rule.are_broken_spans(own, probe, result)
 
   found = suspect_runs(own)
   failing = checks_in_each(own, found)
   var spans = List<Span>()
   for i, run in found {
     invariant every each in spans {
-      i > 0 and each.end <= found[i - 1].end and is_all_failures(own, each)
+      i > 0 and each.end <= found[i - 1].end and rule.is_all_failures(own, each)
     }
 
     invariant every check in own {
       every each in check.series.results {
         span.is_within(spans, each.at)
-          == (span.is_within(found[..i], each.at) and is_broken(own, probe, each.at))
+          == (span.is_within(found[..i], each.at) and rule.is_broken(own, probe, each.at))
       }
     }
 
@@ -276,7 +262,7 @@ fn spans_of(own: [OwnCheck], probe: Str) -> List<Span> {
 pub type BrokenSpans = Map<Text, List<Span>>
 
 pub fn find(services: [Service]) -> BrokenSpans {
-  claim follows_rule(services, result)
+  claim rule.follows_rule(services, result)
 
   var broken_spans = BrokenSpans()
   for service in services {
@@ -292,8 +278,8 @@ pub fn find(services: [Service]) -> BrokenSpans {
 // Returns what each of the service's probes reported, with a broken one's failures discounted.
 pub fn after_discounting(service: Service, broken_spans: BrokenSpans) -> List<Series> {
   claim every services: List<Service> {
-    if services.has(service) and follows_rule(services, broken_spans) {
-      are_after_discounting(services, service, result)
+    if services.has(service) and rule.follows_rule(services, broken_spans) {
+      rule.are_after_discounting(services, service, result)
     }
   }
 

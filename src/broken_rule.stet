@@ -1,6 +1,6 @@
 // Says when a probe is broken, as README.md does. Only claims use this, and broken.stet is proved
 // to follow it.
-import ./series { Outcome, Result, Series, results_in, says }
+import ./series { Outcome, Series, results_in, says }
 import ./services { Check, OwnCheck, Service, checks_by }
 import ./span { Span }
 import ./runs { is_run, reported }
@@ -10,16 +10,13 @@ pub spec fn fails_everything(own: [OwnCheck], run: Span) -> Bool {
     and own.count(check => results_in(check.series, run.start, run.end).size > 0) >= 2
 }
 
-pub spec fn keeps_passing(results: [Result]) -> Bool {
-  passes = results.count(each => each.outcome == :passed)
-  passes >= 2 and passes > results.size - passes
-}
-
 // Whether `other` kept passing between the first and last of `own`'s failures in the run.
 pub spec fn is_witness(other: Series, own: Series, run: Span) -> Bool {
   failures = results_in(own, run.start, run.end)
   if failures.is_empty() { return false }
-  keeps_passing(results_in(other, failures[0].at, failures[failures.size - 1].at + 1))
+  results = results_in(other, failures[0].at, failures[failures.size - 1].at + 1)
+  passes = results.count(each => each.outcome == :passed)
+  passes >= 2 and passes > results.size - passes
 }
 
 pub spec fn has_witness(own: [OwnCheck], probe: Str, run: Span) -> Bool {
