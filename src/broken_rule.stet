@@ -1,18 +1,18 @@
 // Says when a probe is broken, as README.md does. Only claims use this, and broken.stet is proved
 // to follow it.
+import ./runs { is_run, reported }
 import ./series { Outcome, Series, results_in, says }
 import ./services { Check, OwnCheck, Service, checks_by }
 import ./span { Span }
-import ./runs { is_run, reported }
 
 pub spec fn fails_everything(own: [OwnCheck], run: Span) -> Bool {
   (every check in own { not says(check.series, run.end - 1, :passed) })
     and own.count(check => results_in(check.series, run.start, run.end).size > 0) >= 2
 }
 
-// Whether `other` kept passing between the first and last of `own`'s failures in the run.
-pub spec fn is_witness(other: Series, own: Series, run: Span) -> Bool {
-  failures = results_in(own, run.start, run.end)
+// Whether `other` kept passing between the first and last of this check's failures in the run.
+pub spec fn is_witness(other: Series, failing: Series, run: Span) -> Bool {
+  failures = results_in(failing, run.start, run.end)
   if failures.is_empty() { return false }
   results = results_in(other, failures[0].at, failures[failures.size - 1].at + 1)
   passes = results.count(each => each.outcome == :passed)

@@ -7,10 +7,10 @@ import ./counting { count_at_most, count_at_most_either }
 import ./edges { is_padded }
 import ./judgments { Judgment }
 import ./outages { are_outages_of, bounds_hold, is_outage }
+import ./runs { is_part_of_run, is_run }
 import ./series { Series, reports, results_in, says, says_next }
 import ./services { OwnCheck, Service, checks_by }
 import ./span { Length, Second, Span }
-import ./runs { is_part_of_run, is_run }
 import ./timeline { Timeline, is_timeline_of, state_at }
 
 // ## The vote and broken probes
