@@ -14,18 +14,20 @@ pub const window_columns = Columns { required: ["service", "from", "to"] }
 
 data Log { interval: Length, results: List<Result> = [] }
 
-// The logs are kept by service, and then by probe.
-pub type Input {
-  logs: Map<Text, Map<Text, Log>>,
-  contracts: Map<Text, Contract>,
-  common_windows: List<Span>,
-}
+// What the files have said of one service. Its logs are kept by probe.
+data Entry { logs: Map<Text, Log> = Map(), terms: Terms? = none, own_windows: List<Span> = [] }
 
-pub fn Input.new() -> Input { Input { logs: Map(), contracts: Map(), common_windows: [] } }
+data Terms { target: Target, allowance: Length? }
 
-pub fn Input.is_empty(self) -> Bool { @logs.is_empty() }
+// The checks have to be added first, since any other row is a mistake unless they list its service.
+// The rest may come in any order.
+pub type Input { entries: Map<Text, Entry>, common_windows: List<Span> }
 
-pub fn Input.target_count(self) -> Size { @contracts.size }
+pub fn Input.new() -> Input { Input { entries: Map(), common_windows: [] } }
+
+pub fn Input.is_empty(self) -> Bool { @entries.is_empty() }
+
+pub fn Input.target_count(self) -> Size { @entries.count((_, entry) => entry.terms is not none) }
 
 pub fn Input.add_check(edit self, row: Sheet) {
   probe = name_in(row, "probe")
@@ -33,12 +35,12 @@ pub fn Input.add_check(edit self, row: Sheet) {
   interval = parse_interval(row.cell("interval"))
     else fail row.mistake("the interval has to be one or more whole seconds, such as 30s or 5m")
 
-  edit probes = @logs.get_or_insert(service, Map())
-  if probes.has(probe) {
+  edit entry = @entries.get_or_insert(service, Entry {})
+  if entry.logs.has(probe) {
     fail row.mistake("the check of {service} by {probe} is listed twice")
   }
 
-  probes[probe] = Log { interval }
+  entry.logs[probe] = Log { interval }
 }
 
 pub fn Input.add_result(edit self, row: Sheet) {
@@ -48,23 +50,22 @@ pub fn Input.add_result(edit self, row: Sheet) {
 
   probe = row.cell("probe")
   service = row.cell("service")
-  edit probes = @logs.get(service) else fail unlisted(row, service)
+  edit entry = @entries.get(service) else fail unlisted(row, service)
   edit log =
-    probes.get(probe) else fail row.mistake("\"{probe}\" isn't listed as checking {service}")
+    entry.logs.get(probe) else fail row.mistake("\"{probe}\" isn't listed as checking {service}")
   log.results.push(Result { at, outcome })
 }
 
 pub fn Input.add_target(edit self, row: Sheet) {
   service = row.cell("service")
-  if not @logs.has(service) { fail unlisted(row, service) }
-  if @contracts.has(service) { fail row.mistake("{service} already has a target") }
+  edit entry = @entries.get(service) else fail unlisted(row, service)
+  if entry.terms is not none { fail row.mistake("{service} already has a target") }
   target = parse_target(row.cell("target"))
     else fail row.mistake("the target has to be like 99.9, from 0 to 100 with at most five places")
 
-  @contracts[service] = Contract { target, allowance: allowance_in(row) }
+  entry.terms = Terms { target, allowance: allowance_in(row) }
 }
 
-// The targets have to be added first, since a service without one keeps no windows.
 pub fn Input.add_window(edit self, row: Sheet) {
   start = second_in(row, "from")
   end = second_in(row, "to")
@@ -75,10 +76,9 @@ pub fn Input.add_window(edit self, row: Sheet) {
   service = row.cell("service")
   if service == "*" {
     @common_windows.push(Span { start, end })
-  } else if edit @contracts.get(service) is some(contract) {
-    contract.own_windows.push(Span { start, end })
-  } else if not @logs.has(service) {
-    fail unlisted(row, service)
+  } else {
+    edit entry = @entries.get(service) else fail unlisted(row, service)
+    entry.own_windows.push(Span { start, end })
   }
 }
 
@@ -86,13 +86,20 @@ pub fn Input.add_window(edit self, row: Sheet) {
 pub fn Input.into_services(take self, grace: Length) -> List<Service> {
   common_windows = Frozen.of(@common_windows)
   var services = List<Service>()
-  for name, probes in take @logs {
+  for name, entry in take @entries {
+    Entry { logs, terms, own_windows } = take entry
     var checks = List<Check>()
-    for probe, log in take probes {
+    for probe, log in take logs {
       checks.push(Check { probe, series: Series.new(log.interval, grace, log.results) })
     }
 
-    contract = @contracts.swap_remove(name).map(terms => Contract { ..terms, common_windows })
+    // A service with no target isn't judged, so its windows excuse nothing.
+    contract: Contract? = if terms is some(Terms { target, allowance }) {
+      Contract { target, allowance, own_windows, common_windows }
+    } else {
+      none
+    }
+
     services.push(Service { name, checks, contract })
   }
 

@@ -158,6 +158,16 @@ test "a window goes to its own service, or to all, with its times taken to the s
   ]
 }
 
+test "a window is kept if it's read before its service's target" {
+  var input = Input.new()
+  each_row("probe,service,interval\na,api,1m", check_columns, row => input.add_check(row))
+  windows = "service,from,to\napi,1970-01-01T00:00:01Z,1970-01-01T00:00:02Z"
+  each_row(windows, window_columns, row => input.add_window(row))
+  each_row("service,target\napi,99", target_columns, row => input.add_target(row))
+  expect input.into_services(5)[0].contract
+    == Contract { target: 99, own_windows: [Span { start: 1, end: 2 }] }
+}
+
 // Only api has a target.
 fn mistake_in_windows(rows: Str) -> Text {
   _ = load_contracts("service,target\napi,99", rows) catch e { return "{e.line}: {e.message}" }
