@@ -25,10 +25,6 @@ pub type Input { entries: Map<Text, Entry>, common_windows: List<Span> }
 
 pub fn Input.new() -> Input { Input { entries: Map(), common_windows: [] } }
 
-pub fn Input.is_empty(self) -> Bool { @entries.is_empty() }
-
-pub fn Input.target_count(self) -> Size { @entries.count((_, entry) => entry.terms is not none) }
-
 pub fn Input.add_check(edit self, row: Sheet) {
   probe = name_in(row, "probe")
   service = name_in(row, "service")

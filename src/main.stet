@@ -39,6 +39,26 @@ Options is cli.Cli {
 
 type Failure = bad_usage(Text) | bad_input(Text) | unreadable(Text)
 
+// ## The options
+
+// What the options ask for, in whole seconds.
+data Settings { period: Span, grace: Length, flap_window: Length, brief_limit: Length }
+
+fn check_options(options: Options) -> Settings {
+  settings = Settings {
+    period: reporting_period(options),
+    grace: length_option("--grace", options.grace),
+    flap_window: length_option("--flap", options.flap),
+    brief_limit: length_option("--brief", options.brief),
+  }
+
+  if not options.maintenance.is_empty() and options.targets.is_empty() {
+    fail Failure.bad_usage("--maintenance needs --targets")
+  }
+
+  settings
+}
+
 spec fn is_asked_for(options: Options, period: Span) -> Bool {
   match (options.month, options.from, options.to) {
     (some(month), none, none) => period.start == month.first_day().start_of_day().seconds()
@@ -76,6 +96,37 @@ fn length_option(name: Str, duration: Duration) -> Length {
   span.whole_seconds(duration) else fail Failure.bad_usage("{name} has to be whole seconds")
 }
 
+// ## The files
+
+fn read_files(options: Options) -> Input {
+  var gathered = Input.new()
+  read_list(options.checks, "checks", input.check_columns, row => gathered.add_check(row))
+  for file in options.targets {
+    read_list(file, "targets", input.target_columns, row => gathered.add_target(row))
+  }
+
+  for file in options.maintenance {
+    each_row(file.path(), file.text(), input.window_columns, row => gathered.add_window(row))
+  }
+
+  for file in options.results {
+    each_row(file.path(), file.text(), input.result_columns, row => gathered.add_result(row))
+  }
+
+  gathered
+}
+
+// Reads a file that has to list at least one of its `items`.
+fn read_list(file: cli.File, items: Str, columns: Columns, handle: fn(Sheet) fails Mistake) {
+  var is_empty = true
+  each_row(file.path(), file.text(), columns, row => {
+    is_empty = false
+    handle(row)
+  })
+
+  if is_empty { fail Failure.bad_input("{file.text()}: it lists no {items}") }
+}
+
 // Reads standard input if there's no path.
 fn each_row(path: Path?, name: Str, columns: Columns, handle: fn(Sheet) fails Mistake) {
   var rows = Sheet.new(columns)
@@ -90,11 +141,13 @@ fn each_row(path: Path?, name: Str, columns: Columns, handle: fn(Sheet) fails Mi
   }
 }
 
+// ## The report
+
 spec fn was_read(file_name: Str, expected: Columns) -> Bool {
   any each_row(_, name, columns) returned _ { name == file_name and columns == expected }
 }
 
-fn run(options: Options) -> Text {
+fn make_report(options: Options) -> Text {
   claim before Input.into_services(_, grace) { grace * 1_000_000 == options.grace.micros() }
   claim before report.write(services, period, flap_window, brief_limit) {
     (last Input.into_services returned gathered and gathered == services)
@@ -113,35 +166,9 @@ fn run(options: Options) -> Text {
       and every file in options.results { was_read(file.text(), input.result_columns) }
   }
 
-  period = reporting_period(options)
-  grace = length_option("--grace", options.grace)
-  flap_window = length_option("--flap", options.flap)
-  brief_limit = length_option("--brief", options.brief)
-  if not options.maintenance.is_empty() and options.targets.is_empty() {
-    fail Failure.bad_usage("--maintenance needs --targets")
-  }
-
-  var gathered = Input.new()
-  checks_name = options.checks.text()
-  each_row(options.checks.path(), checks_name, input.check_columns, row => gathered.add_check(row))
-  if gathered.is_empty() { fail Failure.bad_input("{checks_name}: it lists no checks") }
-  for file in options.targets {
-    earlier_targets = gathered.target_count()
-    each_row(file.path(), file.text(), input.target_columns, row => gathered.add_target(row))
-    if gathered.target_count() == earlier_targets {
-      fail Failure.bad_input("{file.text()}: it lists no targets")
-    }
-  }
-
-  for file in options.maintenance {
-    each_row(file.path(), file.text(), input.window_columns, row => gathered.add_window(row))
-  }
-
-  for file in options.results {
-    each_row(file.path(), file.text(), input.result_columns, row => gathered.add_result(row))
-  }
-
-  report.write(gathered.into_services(grace), period, flap_window, brief_limit)
+  Settings { period, grace, flap_window, brief_limit } = check_options(options)
+  services = read_files(options).into_services(grace)
+  report.write(services, period, flap_window, brief_limit)
 }
 
 fn complain(exit_code: u8, message: Str) -> u8 {
@@ -150,17 +177,17 @@ fn complain(exit_code: u8, message: Str) -> u8 {
 
 fn main() -> u8 {
   // What it prints is the report, and a mistake prints none.
-  claim every run returned report_text {
+  claim every make_report returned report_text {
     if result == 0 { io.printed() == report_text.bytes }
   }
 
-  claim before io.with_stdout(_) { run returned _ }
+  claim before io.with_stdout(_) { make_report returned _ }
 
   // It only succeeds without a report if the command line was answered, as --help is.
-  claim if result == 0 { run returned _ or cli.report returned 0 }
+  claim if result == 0 { make_report returned _ or cli.report returned 0 }
 
   options = cli.read<Options>("outages") catch e { return cli.report(e) }
-  text = run(options) catch failure {
+  text = make_report(options) catch failure {
     return match failure {
       :bad_input(message) => complain(1, message)
       :bad_usage(message) | :unreadable(message) => complain(2, message)
