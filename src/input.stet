@@ -4,13 +4,21 @@ import ./availability { Percent }
 import ./contracts { Contract, Target }
 import ./series { Outcome, Result, Series }
 import ./services { Check, Service }
-import ./sheet { Columns, Mistake, Sheet }
+import ./sheet { Columns, Mistake, OptionalColumn, Sheet }
 import ./span { Length, Second, Span }
 
 pub const check_columns = Columns { required: ["probe", "service", "interval"] }
 pub const result_columns = Columns { required: ["time", "probe", "service", "result"] }
-pub const target_columns = Columns { required: ["service", "target"], optional: ["allowance"] }
 pub const window_columns = Columns { required: ["service", "from", "to"] }
+
+// Ignoring a misspelt `allowance` would lift the limit.
+pub const target_columns = Columns {
+  required: ["service", "target"],
+  optional: OptionalColumn {
+    name: "allowance",
+    advice: "add an allowance column, which may be empty, or have no column but service,target",
+  },
+}
 
 data Log { interval: Length, results: List<Result> = [] }
 

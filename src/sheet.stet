@@ -3,9 +3,13 @@ import csv
 
 pub data Mistake { line: Int, message: Text }
 
-// A header may only have these once each. Any others are ignored, unless an optional one is
-// missing, since one of them may be a misspelling of it.
-pub data Columns { required: List<Text>, optional: List<Text> = [] }
+// A header may only have these once each. Any others are ignored, unless the optional one is
+// missing.
+pub data Columns { required: List<Text>, optional: OptionalColumn? = none }
+
+// A header that lacks this column can't have an unknown one, which may be a misspelling of it.
+// `advice` is the message for a header that does.
+pub data OptionalColumn { name: Text, advice: Text }
 
 // The headings are the header's cells, without the spaces around them.
 pub type Sheet { reader: csv.LineReader, columns: Columns, headings: List<Text> = [] }
@@ -61,16 +65,18 @@ fn Sheet.read_header(edit self) {
     fail Mistake { line: max(@reader.line, 1), message }
   }
 
-  known = @columns.required + @columns.optional
+  var known = copy @columns.required
+  if @columns.optional is some(optional) { known.push(optional.name) }
   for column in known {
     if @headings.count(heading => heading == column) > 1 {
       fail @mistake("two columns are called {column}")
     }
   }
 
-  if @columns.optional.first_where(column => not @headings.has(column)) is some(missing)
-      and not @headings.all(heading => known.has(heading)) {
-    advice = "add an {missing} column, which may be empty, or have no column but {required}"
-    fail @mistake(advice)
+  has_unknown_column = not @headings.all(heading => known.has(heading))
+  if @columns.optional is some(optional)
+      and not @headings.has(optional.name)
+      and has_unknown_column {
+    fail @mistake(optional.advice)
   }
 }
