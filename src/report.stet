@@ -1,12 +1,12 @@
 // Words what the analysis found.
 import time
-import unicode
 import ./analysis { Analysis, Figures, is_analysis_of }
 import ./broken { BrokenSpans }
 import ./judgments { Judgment }
 import ./outages { Outage }
 import ./services { Service }
 import ./span { Length, Second, Span }
+import ./tables { lined_up, summary_rows, target_rows }
 
 pub fn write(
   services: [Service],
@@ -22,13 +22,13 @@ pub fn write(
 }
 
 fn word(found: Analysis, brief_limit: Length) -> Text {
-  claim result.contains(summary_table(found.figures))
+  claim result.contains(lined_up(summary_rows(found.figures)))
   claim result.contains(target_section(found.figures))
   claim result.ends_with(outage_lists(found.figures, found.period, brief_limit))
 
   Analysis { period, broken_spans, figures } = found
   heading = period_line(period)
-  summary = summary_table(figures)
+  summary = lined_up(summary_rows(figures))
   targets = target_section(figures)
   broken_probes = broken_probe_list(broken_spans, period)
   lists = outage_lists(figures, period, brief_limit)
@@ -41,107 +41,15 @@ fn period_line(period: Span) -> Text {
   "Period: {time_range(period.start, period.end)} UTC ({period.length()} s)\n"
 }
 
-// Whether the row has this cell below this heading.
-spec fn has_cell(headings: [Text], row: [Text], heading: Str, cell: [u8]) -> Bool {
-  row.size == headings.size
-    and any column in 0..row.size { headings[column] == heading and row[column].bytes == cell }
-}
-
-spec fn is_row_of(headings: [Text], row: [Text], figures: Figures) -> Bool {
-  has_cell(headings, row, "Service", figures.name)
-    and has_cell(headings, row, "Worst", "{figures.availability.worst}%")
-    and has_cell(headings, row, "Best", "{figures.availability.best}%")
-    and has_cell(headings, row, "Up (s)", signed_decimal(figures.totals.up))
-    and has_cell(headings, row, "Down (s)", signed_decimal(figures.totals.down))
-    and has_cell(headings, row, "Unknown (s)", signed_decimal(figures.totals.unknown))
-}
-
-spec fn are_rows_of(rows: [List<Text>], figures: [Figures]) -> Bool {
-  rows.size == figures.size + 1
-    and every i, each in figures { is_row_of(rows[0], rows[i + 1], each) }
-}
-
-const alignments: List<unicode.Align> = [:left, :right, :right, :right, :right, :right]
-
-fn summary_table(figures: [Figures]) -> Text {
-  claim any rows: List<List<Text>> {
-    are_rows_of(rows, figures) and result == unicode.format_table(rows, alignments)
-  }
-
-  unicode.format_table(summary_rows(figures), alignments)
-}
-
-fn summary_rows(figures: [Figures]) -> List<List<Text>> {
-  claim are_rows_of(result, figures)
-
-  var rows: List<List<Text>> = [["Service", "Worst", "Best", "Up (s)", "Down (s)", "Unknown (s)"]]
-  for each in figures { rows.push(summary_row(each)) }
-  rows
-}
-
-fn summary_row(figures: Figures) -> List<Text> {
-  Figures { name, totals, availability, .. } = figures
-  [
-    name,
-    "{availability.worst}%",
-    "{availability.best}%",
-    "{totals.up}",
-    "{totals.down}",
-    "{totals.unknown}",
-  ]
-}
-
-spec fn is_target_row_of(headings: [Text], row: [Text], figures: Figures) -> Bool {
-  judgment = figures.judgment else return false
-  has_cell(headings, row, "Service", figures.name)
-    and has_cell(headings, row, "Verdict", judgment.verdict.name)
-    and has_cell(headings, row, "Target", "{judgment.target}%")
-    and has_cell(headings, row, "Up (s)", signed_decimal(judgment.counted.up))
-    and has_cell(headings, row, "Down (s)", signed_decimal(judgment.counted.down))
-    and has_cell(headings, row, "Unknown (s)", signed_decimal(judgment.counted.unknown))
-    and has_cell(headings, row, "Excused (s)", signed_decimal(judgment.excused))
-    and has_cell(headings, row, "Budget (s)", signed_decimal(judgment.budget))
-    and if judgment.availability is some(shares) {
-      has_cell(headings, row, "Worst", "{shares.worst}%")
-        and has_cell(headings, row, "Best", "{shares.best}%")
-    } else {
-      has_cell(headings, row, "Worst", "-") and has_cell(headings, row, "Best", "-")
-    }
-}
-
-spec fn are_target_rows_of(rows: [List<Text>], figures: [Figures]) -> Bool {
-  judged = figures.filter(each => each.judgment is not none)
-  rows.size == judged.size + 1
-    and every i, each in judged { is_target_row_of(rows[0], rows[i + 1], each) }
-}
-
-const target_headings: List<Text> = [
-  "Service", "Verdict", "Target", "Worst", "Best", "Up (s)", "Down (s)", "Unknown (s)",
-  "Excused (s)", "Budget (s)",
-]
-
-const target_alignments: List<unicode.Align> = [
-  :left,
-  :right,
-  :right,
-  :right,
-  :right,
-  :right,
-  :right,
-  :right,
-  :right,
-  :right,
-]
-
 fn target_section(figures: [Figures]) -> Text {
   claim if figures.all(each => each.judgment is none) {
     result.is_empty()
   } else {
-    result.contains(target_table(figures))
+    result.contains(lined_up(target_rows(figures)))
   }
 
   if figures.all(each => each.judgment is none) { return "" }
-  var text = "Against targets:\n{target_table(figures)}\n"
+  var text = "Against targets:\n{lined_up(target_rows(figures))}\n"
   for each in figures {
     if each.judgment is some(judgment) and judgment.verdict is :undecided {
       text.add("{undecided_block(each.name, judgment)}\n")
@@ -149,41 +57,6 @@ fn target_section(figures: [Figures]) -> Text {
   }
 
   text
-}
-
-fn target_table(figures: [Figures]) -> Text {
-  claim any rows: List<List<Text>> {
-    are_target_rows_of(rows, figures) and result == unicode.format_table(rows, target_alignments)
-  }
-
-  unicode.format_table(target_rows(figures), target_alignments)
-}
-
-fn target_rows(figures: [Figures]) -> List<List<Text>> {
-  claim are_target_rows_of(result, figures)
-
-  var rows: List<List<Text>> = [target_headings]
-  for each in figures {
-    if each.judgment is some(judgment) { rows.push(target_row(each.name, judgment)) }
-  }
-
-  rows
-}
-
-fn target_row(name: Str, judgment: Judgment) -> List<Text> {
-  Judgment { verdict, target, availability, counted, excused, budget, .. } = judgment
-  [
-    name,
-    verdict.name,
-    "{target}%",
-    if availability is some(shares) { "{shares.worst}%" } else { "-" },
-    if availability is some(shares) { "{shares.best}%" } else { "-" },
-    "{counted.up}",
-    "{counted.down}",
-    "{counted.unknown}",
-    "{excused}",
-    "{budget}",
-  ]
 }
 
 const stretches_listed = 5
