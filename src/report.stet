@@ -27,13 +27,13 @@ fn word(found: Analysis, brief_limit: Length) -> Text {
   claim result.ends_with(outage_lists(found.figures, found.period, brief_limit))
 
   Analysis { period, broken_spans, figures } = found
-  heading = period_line(period)
-  summary = lined_up(summary_rows(figures))
+  above = "{period_line(period)}\n{lined_up(summary_rows(figures))}\n"
   targets = target_section(figures)
   broken_probes = broken_probe_list(broken_spans, period)
-  lists = outage_lists(figures, period, brief_limit)
-  text = "{heading}\n{summary}\n{targets}{broken_probes}{lists}"
-  prove appears_at(text, targets, heading.size + summary.size + 2)
+  text = "{above}{targets}{broken_probes}{outage_lists(figures, period, brief_limit)}"
+
+  // The prover has to be told where to look for a part in the middle.
+  prove appears_at(text, targets, above.size)
   text
 }
 
@@ -111,12 +111,20 @@ fn outage_list(figures: Figures, period: Span, brief_limit: Length) -> Text {
   spec folded = figures.outages.filter(outage => outage.is_brief(period, brief_limit))
   claim folded.is_empty() or result.ends_with(brief_summary(folded, brief_limit, figures.judgment))
 
-  var text = "Outages of {figures.name}:\n"
+  var text = "Outages of {figures.name}:\n", brief = List<Outage>()
   for at, outage in figures.outages {
-    if not outage.is_brief(period, brief_limit) { text.add(outage_entry(figures, at, period)) }
+    invariant brief == figures.outages[..at].filter(done => done.is_brief(period, brief_limit))
+    invariant every i, done in figures.outages[..at] {
+      done.is_brief(period, brief_limit) or text.contains(outage_entry(figures, i, period))
+    }
+
+    if outage.is_brief(period, brief_limit) {
+      brief.push(outage)
+    } else {
+      text.add(outage_entry(figures, at, period))
+    }
   }
 
-  brief = figures.outages.filter(outage => outage.is_brief(period, brief_limit))
   if not brief.is_empty() {
     text.add(brief_summary(brief, brief_limit, figures.judgment))
   }
