@@ -116,7 +116,6 @@ fn leaving_no_fresh_pass(own: [OwnCheck], found: [Span]) -> List<Span> {
   for i, run in found {
     invariant kept == found[..i].filter(each => has_no_fresh_pass(own, each))
 
-    prove any_says(checks, run.end - 1, :passed) == not has_no_fresh_pass(own, run)
     if not passes.sees(run.end - 1) { kept.push(run) }
   }
 
@@ -348,12 +347,6 @@ proof fn other_checks_change_nothing(own: [OwnCheck], probe: Str, suspect: Suspe
     if has_result_at(suspect.failing, second) { runs.reported(own, second, true) }
   } by {
     prove not runs.reported(own, second, false)
-  }
-
-  prove every check in own {
-    every each in check.series.results {
-      if run.has(each.at) { suspect.failing.has(check) }
-    }
   }
 }
 

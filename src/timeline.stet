@@ -140,6 +140,8 @@ pub fn Timeline.new(probes: [Series], period: Span) -> Timeline {
   var stretches = List<Stretch>(), start = period.start, poll = Poll(probes, period.start)
   while start < period.end {
     invariant start <= period.end and tiles(stretches, period.start, start)
+
+    // The readings that the poll kept are still right, so it need only renew the others.
     invariant poll.holds_from(probes, start)
 
     end = poll.advance(probes, start, period.end)
