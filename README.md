@@ -1,8 +1,54 @@
 # outages
 
-Turns health checks from several locations into outages, each with a shortest and a longest length, and gives the best and worst availability that the evidence allows. It can also judge each service against a target, allowing for planned maintenance.
+`outages` is a command for a team that owes its customers a monthly uptime figure. It reads the pass and fail results of probes that check each service from several places. It discounts the probes that were themselves broken, takes a vote among the others, and lists the outages.
+
+Nobody knows what happened between two checks, so it doesn't guess. It gives each outage a shortest and a longest length, and each service the worst and best availability that the evidence allows. It can also judge each service against a target, allowing for planned maintenance.
+
+The way that it decides is [proved](#whats-proved) to follow the rules on this page. Reading the files and most of the report's wording are [only tested](#whats-only-tested).
+
+## A month's figure
+You need two CSV files. The checks file says which probe checks which service, and how often. This is example/month/checks.csv, whose checks are six hours apart to keep the example small:
+
+```csv
+probe,service,interval
+paris,api,6h
+tokyo,api,6h
+```
+
+The results file has a row for each time that a check was made. It should cover the month and a day on each side. Here are the header and a few rows of example/month/results.csv:
+
+```csv
+time,probe,service,result
+2026-12-10T00:00:00Z,paris,api,pass
+2026-12-10T00:00:00Z,tokyo,api,pass
+2026-12-10T06:00:00Z,paris,api,fail
+2026-12-10T06:00:00Z,tokyo,api,fail
+```
+
+From the top of this project, build the command, and then give it the two files and the month:
 
     stet build -o tmp/outages
+    tmp/outages example/month/checks.csv example/month/results.csv --month 2026-12
+
+```text
+Period: 2026-12-01 00:00:00 to 2027-01-01 00:00:00 UTC (2678400 s)
+
+Service      Worst       Best   Up (s)  Down (s)  Unknown (s)
+api      97.58068%  99.19352%  2613601     21601        43198
+
+Broken probes: none
+
+Outages of api:
+  #1 lasted 6h0m1s to 17h59m59s, with 6h0m1s counted as down
+    began 2026-12-10 00:00:01 to 2026-12-10 06:00:00
+    ended 2026-12-10 12:00:01 to 2026-12-10 18:00:00
+```
+
+So api was available for between 97.58068% and 99.19352% of December. Both probes failed it at 06:00 and at 12:00 on the 10th, so those six hours are down. The six hours on each side lie between a pass and a failure, so they're unknown. More frequent checks would narrow the range.
+
+## Other periods
+`--month` means a month in UTC. For another zone, or any other period, give `--from` and `--to` in its place, each with `Z` or an offset. In this half hour, api flaps and the probe in Paris breaks:
+
     tmp/outages example/checks.csv example/results.csv --from 2026-12-01T09:00:00Z --to 2026-12-01T09:30:00Z
 
 ```text
@@ -22,8 +68,6 @@ Outages of api:
     flapped, and the lengths include its recoveries
 ```
 
-For a monthly figure, write `--month 2026-12` in place of `--from` and `--to`. That's a month in UTC. For another zone, give the two times with their offsets.
-
 ## Input
 All the files are CSV with a header. Columns and rows may be in any order. Spaces around a heading don't matter, but letter case does. Other columns are ignored, except in a targets file with no `allowance` column. There any other, even an unnamed one, is a mistake, since it may be a misspelt `allowance`. To keep it, add an `allowance` column, which may be empty.
 
@@ -36,19 +80,31 @@ All the files are CSV with a header. Columns and rows may be in any order. Space
 
 Every file that's named is read, each with its own header, and the rows of each kind count as if they were in one file. Any other option that's repeated takes its last value.
 
+A length of time, such as an interval, is whole seconds with a unit, as in `30s`, `5m` or `1h30m`.
+
 Include a day of results on each side of the period. Without any, its first and last seconds are unknown, and so is whether an outage near an edge went on beyond it. A probe's run of failures is judged as a whole, so one that goes beyond the given results can be misjudged: if its witness only passed outside them, a broken probe is believed, and can make an outage.
 
 The exit code is 0 for a report, 1 for a mistake in a file, 2 for a wrong option or a file that can't be read, and 3 if the report couldn't be written.
 
 ## How it decides
 1. **Freshness.** A result is fresh for its check's interval plus `--grace` (5s by default).
-2. **Broken probes.** Take a whole run of a probe's failures, over all its services. A pass ends it. So does a long silence: the next failure has to come at most twice the interval plus twice the grace after one of the run's failures, going by that earlier failure's check. For a 1m check and the default grace, that's 130 seconds. The probe was *failing everything* if it failed at least two services and had no fresh pass left by the end. A *witness* is another probe that passed one of those services at least twice, and more often than it failed it, between this probe's first and last failures of it, both included. It speaks only for the services that make it one. If the run has a witness, its failures are all discounted, with one exception: a failure counts if, in its second, some witness's latest result is a fresh failure and no witness's is a fresh pass. So the probe is believed while its witnesses fail too, but not while they're silent. A discounted failure has no vote, but it still replaces the result before it, and can keep a second from being up.
-3. **The vote.** Each second has two votes: among the probes' latest fresh results, and among their next results, if those are as near and on time. The second is *up* if most pass in both, and *down* if most fail in both. It's also down if a probe fails in that very second, and the latest results of at least two, and of a majority, are failures. Anything else is *unknown*: a tie, a silence, or the time between a pass and a failure. A second that would be up is unknown too if, in either vote, failures outnumber passes once the discounted failures are counted. A tie isn't enough for that, so one broken probe of two leaves it up.
+2. **Broken probes.** Each probe's failures are judged a whole run at a time.
+   - **Runs.** A *run* is a series of one probe's failures, over all its services. A pass ends it, and so does a long silence. The next failure has to come at most twice the interval plus twice the grace after one of the run's failures, going by that earlier failure's check. For a 1m check and the default grace, that's 130 seconds.
+   - **Failing everything.** The probe was *failing everything* in a run if it failed at least two services, and had no fresh pass left by the end. In any other run it's believed, so a probe that checks one service is never broken.
+   - **Witnesses.** A *witness* is another probe that passed one of those services at least twice, and more often than it failed it. Only its results between this probe's first and last failures of that service count, both included. It speaks only for the services that make it a witness.
+   - **Discounting.** If the probe was failing everything and the run has a witness, the probe is *broken* and the run's failures are *discounted*. The exception is a failure that the witnesses back up: in its second, some witness's latest result is a fresh failure, and no witness's is a fresh pass. So the probe is believed while its witnesses fail too, but not while they're silent.
+
+   A discounted failure has no vote. It still replaces the result before it, and it can keep a second from being up.
+3. **The vote.** Each second has two votes. One is among the probes' latest fresh results, and the other is among their next results, if those are as near and on time. They give the second its *state*.
+   - It's *up* if most pass in both votes.
+   - It's *down* if most fail in both. It's also down if a probe fails in that very second, and the latest results of at least two, and of a majority, are failures.
+   - Anything else is *unknown*, such as a tie, a silence, or the time between a pass and a failure.
+   - A second that would be up is unknown too if, in either vote, failures outnumber passes once the discounted failures are counted. A tie isn't enough for that, so one broken probe of two leaves it up.
 4. **Outages.** Down seconds that are at most `--flap` apart (5m by default) are one outage. Its shortest length supposes that every unknown second was up, and its longest that every one was down. Only the part in the period counts. The longest runs to the period's edge if it could have flapped across it: that is, if a second outside, at most `--flap` away, wasn't up.
 5. **Availability.** The worst counts only the up seconds, and the best counts the unknown ones too.
 
 ## Brief outages
-Stray failures can fill a list with blips. With `--brief 3m`, an outage that lasted under three minutes is *brief*, and gets no entry. The service's list ends with one line for them all:
+Stray failures can fill a list with blips. With `--brief 3m`, an outage that lasted under three minutes is *brief*, and gets no entry. The service's list ends with one line for them all, as in this part of a report:
 
 ```text
 Outages of api:
@@ -67,6 +123,8 @@ Outages of api:
 The limit is in whole seconds, and is written as `--flap`'s is. The default, `0s`, folds nothing.
 
 ## Targets and planned maintenance
+To judge services against their targets, add a targets file, and a maintenance file if any work was planned:
+
     tmp/outages example/checks.csv example/results.csv --from 2026-12-01T09:00:00Z --to 2026-12-01T09:30:00Z \
       --targets example/targets.csv --maintenance example/maintenance.csv
 
@@ -130,10 +188,10 @@ The results can't always tell a broken probe from an outage:
 The bounds take the trusted probes at their word. They can't allow for an outage, or a recovery, that fits between two checks, and an outage that lies wholly in unknown seconds lowers the worst figure without being listed.
 
 ## What's proved
-The proofs start from each check's results, and each service's target, allowance and windows, once they've been read. So they can't catch a row or a column that's misread. They cover the runs that finish, so they don't rule out a crash.
+The proofs start from each check's results, and each service's target, allowance and windows, once they've been read. So they can't catch a row or a column that's misread. They suppose that the command finishes, so they don't rule out a crash.
 
-**What can't happen** (src/promises.stet):
-- A second is never up unless some probe's latest result is a fresh pass.
+**These things can't happen,** as src/promises.stet proves:
+- A second is never up unless some probe's latest result is a fresh pass, and some probe's next result is a pass too.
 - A second is never up while more of the probes' latest fresh results are failures than passes, whoever is discounted. The same goes for their next results.
 - A second is never down unless more probes are failing than passing, going by their latest fresh results. So one failing probe never outvotes a passing majority, whoever is discounted.
 - While every check's latest result is a fresh failure, no new failure is discounted. If two probes report a failure of a service in such a second, or its only probe does, the second is down.
@@ -143,15 +201,15 @@ The proofs start from each check's results, and each service's target, allowance
 - Excused time never counts as up: it and the counted up, down and unknown seconds add up to the period.
 - The down time of a service's brief outages and of its other ones adds up to its Down in the first table.
 
-**Whatever happened in the unknown seconds** (src/promises.stet). These all suppose that the up and down seconds are right, which they may not be (see "Limits"):
+**These hold whatever happened in the unknown seconds,** and are in src/promises.stet too. They all suppose that the up and down seconds are right, which they may not be (see "Limits"):
 - The real availability is between the worst and the best.
 - A real outage that overlaps a listed one's shortest span is within its bounds, once it's cut off at the period's edges.
 - A real outage that overlaps a brief one's shortest span lasted under `--brief`, and lay wholly inside the period.
 - A service called `met` reached its target over the counted seconds, and one called `missed` didn't. It's `undecided` only if either could be true.
 
-**That the program follows the steps above:**
+**The program follows the steps above:**
 - Sorting a check's results makes none up, and keeps one for each second that had any. A failure wins over a pass in the same second.
-- The failures that are discounted are exactly those that step 2 describes (src/broken_rule.stet), and no other result is changed. A probe's broken span runs from a failure to a failure, with no pass in it.
+- The failures that are discounted are exactly those that step 2 describes (src/broken_rule.stet), and no other result is changed. A probe's broken span goes from a failure to a failure, with no pass in it.
 - Each second has exactly the state that step 3 gives it, from the latest and the next results.
 - A service's up, down and unknown totals count those seconds, from its own results after discounting, and add up to the period.
 - Every down second is in exactly one outage, and no two outages' shortest spans are within `--flap` of each other. The shortest and longest spans are exactly those of step 4, at the period's edges too, and an outage has flapped just if its shortest span has an up second.
@@ -165,12 +223,31 @@ The proofs start from each check's results, and each service's target, allowance
 - All of that holds whatever `--brief` is, so it changes no figure in either table, and no verdict.
 
 ## What's only tested
-- Reading the files and the command line, and filing each result under its check, with that check's interval and the grace, and each target, allowance and window under its service.
-- The wording: how times and lengths are written, which bound goes where in an outage's lines, its notes, the figures in the line and the note for brief outages, the list of broken probes, an undecided service's block and which stretches it lists, and lining up the tables.
-- Each outage's own count of down seconds. Only their sum is proved. Its count of excused ones is only tested too.
-- That every outage that should be brief is, and that it then has no entry of its own.
-- That the up and down seconds are what really happened, but only in simple made-up worlds. Every probe checks the same two services, one of which is always up, and no outage or recovery fits between two checks. No probe goes silent, at least one works, and a broken one is broken throughout. In other worlds, where nothing is down, broken probes whose rounds are late within step 2's limit make no down second.
+These are tested by example, and by comparing the whole printed report with a slow model's, on generated files:
+- The files and the command line are read correctly. Each result is filed under its check, with that check's interval and the grace, and each target, allowance and window under its service.
+- The report is worded correctly. That covers how times and lengths are written, which bound goes where in an outage's lines, and its notes. It also covers the figures in the line and the note for brief outages, the list of broken probes, an undecided service's block and which stretches it lists, and lining up the tables.
+- Each outage's own count of down seconds is right, and so is its count of excused ones. Only the sum of the down seconds is proved.
+- Every outage that should be brief is, and it then has no entry of its own.
 
-The first four are tested by example, and by comparing the whole printed report with a slow model's, on generated files.
+That the up and down seconds are what really happened is tested only in simple made-up worlds. In those, every probe checks the same two services, one of which is always up, and no outage or recovery fits between two checks. No probe goes silent, at least one works, and a broken one is broken throughout. In other worlds, where nothing is down, broken probes whose rounds are late within step 2's limit make no down second.
 
+## Speed
 A month of 100 services with three probes each (13 million results) took 6 seconds and 350 MB. As many results from 10 services with 30 probes each took 10 seconds. Months of 9 to 13 million results in which thousands of services fail or shut down, or probes are broken for weeks, took 3 to 8 seconds, in any order of the checks (slow/full_months.sh). Judging 100 services, with a maintenance window in every minute of the month, added about 0.2 seconds.
+
+## Working on it
+`stet prove` checks the proofs, and `stet test --scripts` runs the tests and the scripts in test/. NOTES.md has the rules that must always hold, and the finer ones that this page leaves out.
+
+| Subject | Where it is |
+|-|-|
+| The options and the files | src/main.stet, src/input.stet and src/sheet.stet |
+| Step 1, freshness | src/series.stet |
+| Step 2, broken probes | src/runs.stet and src/broken.stet |
+| Step 3, the vote | src/vote.stet and src/timeline.stet |
+| Step 4, outages | src/outages.stet and src/edges.stet |
+| Step 5, availability | src/availability.stet |
+| Targets and maintenance | src/contracts.stet and src/judgments.stet |
+| The report | src/analysis.stet, src/report.stet and src/tables.stet |
+| Tests of the whole command | src/main.tests and src/command/, where setup.tests says how to write one |
+| The slow model, and the made-up worlds | src/model/ and src/truth.tests |
+
+The spec functions, src/broken_rule.stet and the slow model restate the code on purpose. Keep them separate from it, so that one slip can't change both.

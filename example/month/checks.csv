@@ -1,0 +1,3 @@
+probe,service,interval
+paris,api,6h
+tokyo,api,6h
