@@ -13,8 +13,8 @@ fn service(name: Str, drawings: [Str]) -> Service {
 }
 
 test "two broken probes of three declare no outage, and are listed if they touch the period" {
-  api = service("api", ["xx+xxx++", "++++xxxx", "++++++++"])
-  web = service("web", ["xx+xxx++", "++++xxxx", "++++++++"])
+  drawings = ["xx+xxx++", "++++xxxx", "++++++++"]
+  (api, web) = (service("api", drawings), service("web", drawings))
   expect write([api, web], Span { start: 2, end: 7 }, 0) == """
     Period: 1970-01-01 00:00:02 to 1970-01-01 00:00:07 UTC (5 s)
 

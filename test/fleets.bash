@@ -1,10 +1,10 @@
 # Writes and times made-up fleets, for the scripts that source this. They set $days first.
 
-# Writes $days days of $1 services with $2 probes each. The rest are awk expressions of the service s
-# and the probe p:
+# Writes $days days of $1 services with $2 probes each. The rest are awk expressions of the service
+# s and the probe p:
 #   $3  the check's interval, in seconds
-#   $4  its result at the second t: "pass", "fail", or "" for none. It can also use `day`, which runs
-#       from 0 to 31 however many days there are, as if they were a month.
+#   $4  its result at the second t: "pass", "fail", or "" for none. It can also use `day`, which
+#       goes from 0 to 31 however many days there are, as if they were a month.
 #   $5  the second of its first result, which is random by default
 write_fleet() {
   awk -v services="$1" -v probes="$2" -v end=$((days * 86400)) 'BEGIN {

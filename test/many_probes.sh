@@ -1,14 +1,15 @@
 #!/bin/bash
 # The time that $PROGRAM takes should mostly follow the number of results, and not how many probes
-# share a service or what they report. Each fleet has 120 checks for a week, and is timed against one
-# with a probe per service. The slowest takes about 3.5 times as long, and the limit allows for noise.
+# share a service or what they report. Each fleet has 120 checks for a week, and is timed against
+# one with a probe per service. The slowest takes about 3.5 times as long, and the limit allows for
+# noise.
 set -eu
 source "$(dirname "$0")/fleets.bash"
 days=7
 TIMEFORMAT=%3U
 code=0
 
-# Times $1 services with $2 probes each, whose results are $3. The probes take turns, a second apart.
+# Times $1 services with $2 probes each, whose results are $3. The probes report a second apart.
 time_fleet() {
   write_fleet "$1" "$2" 60 "$3" '(p + s) % 60'
   run_time cat
